@@ -1,0 +1,198 @@
+// One night's raid. The sleeper's true stages are private to this file, and `true_stages` only
+// gives them out once the raid is over.
+import json { Json }
+import ./cards { Card, Pile, escape_turns }
+import ./nights { Night }
+import ./sleep { Clue, Noise, Roll, Stage, next_stage, sign_for }
+
+pub const arrival_noise = 2
+pub const step_noise = 1
+
+// Setting a card down and picking it up take no time. Every other move takes a turn.
+pub type Move = draw(Pile) | keep_still | step | set_down(Card) | pick_up(Card)
+pub Move is Json
+
+// What a turn was spent on.
+pub type Deed = arrived | drew(Card) | kept_still | stepped
+
+pub data Turn { deed: Deed, clue: Clue }
+pub data Find { key card: Card, is_carried: Bool }
+pub type Outcome = home | woke_her
+pub type Refusal = over | already_leaving | empty_pile | no_time | too_heavy
+
+// The dice for one turn: which card is drawn, how she stirs, which sign she gives, and whether
+// that sign is noticed.
+pub data Luck { card: Size, stir: Roll, sign: Roll, glimpse: Roll }
+
+pub type Raid {
+  pub readonly night: Night,
+  pub readonly finds: List<Find>,
+  pub readonly steps_taken: Size,
+
+  // The first entry is the arrival, which doesn't use up one of the night's turns.
+  pub readonly turns: List<Turn>,
+  stages: List<Stage>,
+}
+  claim @stages.size == @turns.size and @stages.size >= 1
+
+  // The sleeper moves at most one stage per turn.
+  claim every i in 1..@stages.size { -1 <= @stages[i].level - @stages[i - 1].level <= 1 }
+
+  // Each step of the escape took a turn of its own.
+  claim @steps_taken == @turns.count(turn => turn.deed == :stepped)
+  claim @steps_taken <= escape_turns(weight_of(@finds))
+
+  // Nobody is left out at dawn: there's time to set off, or to finish an escape that has begun.
+  claim if @steps_taken == 0 { @turns.size <= @night.turns }
+  claim if @steps_taken > 0 {
+    @turns.size - 1 + escape_turns(weight_of(@finds)) - @steps_taken <= @night.turns
+  }
+
+fn weight_of(finds: [Find]) -> Int {
+  finds.sum(find => if find.is_carried { Int(find.card.weight) } else { 0 })
+}
+
+fn witness(night: Night, stage: Stage, noise: Noise, luck: Luck) -> Clue {
+  Clue { noise, sign: if luck.glimpse < night.murk { none } else { sign_for(stage, luck.sign) } }
+}
+
+// She's deep asleep until the scavenger pushes into the clearing.
+pub fn Raid.new(night: Night, luck: Luck) -> Raid {
+  claim result.night == night and result.finds.is_empty() and result.outcome() is none
+
+  stage = next_stage(:deep, arrival_noise, luck.stir)
+  arrival = Turn { deed: :arrived, clue: witness(night, stage, arrival_noise, luck) }
+  Raid { night, finds: [], steps_taken: 0, turns: [arrival], stages: [stage] }
+}
+
+fn Raid.stage(self) -> Stage { @stages[@stages.size - 1] }
+
+pub fn Raid.latest(self) -> Turn { @turns[@turns.size - 1] }
+
+pub fn Raid.clues(self) -> List<Clue> { @turns.map(turn => turn.clue) }
+
+pub fn Raid.weight(self) -> Int { weight_of(@finds) }
+
+pub fn Raid.food_carried(self) -> Int {
+  @finds.sum(find => if find.is_carried { @night.food(find.card) } else { 0 })
+}
+
+pub fn Raid.steps_needed(self) -> Int { escape_turns(@weight()) }
+
+pub fn Raid.steps_left(self) -> Int { @steps_needed() - @steps_taken }
+
+pub fn Raid.turns_left(self) -> Int { @night.turns + 1 - @turns.size }
+
+// This is negative if the haul is too heavy to get home by dawn.
+pub fn Raid.spare_turns(self) -> Int { @turns_left() - @steps_left() }
+
+// A pile has no order. Its next card is only chosen as it's drawn.
+pub fn Raid.cards_in(self, pile: Pile) -> List<Card> {
+  Card.all.filter(card => card.pile == pile and not @finds.any(find => find.card == card))
+}
+
+// Waking her on the very last step still loses the haul.
+pub fn Raid.outcome(self) -> Outcome? {
+  if @stage() == :awake { return :woke_her }
+  if @steps_left() == 0 { return :home }
+  none
+}
+
+pub fn Raid.is_over(self) -> Bool { @outcome() is not none }
+
+pub fn Raid.food_banked(self) -> Int {
+  spec steps = @turns.count(turn => turn.deed == :stepped)
+  spec is_home = steps == escape_turns(@weight()) and @stage() != :awake
+  claim result == (if is_home { @food_carried() } else { 0 })
+
+  // No haul is ever got home at more than three weight a turn.
+  claim result == 0 or (steps >= 1 and @weight() <= 3 * steps)
+
+  if @outcome() == :home { @food_carried() } else { 0 }
+}
+
+pub fn Raid.true_stages(self) -> List<Stage>? {
+  claim if @is_over() { result == @stages } else { result is none }
+
+  if @is_over() { @stages } else { none }
+}
+
+pub fn Raid.is_leaving(self) -> Bool { @steps_taken > 0 }
+
+// Until the escape begins, the haul can still be lightened to a single turn's load.
+fn Raid.can_linger(self) -> Bool {
+  if @is_leaving() { @spare_turns() > 0 } else { @turns_left() > 1 }
+}
+
+pub fn Raid.refusal(self, move: Move) -> Refusal? {
+  if @is_over() { return :over }
+  match move {
+    :draw(_) | :set_down(_) | :pick_up(_) if @is_leaving() => :already_leaving
+    :draw(pile) if @cards_in(pile).is_empty() => :empty_pile
+    :draw(_) | :keep_still if not @can_linger() => :no_time
+    :step if @spare_turns() < 0 => :too_heavy
+    else => none
+  }
+}
+
+// Returns false if the move is refused.
+pub fn Raid.play(edit self, move: Move, luck: Luck) -> Bool {
+  claim result == (old @refusal(move) is none)
+  claim if not result { identical(self, old self) }
+  claim @night == old @night
+
+  // A move adds a turn, or none if it's free, and never rewrites her earlier stages.
+  spec takes_turn = result and move is :draw(_) | :keep_still | :step
+  claim @turns.size == old @turns.size + (if takes_turn { 1 } else { 0 })
+  claim every i in 0..old @stages.size { @stages[i] == (old @stages)[i] }
+
+  // Once the escape has begun, neither the haul nor its number of turns can change.
+  claim if old @steps_taken > 0 { @finds == old @finds }
+
+  // Only a draw or a step can wake her, and only if she was nearly awake.
+  claim if result and @stage() == :awake {
+    old @stage() == :nearly_awake and move is :draw(_) | :step
+  }
+
+  if @refusal(move) is not none { return false }
+  match move {
+    :draw(pile) => {
+      choices = @cards_in(pile)
+      @spend_turn(:drew(choices[luck.card % choices.size]), luck)
+    }
+    :keep_still => @spend_turn(:kept_still, luck)
+    :step => @spend_turn(:stepped, luck)
+    :set_down(card) => @set_carried(card, false)
+    :pick_up(card) => @set_carried(card, true)
+  }
+
+  true
+}
+
+fn Raid.noise_of(self, deed: Deed) -> Noise {
+  match deed {
+    :arrived => arrival_noise
+    :drew(card) => @night.noise(card)
+    :kept_still => 0
+    :stepped => step_noise
+  }
+}
+
+fn Raid.spend_turn(edit self, deed: Deed, luck: Luck) {
+  proved require not @is_over()
+  proved require if deed == :stepped { @spare_turns() >= 0 } else { @can_linger() }
+  proved require if deed is :drew(_) { not @is_leaving() }
+
+  noise = @noise_of(deed)
+  stage = next_stage(@stage(), noise, luck.stir)
+  if deed is :drew(card) { @finds.push(Find { card, is_carried: true }) }
+  if deed == :stepped { @steps_taken += 1 }
+  @stages.push(stage)
+  @turns.push(Turn { deed, clue: witness(@night, stage, noise, luck) })
+}
+
+fn Raid.set_carried(edit self, card: Card, is_carried: Bool) {
+  proved require not @is_leaving()
+
+  if @finds.find_where(find => find.card == card) is some(i) { @finds[i].is_carried = is_carried }
+}

@@ -1,0 +1,72 @@
+// The highest roll never makes her rise, and the lowest does whenever it can.
+fn calm(card: Size = 0) -> Luck { Luck { card, stir: 99, sign: 0, glimpse: 99 } }
+
+const restless = Luck { card: 0, stir: 0, sign: 99, glimpse: 99 }
+
+// Weighs 5 + 2, so it takes three turns to carry, and is worth 14 + 7.
+fn with_haunch_and_marrow(night: Night) -> Raid {
+  var raid = Raid(night, calm())
+  expect raid.play(:draw(:jaws), calm(card: 5))
+  expect raid.play(:draw(:carcass), calm(card: 5))
+  raid
+}
+
+test "food counts on the last step of the escape, and keeping still isn't a step" {
+  var raid = with_haunch_and_marrow(:moon)
+  expect (raid.food_carried(), raid.weight(), raid.steps_needed()) == (21, 7, 3)
+  for move in [Move.step, Move.keep_still, Move.step, Move.keep_still] {
+    expect raid.play(move, calm())
+    expect raid.food_banked() == 0 and raid.true_stages() is none
+  }
+
+  expect raid.play(:step, calm())
+  expect raid.outcome() == :home and raid.food_banked() == 21
+  expect raid.refusal(:step) == :over
+}
+
+test "waking her on the last step loses the haul" {
+  var raid = with_haunch_and_marrow(:moon)
+  for _ in 0..3 { expect raid.play(:step, restless) }
+  expect raid.outcome() == :woke_her and raid.food_banked() == 0
+  expect raid.true_stages() == [:deep, :deep, :deep, :dreaming, :nearly_awake, :awake]
+}
+
+test "a card can be set down and picked up for free, until the escape begins" {
+  var raid = with_haunch_and_marrow(:moon)
+  expect raid.play(:set_down(:haunch), calm())
+  expect (raid.food_carried(), raid.steps_needed(), raid.turns_left()) == (7, 1, 14)
+  expect raid.play(:pick_up(:haunch), calm())
+  expect raid.play(:step, calm())
+  expect raid.refusal(:set_down(:haunch)) == :already_leaving
+  expect raid.refusal(:draw(:ferns)) == :already_leaving
+}
+
+test "a haul that can't be home by dawn has to be lightened" {
+  var raid = with_haunch_and_marrow(:midsummer)
+  for _ in 0..9 { expect raid.play(:keep_still, calm()) }
+  expect raid.refusal(:keep_still) == :no_time and raid.refusal(:draw(:ferns)) == :no_time
+  expect raid.refusal(:step) == :too_heavy
+  expect raid.play(:set_down(:haunch), calm())
+  expect raid.play(:step, calm())
+  expect (raid.food_banked(), raid.turns_left()) == (7, 0)
+}
+
+test "a pile gives each of its cards once" {
+  var raid = Raid(:moon, calm())
+  for _ in 0..6 { expect raid.play(:draw(:ferns), calm(card: 1)) }
+  expect raid.finds.map(find => find.card) == [:grub, :figs, :snail, :lizard, :egg, :beetle]
+  expect raid.refusal(:draw(:ferns)) == :empty_pile
+}
+
+test "fog hides half of her signs" {
+  expect Raid(:fog, Luck { ..calm(), glimpse: 49 }).latest().clue.sign is none
+  expect Raid(:fog, Luck { ..calm(), glimpse: 50 }).latest().clue.sign == :snore
+}
+
+test "whatever has been played, there's a way home" (night: Night, moves: List<(Move, u8)>) {
+  var raid = Raid(night, calm())
+  for (move, card) in moves { _ = raid.play(move, calm(card: card)) }
+  for card in Card.all { _ = raid.play(:set_down(card), calm()) }
+  while not raid.is_over() { expect raid.play(:step, calm()) }
+  expect raid.outcome() == :home and raid.turns_left() >= 0
+}
