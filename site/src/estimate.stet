@@ -1,0 +1,75 @@
+// The best estimate of the sleeper's stage, by Bayes' rule. Everything here is worked out from
+// clues alone. This file never sees a raid, so it can't peek at the truth.
+import ./sleep { Clue, Noise, Sign, Stage, deeper, lighter, rise_chance, sink_chance }
+
+// The chance of each stage, by its level.
+pub type Estimate { chances: [F64; 4] }
+
+const before_arriving = Estimate { chances: [1.0, 0.0, 0.0, 0.0] }
+
+pub fn Estimate.chance(self, stage: Stage) -> F64 { @chances[stage.level] }
+
+// Where she may be after a turn with this much noise, before anything more is seen of her.
+pub fn Estimate.after_noise(self, noise: Noise) -> Estimate {
+  var chances = [0.0; 4]
+  for stage in Stage.all {
+    rise = F64(rise_chance(stage, noise)) / 100.0
+    sink = F64(sink_chance(stage, noise)) / 100.0
+    chances[lighter(stage).level] += @chance(stage) * rise
+    chances[deeper(stage).level] += @chance(stage) * sink
+    chances[stage.level] += @chance(stage) * (1.0 - rise - sink)
+  }
+
+  Estimate { chances }
+}
+
+// Even a missed sign says something, since it shows that she's still asleep.
+fn Estimate.after_sign(self, sign: Sign?) -> Estimate {
+  var chances = [0.0; 4]
+  for stage in sleep.sleeping_stages {
+    chances[stage.level] = @chance(stage) * F64(sign?.chance(stage) else 100)
+  }
+
+  total = chances.sum()
+  for edit chance in chances { chance /= total }
+  Estimate { chances }
+}
+
+// The estimate after these clues, given that she slept through all of them.
+pub fn from_clues(clues: [Clue]) -> Estimate {
+  var estimate = before_arriving
+  for clue in clues {
+    estimate = estimate.after_noise(clue.noise).after_sign(clue.sign)
+  }
+
+  estimate
+}
+
+// The chance that she wakes on a turn whose noise is equally likely to be each of these.
+pub fn Estimate.risk(self, noises: [Noise]) -> F64 {
+  require not noises.is_empty()
+
+  noises.sum(noise => @after_noise(noise).chance(:awake)) / F64(noises.size)
+}
+
+// A tie goes to the deeper stage.
+pub fn Estimate.likeliest(self) -> Stage {
+  var best = Stage.deep
+  for stage in Stage.all {
+    if @chance(stage) > @chance(best) { best = stage }
+  }
+
+  best
+}
+
+// Rounding the running total, and not each chance, makes the percentages add up to exactly 100.
+pub fn Estimate.percent(self, stage: Stage) -> Int {
+  to_percent(@chances[..=stage.level].sum()) - to_percent(@chances[..stage.level].sum())
+}
+
+fn to_percent(chance: F64) -> Int { (chance * 100.0).round().to_int_clamped(0, 100) }
+
+// A move is only called 0% if it can't wake her.
+pub fn risk_text(risk: F64) -> Text {
+  if risk > 0.0 and to_percent(risk) == 0 { "<1%" } else { "{to_percent(risk)}%" }
+}

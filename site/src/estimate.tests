@@ -1,0 +1,62 @@
+fn percents(estimate: Estimate) -> List<Int> { Stage.all.map(stage => estimate.percent(stage)) }
+
+test "a first tail twitch, worked out by hand" {
+  // Noise 2 leaves her 75% deep and 25% dreaming. The twitch weighs those 750 to 875.
+  estimate = from_clues([Clue { noise: 2, sign: :tail }])
+  expect percents(estimate) == [46, 54, 0, 0]
+  expect estimate.likeliest() == :dreaming
+  expect risk_text(estimate.risk([4])) == "0%"
+}
+
+test "with no signs, the noises alone move the estimate" {
+  // She's nearly awake only if both noises raised her, which is 25% of 40%.
+  estimate = from_clues([Clue { noise: 2, sign: none }, Clue { noise: 3, sign: none }])
+  expect percents(estimate) == [46, 44, 10, 0]
+  expect risk_text(estimate.risk([2, 4])) == "7%"
+  expect risk_text(estimate.risk([0])) == "0%"
+}
+
+expect [0.0, 0.001, 0.006, 0.25].map(risk_text) == ["0%", "<1%", "1%", "25%"]
+
+// The model counts rolls of the game's own dice, and reads none of the tables of chances.
+fn share_of_rolls(is_counted: fn(sleep.Roll) -> Bool) -> F64 {
+  var count = 0.0
+  for roll in 0..100 {
+    if is_counted(roll) { count += 1.0 }
+  }
+
+  count / 100.0
+}
+
+// Adds up every night's sleep that starts at `from`, gives these clues and ends at `to`.
+fn chance_of_paths(from: Stage, clues: [Clue], to: Stage) -> F64 {
+  clue = clues.first() else return if from == to { 1.0 } else { 0.0 }
+  var total = 0.0
+  for next in sleep.sleeping_stages {
+    moves = share_of_rolls(roll => sleep.next_stage(from, clue.noise, roll) == next)
+    shows = share_of_rolls(roll => clue.sign is none or sleep.sign_for(next, roll) == clue.sign)
+    if moves > 0.0 {
+      total += moves * shows * chance_of_paths(next, clues[1..], to)
+    }
+  }
+
+  total
+}
+
+type FewClues = List<Clue> where it.size <= 5
+
+test "the estimate agrees with listing every way that she could have slept" (clues: FewClues) {
+  total = Stage.all.sum(stage => chance_of_paths(:deep, clues, stage))
+  for stage in Stage.all {
+    expected = chance_of_paths(:deep, clues, stage) / total
+    expect (from_clues(clues).chance(stage) - expected).abs() < 1e-9
+  }
+}
+
+test "the percentages add up to 100, and each is within a point" (clues: List<Clue>) {
+  estimate = from_clues(clues)
+  expect percents(estimate).sum() == 100
+  for stage in Stage.all {
+    expect (F64(estimate.percent(stage)) - 100.0 * estimate.chance(stage)).abs() <= 1.0
+  }
+}
