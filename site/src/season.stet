@@ -1,0 +1,71 @@
+// Five raids in a row, and the chicks that they feed. A season follows from its seed and the
+// player's choices, so those are all that has to be saved, and a reload can't reroll a turn.
+import json { Json }
+import random
+import ./nights { Night }
+import ./raid { Luck, Move, Raid }
+
+pub const chicks = 5
+pub const food_per_chick = 40
+pub const food_goal = chicks * food_per_chick
+
+pub type Choice = play(Move) | next_night
+pub Choice is Json
+
+pub type Season { seed: Int, earlier: List<Raid>, pub readonly tonight: Raid }
+
+// Each turn has dice of its own, so a free move or a refused one doesn't change what comes next.
+fn luck_for(seed: Int, night: Night, turn: Size) -> Luck {
+  var dice = random.stream(seed, night.number() * 100 + turn)
+
+  // Every size of pile divides 60, so no card is favored.
+  card = dice.below(60)
+  Luck { card, stir: dice.below(100), sign: dice.below(100), glimpse: dice.below(100) }
+}
+
+pub fn Season.new(seed: Int) -> Season {
+  claim result.food() == 0
+
+  Season { seed, earlier: [], tonight: Raid(:moon, luck_for(seed, :moon, 0)) }
+}
+
+pub fn replay(seed: Int, choices: [Choice]) -> Season {
+  var season = Season(seed)
+  for choice in choices { _ = season.choose(choice) }
+  season
+}
+
+// Returns false if the choice is refused.
+pub fn Season.choose(edit self, choice: Choice) -> Bool {
+  claim if not result { identical(self, old self) }
+
+  // The nest's food only changes on the step that finishes an escape, and then by what's carried.
+  claim if result and choice == :play(:step) and @tonight.outcome() == :home {
+    @food() == old @food() + @tonight.food_carried()
+  } else {
+    @food() == old @food()
+  }
+
+  match choice {
+    :play(move) => @tonight.play(move, luck_for(@seed, @tonight.night, @tonight.turns.size))
+    :next_night => {
+      night = @next_night() else return false
+      if not @tonight.is_over() { return false }
+      @earlier.push(@tonight)
+      @tonight = Raid(night, luck_for(@seed, night, 0))
+      true
+    }
+  }
+}
+
+pub fn Season.next_night(self) -> Night? { Night.all.get(Int(@tonight.night) + 1) }
+
+pub fn Season.is_over(self) -> Bool { @tonight.is_over() and @next_night() is none }
+
+pub fn Season.raids(self) -> List<Raid> { @earlier + [@tonight] }
+
+pub fn Season.food(self) -> Int {
+  @earlier.sum(past => past.food_banked()) + @tonight.food_banked()
+}
+
+pub fn chicks_fed(food: Int) -> Int { min(chicks, food / food_per_chick) }

@@ -1,0 +1,75 @@
+import ./cards { Pile }
+import ./estimate
+import ./sleep { Clue }
+
+expect [0, 39, 40, 199, 200, 900].map(chicks_fed) == [0, 0, 1, 4, 5, 5]
+
+test "a night can't be skipped, and there are five of them" (seed: Int) {
+  var season = Season(seed)
+  for night in Night.all {
+    expect season.tonight.night == night and not season.is_over()
+    expect not season.choose(:next_night)
+    expect season.choose(:play(:step))
+    expect season.choose(:next_night) == (night != :comet)
+  }
+
+  expect season.is_over() and season.raids().size == 5
+}
+
+test "free moves can't be used to reroll a turn" (seed: Int) {
+  plain = replay(seed, [:play(:draw(:jaws))])
+  fidgety = replay(seed, [:play(:set_down(:egg)), :next_night, :play(:draw(:jaws))])
+  expect plain == fidgety
+}
+
+// A fair player, who is bolder when the clues say that it's safe.
+fn sensible_move(tonight: Raid, clues: [Clue]) -> Move {
+  guess = estimate.from_clues(clues)
+  if guess.chance(:nearly_awake) > 0.25 and tonight.spare_turns() > 0 { return :keep_still }
+  if tonight.is_leaving() or tonight.spare_turns() <= 2 { return :step }
+  piles: List<Pile> = if guess.chance(:deep) > 0.6 { [:jaws, :carcass] } else { [:carcass] }
+  :draw(piles.first_where(pile => not tonight.cards_in(pile).is_empty()) else :ferns)
+}
+
+fn play_first_night(seed: Int, reads_signs: Bool) -> Raid {
+  var season = Season(seed)
+  while not season.tonight.is_over() {
+    clues = season.tonight.clues()
+      .map(clue => if reads_signs { clue } else { Clue { ..clue, sign: none } })
+    expect season.choose(:play(sensible_move(season.tonight, clues)))
+  }
+
+  season.tonight
+}
+
+test "it pays to read the signs" {
+  var watchful = 0, heedless = 0
+  for seed in 0..500 {
+    watchful += play_first_night(seed, true).food_banked()
+    heedless += play_first_night(seed, false).food_banked()
+  }
+
+  expect watchful * 10 > heedless * 12
+}
+
+test "over many raids, she's nearly awake about as often as the meter says" {
+  // Turns are grouped by what the meter said: under a third, under two thirds, or more.
+  var turns = [0.0; 3], predicted = [0.0; 3], actual = [0.0; 3]
+  for seed in 0..1500 {
+    played = play_first_night(seed, true)
+    clues = played.clues()
+    for i, stage in played.true_stages() else panic("the raid is over") {
+      if stage == :awake { continue }
+      chance = estimate.from_clues(clues[..=i]).chance(:nearly_awake)
+      group = (chance * 3.0).floor().to_int_clamped(0, 2)
+      turns[group] += 1.0
+      predicted[group] += chance
+      if stage == :nearly_awake { actual[group] += 1.0 }
+    }
+  }
+
+  for group in 0..3 {
+    expect turns[group] > 500.0
+    expect (predicted[group] - actual[group]).abs() / turns[group] < 0.04
+  }
+}
