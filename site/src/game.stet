@@ -1,0 +1,29 @@
+// The season that's being played. The saved choices are the only copy of it, so a reload or a
+// second tab always shows the same game.
+import json { Json }
+import storage
+import ./raid { Move }
+import ./season { Choice }
+
+data SavedSeason { seed: Int, choices: List<Choice> = [] }
+SavedSeason is Json
+
+fn fresh_season() -> SavedSeason { SavedSeason { seed: Random.below(1_000_000_000) } }
+
+var first_season = fresh_season()
+live saved = storage.slot("season", @first_season)
+
+pub live current = season.replay(@saved.value.seed, @saved.value.choices)
+pub live tonight = @current.tonight
+
+// Returns false if the rules refuse the choice.
+fn choose(choice: Choice) -> Bool {
+  var trial = copy @current
+  if not trial.choose(choice) { return false }
+  @saved.change(it => it.choices.push(choice))
+  true
+}
+
+pub fn play(move: Move) { _ = choose(:play(move)) }
+
+pub fn begin_next_night() { _ = choose(:next_night) }

@@ -1,0 +1,51 @@
+.moves { display: grid; grid-template-columns: repeat(4, minmax(0, 1fr)); gap: 14px; padding-bottom: 6px }
+
+.move {
+  display: flex;
+  flex-direction: column;
+  align-items: stretch;
+  justify-content: space-between;
+  gap: 6px;
+  padding: 10px 12px;
+  border: 2px solid var(--trim);
+  border-radius: 14px;
+  background: linear-gradient(165deg, var(--face), color-mix(in srgb, var(--face) 45%, var(--night)));
+  color: var(--bone);
+  text-align: center;
+  white-space: normal;
+  touch-action: manipulation;
+  transition: translate 0.12s, filter 0.12s;
+}
+
+.move:hover:enabled { translate: 0 -3px; filter: brightness(1.15) }
+.move:active:enabled { translate: 0 1px }
+.move:disabled { opacity: 0.5; filter: saturate(0.3) }
+.move strong { font: 700 1.15rem var(--font-heading) }
+
+/* The shadows are the edges of the cards underneath. */
+.pile { box-shadow: 0 3px 0 var(--night), 0 6px 0 -1px var(--trim) }
+.pile-ferns { --face: #1f5543; --trim: #4b9474 }
+.pile-carcass { --face: #614522; --trim: #b08a4c }
+.pile-jaws { --face: #6c2a2c; --trim: #c46455 }
+.still { --face: #1d3550; --trim: #476c94 }
+
+.about { display: grid; gap: 1px }
+.figure { display: flex; justify-content: space-between; font-size: 0.88rem }
+
+.footnote {
+  margin-top: 4px;
+  padding: 2px 8px;
+  border-radius: 10px;
+  background: #08111a;
+  color: var(--faint);
+  font-size: 0.8rem;
+  font-weight: 500;
+}
+
+@media (max-width: 560px) {
+  .moves { gap: 6px }
+  .move { padding: 8px 5px }
+  .move strong { font-size: 0.88rem }
+  .figure, .footnote, .note { font-size: 0.72rem }
+  .footnote { padding-inline: 2px }
+}

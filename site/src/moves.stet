@@ -1,0 +1,53 @@
+// The three piles to draw from, and the choice to do nothing.
+import ./cards { Pile }
+import ./game
+import ./raid { Move }
+import ./words
+
+pub view Moves() {
+  <section class="moves" aria-label="Moves">
+    for pile in Pile.all { <PileButton pile={pile}/> }
+    <button
+      class="plain move still"
+      aria-label="Keep still"
+      aria-describedby="about-still"
+      disabled={game.tonight.refusal(:keep_still) is not none}
+      on.click={game.play(:keep_still)}
+    >
+      <strong>"Keep still"</strong>
+      <span class="about" id="about-still">
+        <span class="note">"Spend a turn in silence. It never wakes her, and she may settle."</span>
+        <Footnote move={:keep_still}/>
+      </span>
+    </button>
+  </section>
+}
+
+view PileButton(pile: Pile) {
+  live left = game.tonight.cards_in(pile)
+  live night = game.tonight.night
+
+  <button
+    class="plain move pile pile-{pile.name}"
+    aria-label="Draw from {pile.label.lower_ascii()}"
+    aria-describedby="about-{pile.name}"
+    disabled={game.tonight.refusal(:draw(pile)) is not none}
+    on.click={game.play(:draw(pile))}
+  >
+    <strong>{pile.label}</strong>
+    <span class="about" id="about-{pile.name}">
+      <span class="figure">"Food " <b>{words.span(@left.map(card => @night.food(card)))}</b></span>
+      <span class="figure">
+        "Noise " <b>{words.span(@left.map(card => Int(@night.noise(card))))}</b>
+      </span>
+      <Footnote move={:draw(pile)}/>
+    </span>
+  </button>
+}
+
+// Says why a move is refused.
+pub view Footnote(move: Move) {
+  if game.tonight.refusal(move) is some(refusal) {
+    <span class="footnote">{words.refusal_text(refusal)}</span>
+  }
+}

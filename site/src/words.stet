@@ -1,0 +1,59 @@
+// The sentences that tell the story of a raid.
+import ./raid { Deed, Raid, Refusal }
+import ./sleep { Sign }
+
+pub fn deed_sentence(deed: Deed) -> Text {
+  match deed {
+    :arrived => "You slip into the clearing."
+    :drew(card) => "You grab the {card.label.lower_ascii()}."
+    :kept_still => "You hold your breath."
+    :stepped => "You creep toward home."
+  }
+}
+
+pub table sign_sentence(sign: Sign?) -> Str {
+  some(:snore)  => "A long snore shakes the ferns."
+  some(:drool)  => "Drool slides from her jaw."
+  some(:tail)   => "The tip of her tail twitches."
+  some(:claws)  => "Her little claws clutch at something."
+  some(:snort)  => "She snorts and sniffs the air."
+  some(:eyelid) => "One eye flickers open a crack."
+  none          => "You can't make her out."
+}
+
+// Tells the latest turn.
+pub fn caption(tonight: Raid) -> Text {
+  turn = tonight.latest()
+  match tonight.outcome() {
+    some(:home) => "You tumble into the burrow. She sleeps on."
+    some(:woke_her) => "{deed_sentence(turn.deed)} She wakes!"
+    none => "{deed_sentence(turn.deed)} {sign_sentence(turn.clue.sign)}"
+  }
+}
+
+pub table refusal_text(refusal: Refusal) -> Str {
+  :over            => "The raid is over"
+  :already_leaving => "You're leaving"
+  :empty_pile      => "Picked clean"
+  :no_time         => "No time left"
+  :too_heavy       => "Too heavy"
+}
+
+pub fn haul_advice(tonight: Raid) -> Text {
+  spare = tonight.spare_turns()
+  if spare < 0 { return "Too heavy to get home by dawn. Set something down." }
+  if spare == 0 and tonight.is_leaving() { return "No turns to spare. Keep going!" }
+  if spare == 0 { return "Leave now to get all of this home by dawn." }
+  to_spare = "{spare.with_noun("turn", "turns")} to spare."
+  if tonight.is_leaving() { return "{to_spare} You can still stop and keep still." }
+  if tonight.finds.is_empty() { return "Every 3 weight takes a turn to carry home." }
+  "{to_spare} Tap a card to set it down."
+}
+
+// Gives "2–5", or just "2" if the numbers are all the same.
+pub fn span(numbers: [Int]) -> Text {
+  (some(low), some(high)) = (numbers.min(), numbers.max()) else return "–"
+  if low == high { "{low}" } else { "{low}–{high}" }
+}
+
+expect [span([5, 2, 3]), span([2, 2]), span([])] == ["2–5", "2", "–"]
