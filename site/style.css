@@ -22,7 +22,7 @@
   --awake: #ff6b5a;
 }
 
-body { background: var(--night); color: var(--bone) }
+html, body, .dark { background: var(--night); color: var(--bone) }
 h1, h2, h3, p { margin: 0 }
 h2 { font-size: 1.15rem }
 
@@ -33,3 +33,7 @@ h2 { font-size: 1.15rem }
 
 .panel { background: var(--panel); border-radius: 14px; padding: 12px 16px; min-width: 0 }
 .note { color: var(--faint); font-size: 0.82rem; line-height: 1.35 }
+
+@media (prefers-reduced-motion: reduce) {
+  * { animation: none !important; transition: none !important }
+}

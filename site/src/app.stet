@@ -2,7 +2,7 @@
 import ./game
 import ./haul { Haul }
 import ./moves { Moves }
-import ./words
+import ./scene { Scene }
 
 view Page() {
   <div class="dark game">
@@ -11,7 +11,7 @@ view Page() {
       <p class="larder">"{game.current.food()} of 200 food"</p>
     </header>
     <main>
-      <p class="caption" role="status">{words.caption(game.tonight)}</p>
+      <Scene tonight={game.tonight}/>
       if game.tonight.is_over() {
         <button on.click={game.begin_next_night()}>"Next night"</button>
       } else {

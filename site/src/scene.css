@@ -1,0 +1,22 @@
+.scene {
+  --zenith: #0b1433;
+  --horizon: #2f6a80;
+  position: relative;
+  display: grid;
+  grid-template: 1fr auto / minmax(0, 1fr);
+  overflow: hidden;
+  border-radius: 14px;
+  background: var(--panel);
+}
+
+/* A short window crops the sky, so that the cards stay in view. */
+svg { display: block; width: 100%; min-height: 100%; max-height: max(300px, 100dvh - 410px) }
+.shaken svg { animation: shake 0.12s 7 }
+
+.caption { padding: 7px 14px; font: italic 1.08rem / 1.35 var(--font-heading); text-align: center }
+
+@keyframes shake { 25% { transform: translate(-5px, 2px) scale(1.02) } 75% { transform: translate(5px, -2px) scale(1.02) } }
+
+@media (max-width: 560px) {
+  .caption { display: grid; place-content: center; min-height: 3.4rem; font-size: 0.92rem; padding-block: 4px }
+}
