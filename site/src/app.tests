@@ -10,6 +10,7 @@ test "drawn cards add up in the haul, and leave their pile" {
   expect text_of(tab, ".find .name") == "Drumstick | Liver | Tough hide"
   expect text_of(tab, ".find .food") == "10 | 8 | 3"
   expect text_of(tab, ".find .weight") == "weight 4 | weight 2 | weight 3"
+  expect tab.count(css(".pile-jaws .taken")) == 2 and tab.count(css(".taken")) == 3
   expect text_of(tab, ".totals") == "21 food · 9 weight"
   expect text_of(tab, ".caption") == "You grab the tough hide. The tip of her tail twitches."
 }

@@ -34,6 +34,7 @@ header, footer { display: flex; justify-content: space-between; align-items: cen
 
 .find[aria-pressed="false"] { opacity: 0.4; rotate: 5deg }
 .find[aria-pressed="false"] .name { text-decoration: line-through }
+.find :global(.scrap) { width: 40px; height: 40px; margin: 6px 0 2px 8px }
 .name { font-weight: 700; letter-spacing: -0.03em; white-space: nowrap }
 .food { position: absolute; top: 2px; left: 6px; color: #38600f; font-size: 1rem }
 

@@ -1,4 +1,5 @@
 // What the scavenger has found, and the way home with it.
+import ./art/scraps { ScrapIcon }
 import ./game
 import ./moves { Footnote }
 import ./raid { Find }
@@ -39,6 +40,7 @@ view FoundCard(find: Find) {
     on.click={game.play(if find.is_carried { :set_down(@card) } else { :pick_up(@card) })}
   >
     <b class="food">"{@food}"</b>
+    <ScrapIcon card={@card}/>
     <span class="name">{@card.label}</span>
     <span class="weight">"weight {@card.weight}"</span>
   </button>

@@ -29,6 +29,11 @@
 .pile-jaws { --face: #6c2a2c; --trim: #c46455 }
 .still { --face: #1d3550; --trim: #476c94 }
 
+.contents { display: grid; grid-template-columns: repeat(3, minmax(0, 32px)); justify-content: center; gap: 3px 6px }
+.contents :global(.scrap) { display: block; width: 100%; height: auto }
+.taken { filter: brightness(0); opacity: 0.3 }
+.emblem { align-self: center; width: 42px; height: 42px; color: #9cc3ee; stroke-width: 1.5 }
+
 .about { display: grid; gap: 1px }
 .figure { display: flex; justify-content: space-between; font-size: 0.88rem }
 

@@ -1,5 +1,7 @@
 // The three piles to draw from, and the choice to do nothing.
-import ./cards { Pile }
+import icons { Icon }
+import ./art/scraps { ScrapIcon }
+import ./cards { Card, Pile }
 import ./game
 import ./raid { Move }
 import ./words
@@ -15,6 +17,7 @@ pub view Moves() {
       on.click={game.play(:keep_still)}
     >
       <strong>"Keep still"</strong>
+      <Icon name={icons.ear} class="emblem"/>
       <span class="about" id="about-still">
         <span class="note">"Spend a turn in silence. It never wakes her, and she may settle."</span>
         <Footnote move={:keep_still}/>
@@ -35,6 +38,11 @@ view PileButton(pile: Pile) {
     on.click={game.play(:draw(pile))}
   >
     <strong>{pile.label}</strong>
+    <span class="contents">
+      for card in Card.all.filter(card => card.pile == pile) {
+        <span class.taken={not @left.has(card)}><ScrapIcon card={card}/></span>
+      }
+    </span>
     <span class="about" id="about-{pile.name}">
       <span class="figure">"Food " <b>{words.span(@left.map(card => @night.food(card)))}</b></span>
       <span class="figure">

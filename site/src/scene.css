@@ -13,8 +13,12 @@
 svg { display: block; width: 100%; min-height: 100%; max-height: max(300px, 100dvh - 410px) }
 .shaken svg { animation: shake 0.12s 7 }
 
+.thief { transition: translate 0.45s ease-in-out }
+.ring { fill: none; stroke: #fff6dc; stroke-width: 2; opacity: 0; animation: spread 1s ease-out }
+
 .caption { padding: 7px 14px; font: italic 1.08rem / 1.35 var(--font-heading); text-align: center }
 
+@keyframes spread { from { opacity: 0.7; transform: scale(0.2) } }
 @keyframes shake { 25% { transform: translate(-5px, 2px) scale(1.02) } 75% { transform: translate(5px, -2px) scale(1.02) } }
 
 @media (max-width: 560px) {

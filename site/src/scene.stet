@@ -1,6 +1,8 @@
 // The picture of tonight's raid, with a sentence that tells the latest turn.
+import ./art/scavenger { Scavenger }
 import ./art/scenery { Burrow, Carcass, Fern, Land, Sky }
 import ./art/tyrant { Tyrant }
+import ./cards { Pile }
 import ./raid { Raid }
 import ./words
 
@@ -22,8 +24,44 @@ pub view Scene(tonight: Raid) {
       <Carcass/>
       <Fern x={184} y={366} size={0.85} color="#3d8a68"/>
       <Tyrant sign={tonight.latest().clue.sign} is_awake={@is_awake}/>
+      <Thief tonight={tonight}/>
       <Fern x={950} y={440} size={1.1} color="#0a1c21"/>
     </svg>
     <p class="caption" role="status">{words.caption(tonight)}</p>
   </section>
+}
+
+const burrow_x = 68
+
+table pile_x(pile: Pile) -> Int {
+  :ferns   => 200
+  :carcass => 300
+  :jaws    => 392
+}
+
+// The scavenger stands at the pile that it last drew from, and each step takes it an equal part of
+// the way home. If she wakes, it bolts.
+fn thief_x(tonight: Raid) -> Int {
+  if tonight.is_over() { return burrow_x }
+  start = pile_x(tonight.finds.last()?.card.pile else :ferns)
+  start - (start - burrow_x) * tonight.steps_taken / tonight.steps_needed()
+}
+
+view Thief(tonight: Raid) {
+  live turn = tonight.latest()
+  live has_bolted = tonight.outcome() == :woke_her
+  live load =
+    tonight.finds.filter(find => find.is_carried and not @has_bolted).map(find => find.card)
+
+  <g class="thief" style.translate="{thief_x(tonight)}px 388px">
+    // There's a ring for each point of noise. The key makes them spread afresh on every turn.
+    <g key={tonight.turns.size}>
+      for ring in 0..@turn.clue.noise { <circle class="ring" cy="-30" r={60 + 45 * ring}/> }
+    </g>
+    <Scavenger
+      load={@load}
+      is_crouching={@turn.deed == :kept_still or @has_bolted}
+      is_leaving={tonight.is_leaving() and not tonight.is_over()}
+    />
+  </g>
 }

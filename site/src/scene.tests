@@ -18,3 +18,15 @@ test "she roars only once she's awake" {
   steal(tab)
   expect tab.count(css(".roaring")) == 1
 }
+
+test "the scavenger carries its haul an equal part of the way home on each step" {
+  tab = open_season(lucky_seed)
+  steal(tab)
+  expect tab.count(css(".carried")) == 3 and tab.count(css(".ring")) == 2
+
+  // It sets off from the carcass, at 300.
+  for x in [223, 146, 68] {
+    tab.click("Creep home")
+    expect (tab.attribute(css(".thief"), "style") else "").contains(" {x}px 388px")
+  }
+}
