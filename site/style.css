@@ -10,7 +10,7 @@
   --night: #0a141d;
   --panel: #12222e;
   --raised: #1b3140;
-  --edge: #2c4757;
+  --rim: #2c4757;
   --bone: #f3e9d2;
   --faint: #9db3bf;
   --ink: #2a1d17;
@@ -24,7 +24,7 @@
 
 html, body, .dark { background: var(--night); color: var(--bone) }
 h1, h2, h3, p { margin: 0 }
-h2 { font-size: 1.15rem }
+h2 { font: 700 1.2rem var(--font-heading) }
 
 .deep { --stage: var(--deep) }
 .dreaming { --stage: var(--dreaming) }
@@ -33,6 +33,11 @@ h2 { font-size: 1.15rem }
 
 .panel { background: var(--panel); border-radius: 14px; padding: 12px 16px; min-width: 0 }
 .note { color: var(--faint); font-size: 0.82rem; line-height: 1.35 }
+
+/* The tables are short and sit in panels, so they do without a frame. */
+.compact { --row-background: transparent; border: 0; background: none; box-shadow: none }
+.compact :is(th, td) { height: auto; min-width: 0; padding: 3px 5px; border: 0; font-size: 0.78rem }
+.compact th { background: none; color: var(--faint); font-size: 0.68rem; font-weight: 500 }
 
 @media (prefers-reduced-motion: reduce) {
   * { animation: none !important; transition: none !important }

@@ -3,6 +3,7 @@ header { display: flex; align-items: center; flex-wrap: wrap; gap: 4px 20px; pad
 h1 { margin-right: auto; font-size: clamp(1.2rem, 4vw, 1.7rem) }
 
 main { display: grid; grid-template-columns: minmax(0, 1fr) 330px; gap: 12px; padding: 0; outline: none }
+aside { display: grid; grid-template: 1fr auto / minmax(0, 1fr); gap: 10px }
 .tabletop { grid-column: 1 / -1; display: grid; grid-template-columns: 1fr 1fr; gap: 14px }
 
 @media (max-width: 960px) {

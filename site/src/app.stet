@@ -1,8 +1,11 @@
 // Let the Tyrant Sleep: a push-your-luck raid beside a sleeping tyrannosaur.
+import widgets/tooltips
 import ./game
+import ./guide { FieldGuide }
 import ./haul { Haul }
 import ./moves { Moves }
 import ./scene { Scene }
+import ./trail { Trail }
 
 view Page() {
   <div class="dark game">
@@ -15,8 +18,11 @@ view Page() {
       if game.tonight.is_over() {
         <button on.click={game.begin_next_night()}>"Next night"</button>
       } else {
+        <aside><FieldGuide latest={game.tonight.latest().clue.sign}/></aside>
+        <Trail tonight={game.tonight}/>
         <div class="tabletop"><Moves/><Haul/></div>
       }
     </main>
+    <tooltips.Tooltips/>
   </div>
 }

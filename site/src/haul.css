@@ -8,7 +8,7 @@ header, footer { display: flex; justify-content: space-between; align-items: cen
 .nothing-yet {
   flex: 1;
   padding: 30px 16px;
-  border: 1px dashed var(--edge);
+  border: 1px dashed var(--rim);
   border-radius: 10px;
   color: var(--faint);
   text-align: center;

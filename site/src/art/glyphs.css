@@ -1,0 +1,10 @@
+.glyph { width: 20px; max-width: 100%; fill: none; stroke: currentColor; stroke-width: 1.8; stroke-linecap: round; stroke-linejoin: round }
+.clue { display: grid; grid-template-columns: minmax(0, 1fr); justify-items: center; gap: 3px; width: 100% }
+.dots { display: flex; gap: 2px; height: 4px }
+i { width: 4px; border-radius: 2px; background: var(--faint) }
+
+@media (max-width: 560px) {
+  .glyph { width: 15px }
+  .dots { gap: 1px }
+  i { width: 3px }
+}
