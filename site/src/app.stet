@@ -3,6 +3,7 @@ import widgets/tooltips
 import ./game
 import ./guide { FieldGuide }
 import ./haul { Haul }
+import ./meter { Meter }
 import ./moves { Moves }
 import ./scene { Scene }
 import ./trail { Trail }
@@ -18,7 +19,10 @@ view Page() {
       if game.tonight.is_over() {
         <button on.click={game.begin_next_night()}>"Next night"</button>
       } else {
-        <aside><FieldGuide latest={game.tonight.latest().clue.sign}/></aside>
+        <aside>
+          <Meter clues={game.tonight.clues()}/>
+          <FieldGuide latest={game.tonight.latest().clue.sign}/>
+        </aside>
         <Trail tonight={game.tonight}/>
         <div class="tabletop"><Moves/><Haul/></div>
       }

@@ -64,7 +64,11 @@ pub fn Estimate.likeliest(self) -> Stage {
 
 // Rounding the running total, and not each chance, makes the percentages add up to exactly 100.
 pub fn Estimate.percent(self, stage: Stage) -> Int {
-  to_percent(@chances[..=stage.level].sum()) - to_percent(@chances[..stage.level].sum())
+  to_percent(@chances[..=stage.level].sum()) - @percent_deeper_than(stage)
+}
+
+pub fn Estimate.percent_deeper_than(self, stage: Stage) -> Int {
+  to_percent(@chances[..stage.level].sum())
 }
 
 fn to_percent(chance: F64) -> Int { (chance * 100.0).round().to_int_clamped(0, 100) }

@@ -47,6 +47,9 @@
   font-weight: 500;
 }
 
+.chancy { color: var(--nearly-awake) }
+.reckless { background: #b02a1d; color: #fff }
+
 @media (max-width: 560px) {
   .moves { gap: 6px }
   .move { padding: 8px 5px }

@@ -2,7 +2,9 @@
 import icons { Icon }
 import ./art/scraps { ScrapIcon }
 import ./cards { Card, Pile }
+import ./estimate { risk_text }
 import ./game
+import ./preferences
 import ./raid { Move }
 import ./words
 
@@ -19,7 +21,7 @@ pub view Moves() {
       <strong>"Keep still"</strong>
       <Icon name={icons.ear} class="emblem"/>
       <span class="about" id="about-still">
-        <span class="note">"Spend a turn in silence. It never wakes her, and she may settle."</span>
+        <span class="note">"Make no noise, and she may settle."</span>
         <Footnote move={:keep_still}/>
       </span>
     </button>
@@ -53,9 +55,19 @@ view PileButton(pile: Pile) {
   </button>
 }
 
-// Says why a move is refused.
+// Says why a move is refused, or else how likely the meter thinks it is to wake her.
 pub view Footnote(move: Move) {
   if game.tonight.refusal(move) is some(refusal) {
     <span class="footnote">{words.refusal_text(refusal)}</span>
+  } else if preferences.shows_meter {
+    risk = estimate.from_clues(game.tonight.clues()).risk(game.tonight.possible_noises(move))
+    <span
+      class="footnote risk"
+      class.chancy={risk >= 0.05}
+      class.reckless={risk >= 0.2}
+      data-tip="The chance that this turn wakes her"
+    >
+      "{risk_text(risk)} risk"
+    </span>
   }
 }

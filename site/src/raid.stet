@@ -178,6 +178,16 @@ fn Raid.noise_of(self, deed: Deed) -> Noise {
   }
 }
 
+// The noises that a move could make, each as likely as the next.
+pub fn Raid.possible_noises(self, move: Move) -> List<Noise> {
+  match move {
+    :draw(pile) => @cards_in(pile).map(card => @noise_of(:drew(card)))
+    :keep_still => [@noise_of(:kept_still)]
+    :step => [@noise_of(:stepped)]
+    :set_down(_) | :pick_up(_) => []
+  }
+}
+
 fn Raid.spend_turn(edit self, deed: Deed, luck: Luck) {
   proved require not @is_over()
   proved require if deed == :stepped { @spare_turns() >= 0 } else { @can_linger() }

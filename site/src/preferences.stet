@@ -1,0 +1,12 @@
+// The player's settings, which outlast a season.
+import json { Json }
+import storage
+
+data Preferences { shows_meter: Bool = true }
+Preferences is Json
+
+live saved = storage.slot("preferences", Preferences {})
+
+pub live shows_meter = @saved.value.shows_meter
+
+pub fn toggle_meter() { @saved.change(it => it.shows_meter = not it.shows_meter) }
