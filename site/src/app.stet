@@ -3,10 +3,13 @@ import widgets/tooltips
 import ./game
 import ./guide { FieldGuide }
 import ./haul { Haul }
+import ./hindsight
 import ./meter { Meter }
 import ./moves { Moves }
+import ./review { Review }
 import ./scene { Scene }
 import ./trail { Trail }
+import ./verdict { Verdict }
 
 view Page() {
   <div class="dark game">
@@ -14,10 +17,12 @@ view Page() {
       <h1>"Let the Tyrant Sleep"</h1>
       <p class="larder">"{game.current.food()} of 200 food"</p>
     </header>
-    <main>
+    <main tabindex="-1">
       <Scene tonight={game.tonight}/>
       if game.tonight.is_over() {
-        <button on.click={game.begin_next_night()}>"Next night"</button>
+        recaps = hindsight.recaps(game.tonight)
+        <Verdict recaps={recaps}/>
+        <Review recaps={recaps}/>
       } else {
         <aside>
           <Meter clues={game.tonight.clues()}/>

@@ -16,7 +16,7 @@ test "the meter and the risks agree with Bayes' rule, worked out by hand" {
   expect tab.attribute(css(".arc.nearly_awake"), "stroke-dashoffset") == "-85"
 
   // If she's nearly awake, the piles wake her 33%, 53% and 70% of the time, and a step 25%.
-  expect text_of(tab, ".risk") == "5% risk | 8% risk | 11% risk | 0% risk | 4% risk"
+  expect text_of(tab, ".risk") == "5% risk | 8% risk | 11% risk | 0% risk | 4% risk this step"
 }
 
 test "turning the meter off hides the risks too, and is remembered" {

@@ -68,6 +68,7 @@ pub view Footnote(move: Move) {
       data-tip="The chance that this turn wakes her"
     >
       "{risk_text(risk)} risk"
+      if move == :step { " this step" }
     </span>
   }
 }

@@ -1,6 +1,7 @@
 // The sentences that tell the story of a raid.
+import ./hindsight { Recap }
 import ./raid { Deed, Raid, Refusal }
-import ./sleep { Sign }
+import ./sleep { Clue, Sign, Stage }
 
 pub fn deed_sentence(deed: Deed) -> Text {
   match deed {
@@ -29,6 +30,18 @@ pub fn caption(tonight: Raid) -> Text {
     some(:woke_her) => "{deed_sentence(turn.deed)} She wakes!"
     none => "{deed_sentence(turn.deed)} {sign_sentence(turn.clue.sign)}"
   }
+}
+
+pub fn clue_text(clue: Clue) -> Text {
+  "Noise {clue.noise}, {(clue.sign?.label else "No sign").lower_ascii()}"
+}
+
+// Tells a past turn, now that the truth is known.
+pub fn retell(recap: Recap) -> Text {
+  likely = Stage.all.filter(stage => recap.guess.percent(stage) > 0)
+  shares = likely.map(stage => "{recap.guess.percent(stage)}% {stage.label.lower_ascii()}")
+  "{deed_sentence(recap.deed)} {clue_text(recap.clue)}. "
+    + "Estimate: {shares.join(", ")}. Truth: {recap.truth.label.lower_ascii()}."
 }
 
 pub table refusal_text(refusal: Refusal) -> Str {

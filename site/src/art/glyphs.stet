@@ -1,5 +1,6 @@
 // The marks that stand for a clue: a glyph for its sign, and a dot for each point of noise.
 import ../sleep { Clue, Sign }
+import ../words { clue_text }
 
 table outline(sign: Sign?) -> Literal {
   some(:snore)  => "M3 14h6l-6 7h6M12 3h9l-9 10h9"
@@ -16,15 +17,11 @@ pub view SignGlyph(sign: Sign?) {
 }
 
 pub view ClueMark(clue: Clue) {
-  <span class="clue" data-tip={describe(clue)}>
+  <span class="clue" data-tip={clue_text(clue)}>
     <SignGlyph sign={clue.sign}/>
     <span class="dots">
       for _ in 0..clue.noise { <i></i> }
     </span>
-    <span class="sr-only">{describe(clue)}</span>
+    <span class="sr-only">{clue_text(clue)}</span>
   </span>
-}
-
-fn describe(clue: Clue) -> Text {
-  "Noise {clue.noise}, {(clue.sign?.label else "No sign").lower_ascii()}"
 }

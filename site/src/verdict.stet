@@ -1,0 +1,43 @@
+// How the raid went, and the way on to the next one.
+import ./estimate { risk_text }
+import ./game
+import ./hindsight { Recap }
+
+pub view Verdict(recaps: [Recap]) {
+  var is_settled = false
+
+  // An escape is a run of quick clicks, and one click too many mustn't skip the review.
+  task settle {
+    await sleep(700ms)
+    @is_settled = true
+  }
+
+  <section class="panel verdict">
+    <Result recaps={recaps}/>
+    <button class="primary onward" disabled={not @is_settled} on.click={game.begin_next_night()}>
+      "Next night"
+    </button>
+  </section>
+}
+
+view Result(recaps: [Recap]) {
+  live asleep = recaps.filter(recap => recap.truth != :awake)
+
+  <div class="result">
+    if game.tonight.outcome() == :home {
+      risk = recaps.map(recap => recap.risk).max() else 0.0
+      <h2>"Safe home"</h2>
+      <p class="gain">"+{game.tonight.food_banked()} food"</p>
+      <p>"By the clues, the chance of your riskiest noise waking her was {risk_text(risk)}."</p>
+    } else {
+      risk = recaps.last()?.risk else 0.0
+      <h2>"You woke the tyrant"</h2>
+      <p class="loss">"{game.tonight.food_carried()} food lost"</p>
+      <p>"By the clues, the chance of that noise waking her was {risk_text(risk)}."</p>
+    }
+    <p>
+      "The best estimate named her true stage {@asleep.count(recap => recap.was_right())} of "
+      "{@asleep.size} times."
+    </p>
+  </div>
+}
