@@ -1,4 +1,4 @@
-import test_tabs { BrowserTab, css, open_blank_tab }
+import test_tabs { BrowserTab, css, open_blank_tab, wait }
 
 // With `steal`, this seed gives the drumstick, the liver and the hide: 21 food and 9 weight. If
 // the scavenger then keeps still once, she sleeps through the escape.
@@ -21,6 +21,16 @@ pub fn steal(tab: BrowserTab) {
 pub fn get_home(tab: BrowserTab) {
   tab.click("Keep still")
   for _ in 0..3 { tab.click("Creep home") }
+}
+
+pub fn next_night(tab: BrowserTab) {
+  wait(1s)
+  tab.click("Next night")
+}
+
+pub fn skip_night(tab: BrowserTab) {
+  tab.click("Creep home")
+  next_night(tab)
 }
 
 pub fn text_of(tab: BrowserTab, selector: Str) -> Text { tab.texts(css(selector)).join(" | ") }

@@ -9,6 +9,14 @@
   background: var(--panel);
 }
 
+.night-rain { --zenith: #101a24; --horizon: #3c5a68; --starlight: 0.15 }
+.night-fog { --zenith: #1c2938; --horizon: #7d949e; --starlight: 0.4 }
+.night-midsummer { --zenith: #1d1c55; --horizon: #a5648c }
+.night-comet { --zenith: #1a0b26; --horizon: #93403f }
+
+hgroup { position: absolute; z-index: 1; display: block; padding: 12px 16px; text-shadow: 0 1px 6px var(--zenith), 0 0 3px var(--zenith) }
+hgroup p { max-width: 17rem; color: #d3e0e8; font-size: 0.85rem; line-height: 1.35 }
+
 /* A short window crops the sky, so that the cards stay in view. */
 svg { display: block; width: 100%; min-height: 100%; max-height: max(300px, 100dvh - 410px) }
 .shaken svg { animation: shake 0.12s 7 }
@@ -22,5 +30,9 @@ svg { display: block; width: 100%; min-height: 100%; max-height: max(300px, 100d
 @keyframes shake { 25% { transform: translate(-5px, 2px) scale(1.02) } 75% { transform: translate(5px, -2px) scale(1.02) } }
 
 @media (max-width: 560px) {
+  .scene { grid-template-rows: none }
+  hgroup { position: static; padding: 8px 12px 2px; background: var(--zenith) }
+  hgroup h2 { font-size: 1rem }
+  hgroup p { max-width: none; font-size: 0.75rem }
   .caption { display: grid; place-content: center; min-height: 3.4rem; font-size: 0.92rem; padding-block: 4px }
 }

@@ -2,15 +2,22 @@
 import ./art/scavenger { Scavenger }
 import ./art/scenery { Burrow, Carcass, Fern, Land, Sky }
 import ./art/tyrant { Tyrant }
+import ./art/weather { Comet, Fireflies, Fog, Rain, Veil }
 import ./cards { Pile }
+import ./nights { Night }
 import ./raid { Raid }
 import ./words
 
 pub view Scene(tonight: Raid) {
   live night = tonight.night
+  live sign = tonight.latest().clue.sign
   live is_awake = tonight.outcome() == :woke_her
 
   <section class="scene night-{@night.name}" class.shaken={@is_awake} aria-label="The clearing">
+    <hgroup>
+      <h2>"Night {@night.number()} of {Night.all.size} · {@night.title}"</h2>
+      <p>{words.forecast(@night)}</p>
+    </hgroup>
     <svg
       key={@night}
       viewBox="0 0 960 420"
@@ -19,11 +26,16 @@ pub view Scene(tonight: Raid) {
       aria-label="A tyrannosaur {if @is_awake { "roars" } else { "sleeps" }} beside a carcass"
     >
       <Sky progress={1.0 - F64(tonight.turns_left()) / F64(@night.turns)}/>
+      if @night == :comet { <Comet/> }
       <Land/>
       <Burrow/>
       <Carcass/>
       <Fern x={184} y={366} size={0.85} color="#3d8a68"/>
-      <Tyrant sign={tonight.latest().clue.sign} is_awake={@is_awake}/>
+      <Tyrant sign={@sign} is_awake={@is_awake}/>
+      <Veil is_drawn={@sign is none and not @is_awake}/>
+      if @night == :rain { <Rain/> }
+      if @night == :fog { <Fog/> }
+      if @night == :midsummer { <Fireflies/> }
       <Thief tonight={tonight}/>
       <Fern x={950} y={440} size={1.1} color="#0a1c21"/>
     </svg>
@@ -53,7 +65,7 @@ view Thief(tonight: Raid) {
   live load =
     tonight.finds.filter(find => find.is_carried and not @has_bolted).map(find => find.card)
 
-  <g class="thief" style.translate="{thief_x(tonight)}px 388px">
+  <g class="thief" style.translate="{thief_x(tonight)}px 398px">
     // There's a ring for each point of noise. The key makes them spread afresh on every turn.
     <g key={tonight.turns.size}>
       for ring in 0..@turn.clue.noise { <circle class="ring" cy="-30" r={60 + 45 * ring}/> }

@@ -1,7 +1,16 @@
 // The sentences that tell the story of a raid.
 import ./hindsight { Recap }
+import ./nights { Night }
 import ./raid { Deed, Raid, Refusal }
 import ./sleep { Clue, Sign, Stage }
+
+pub table forecast(night: Night) -> Str {
+  :moon      => "Your chicks are hungry. Steal what you can, and get home before she wakes."
+  :rain      => "Loud cards are 1 quieter, but you'll miss about a third of her signs."
+  :fog       => "The night is 18 turns long, but you'll miss about half of her signs."
+  :midsummer => "It's the shortest night of the year. You have only 12 turns."
+  :comet     => "Food is doubled, but in the hush, cards are 1 louder, up to 4."
+}
 
 pub fn deed_sentence(deed: Deed) -> Text {
   match deed {
