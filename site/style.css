@@ -23,6 +23,7 @@
 }
 
 html, body, .dark { background: var(--night); color: var(--bone) }
+dialog { background: var(--panel); color: var(--bone); border-color: var(--rim) }
 h1, h2, h3, p { margin: 0 }
 h2 { font: 700 1.2rem var(--font-heading) }
 

@@ -1,6 +1,4 @@
 .game { max-width: 1280px; margin: auto; padding: 0 16px 16px }
-header { display: flex; align-items: center; flex-wrap: wrap; gap: 4px 20px; padding: 8px 0 }
-h1 { margin-right: auto; font-size: clamp(1.2rem, 4vw, 1.7rem) }
 
 main { display: grid; grid-template-columns: minmax(0, 1fr) 330px; gap: 12px; padding: 0; outline: none }
 aside { display: grid; grid-template: 1fr auto / minmax(0, 1fr); gap: 10px }

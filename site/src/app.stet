@@ -1,4 +1,5 @@
 // Let the Tyrant Sleep: a push-your-luck raid beside a sleeping tyrannosaur.
+import widgets/dialog
 import widgets/tooltips
 import ./game
 import ./guide { FieldGuide }
@@ -8,15 +9,13 @@ import ./meter { Meter }
 import ./moves { Moves }
 import ./review { Review }
 import ./scene { Scene }
+import ./top_bar { TopBar }
 import ./trail { Trail }
 import ./verdict { Verdict }
 
 view Page() {
   <div class="dark game">
-    <header>
-      <h1>"Let the Tyrant Sleep"</h1>
-      <p class="larder">"{game.current.food()} of 200 food"</p>
-    </header>
+    <TopBar/>
     <main tabindex="-1">
       <Scene tonight={game.tonight}/>
       if game.tonight.is_over() {
@@ -32,6 +31,7 @@ view Page() {
         <div class="tabletop"><Moves/><Haul/></div>
       }
     </main>
+    <dialog.ConfirmDialog/>
     <tooltips.Tooltips/>
   </div>
 }

@@ -5,7 +5,7 @@ import storage
 import ./raid { Move }
 import ./season { Choice }
 
-data SavedSeason { seed: Int, choices: List<Choice> = [] }
+data SavedSeason { seed: Int, choices: List<Choice> = [], earlier_best: Int? = none }
 SavedSeason is Json
 
 fn fresh_season() -> SavedSeason { SavedSeason { seed: Random.below(1_000_000_000) } }
@@ -15,6 +15,9 @@ live saved = storage.slot("season", @first_season)
 
 pub live current = season.replay(@saved.value.seed, @saved.value.choices)
 pub live tonight = @current.tonight
+
+// The most food that an earlier, finished season brought home.
+pub live earlier_best = @saved.value.earlier_best
 
 // Returns false if the rules refuse the choice.
 fn choose(choice: Choice) -> Bool {
@@ -27,3 +30,12 @@ fn choose(choice: Choice) -> Bool {
 pub fn play(move: Move) { _ = choose(:play(move)) }
 
 pub fn begin_next_night() { _ = choose(:next_night) }
+
+pub fn begin_season() {
+  var next = SavedSeason { ..fresh_season(), earlier_best: @earlier_best }
+  if @current.is_over() {
+    next.earlier_best = max(@current.food(), @earlier_best else 0)
+  }
+
+  @saved.set(next)
+}

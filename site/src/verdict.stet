@@ -1,10 +1,13 @@
 // How the raid went, and the way on to the next one.
 import ./estimate { risk_text }
+import ./finale { Finale }
 import ./game
 import ./hindsight { Recap }
+import ./words
 
 pub view Verdict(recaps: [Recap]) {
   var is_settled = false
+  var shows_finale = false
 
   // An escape is a run of quick clicks, and one click too many mustn't skip the review.
   task settle {
@@ -14,9 +17,24 @@ pub view Verdict(recaps: [Recap]) {
 
   <section class="panel verdict">
     <Result recaps={recaps}/>
-    <button class="primary onward" disabled={not @is_settled} on.click={game.begin_next_night()}>
-      "Next night"
-    </button>
+    <footer>
+      if game.current.next_night() is some(night) {
+        <p class="note"><b>"Tomorrow: {night.title}. "</b> {words.forecast(night)}</p>
+        <button
+          class="primary onward"
+          disabled={not @is_settled}
+          on.click={game.begin_next_night()}
+        >
+          "Next night"
+        </button>
+      } else {
+        <p class="note">"That was the last night. The comet looks rather large."</p>
+        <button class="primary onward" disabled={not @is_settled} on.click={@shows_finale = true}>
+          "See your season"
+        </button>
+      }
+    </footer>
+    if @shows_finale { <Finale on.close={@shows_finale = false}/> }
   </section>
 }
 
