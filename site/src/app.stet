@@ -5,6 +5,7 @@ import ./game
 import ./guide { FieldGuide }
 import ./haul { Haul }
 import ./hindsight
+import ./keyboard
 import ./meter { Meter }
 import ./moves { Moves }
 import ./review { Review }
@@ -14,7 +15,7 @@ import ./trail { Trail }
 import ./verdict { Verdict }
 
 view Page() {
-  <div class="dark game">
+  <div class="dark game" on.keydown={keyboard.press(event)}>
     <TopBar/>
     <main tabindex="-1">
       <Scene tonight={game.tonight}/>

@@ -2,10 +2,13 @@
 import icons { Icon }
 import widgets/dialog
 import ./game
+import ./help { Help }
 import ./nest { Nest }
 import ./season { food_goal }
 
 pub view TopBar() {
+  var shows_help = false
+
   <header>
     <h1>"Let the Tyrant Sleep"</h1>
     <div class="progress">
@@ -13,6 +16,10 @@ pub view TopBar() {
       <p class="larder"><b>"{game.current.food()}"</b> " of {food_goal} food"</p>
     </div>
     <div class="tools">
+      <button class="ghost" aria-label="How to play" on.click={@shows_help = true}>
+        <Icon name={icons.circle_question_mark}/>
+        <span class="wide-only">"How to play"</span>
+      </button>
       <button
         class="ghost icon"
         aria-label="New season"
@@ -23,6 +30,7 @@ pub view TopBar() {
       </button>
     </div>
   </header>
+  if @shows_help { <Help on.close={@shows_help = false}/> }
 }
 
 action start_over() {

@@ -6,36 +6,41 @@ import ./hindsight { Recap }
 import ./words
 
 pub view Verdict(recaps: [Recap]) {
-  var is_settled = false
   var shows_finale = false
-
-  // An escape is a run of quick clicks, and one click too many mustn't skip the review.
-  task settle {
-    await sleep(700ms)
-    @is_settled = true
-  }
 
   <section class="panel verdict">
     <Result recaps={recaps}/>
     <footer>
       if game.current.next_night() is some(night) {
         <p class="note"><b>"Tomorrow: {night.title}. "</b> {words.forecast(night)}</p>
-        <button
-          class="primary onward"
-          disabled={not @is_settled}
-          on.click={game.begin_next_night()}
-        >
-          "Next night"
-        </button>
+        <Onward label="Next night" on.press={game.begin_next_night()}/>
       } else {
         <p class="note">"That was the last night. The comet looks rather large."</p>
-        <button class="primary onward" disabled={not @is_settled} on.click={@shows_finale = true}>
-          "See your season"
-        </button>
+        <Onward label="See your season" on.press={@shows_finale = true}/>
       }
     </footer>
     if @shows_finale { <Finale on.close={@shows_finale = false}/> }
   </section>
+}
+
+// An escape is a run of quick presses. This waits a moment, so that one too many can't skip the
+// review.
+view Onward(label: Str, on.press) {
+  var is_ready = false
+
+  task get_ready {
+    await sleep(700ms)
+    @is_ready = true
+  }
+
+  <button
+    class="primary onward"
+    disabled={not @is_ready}
+    autofocus={@is_ready}
+    on.click={on.press()}
+  >
+    {label}
+  </button>
 }
 
 view Result(recaps: [Recap]) {

@@ -1,0 +1,7 @@
+.help { width: 52rem; max-width: calc(100vw - 20px) }
+header { display: flex; justify-content: space-between; align-items: center; margin-bottom: 12px }
+h2 { font-size: 1.6rem }
+b { color: var(--food) }
+
+.halves { display: grid; grid-template-columns: repeat(auto-fit, minmax(min(19rem, 100%), 1fr)); gap: 20px 36px }
+.halves > div { display: grid; grid-template-columns: minmax(0, 1fr); align-content: start; gap: 12px }

@@ -1,0 +1,87 @@
+// How to play. With the field guide, this gives the player every number that the meter uses.
+import fields
+import extra/data_table
+import widgets/dialog
+import widgets/shortcuts
+
+import ./cards { weight_per_turn }
+import ./keyboard
+import ./raid { arrival_noise, step_noise }
+import ./season { food_per_chick }
+import ./sleep { Noise, Stage, loudest, rise_chance, sink_chance }
+
+pub view Help(on.close) {
+  <dialog.Dialog class="help" aria-label="How to play" on.close={on.close()}>
+    <header>
+      <h2>"How to play"</h2>
+      <button on.click={on.close()}>"Close"</button>
+    </header>
+    <div class="halves">
+      <Rules/>
+      <div>
+        <h3>"What noise does"</h3>
+        <p class="note">
+          "The chance that she sleeps one stage lighter (↑) or deeper (↓). She's in deep sleep until "
+          "you arrive, which makes noise {arrival_noise}."
+        </p>
+        <NoiseTable/>
+        <h3>"Keys"</h3>
+        <shortcuts.Sheet commands={keyboard.commands}/>
+      </div>
+    </div>
+  </dialog.Dialog>
+}
+
+view Rules() {
+  <div>
+    <p>
+      <b>"Feed your chicks. "</b>
+      "You have five nights, and each of the five needs {food_per_chick} food."
+    </p>
+    <p>
+      <b>"Draw a card. "</b> "It gives food and makes noise. The nearer her jaws, the more of both."
+    </p>
+    <p>
+      <b>"Watch her. "</b>
+      "She's in deep sleep, dreaming or nearly awake, and moves at most one stage a turn. "
+      "Her signs hint at which, but any of them can mislead."
+    </p>
+    <p>
+      <b>"Don't wake her. "</b>
+      "If she's nearly awake, any noise may do it, and you'll lose the night's haul. "
+      "Keeping still is always safe, but dawn is coming."
+    </p>
+    <p>
+      <b>"Get home. "</b>
+      "It takes a turn for every {weight_per_turn} weight, rounded up, and each step makes noise "
+      "{step_noise}. Once you set off, your haul is fixed, and it only counts after the last step."
+    </p>
+  </div>
+}
+
+pub data NoiseRow { noise: Text, deep: Text, dreaming: Text, nearly_awake: Text }
+pub NoiseRow is fields.Fields
+
+fn odds(stage: Stage, noise: Noise) -> Text {
+  arrows = [("↑", rise_chance(stage, noise)), ("↓", sink_chance(stage, noise))]
+  arrows.filter(((_, chance)) => chance > 0).map(((arrow, chance)) => "{arrow}{chance}%").join(" ")
+}
+
+fn noise_row(noise: Noise) -> NoiseRow {
+  NoiseRow {
+    noise: "{noise}",
+    deep: odds(:deep, noise),
+    dreaming: odds(:dreaming, noise),
+    nearly_awake: odds(:nearly_awake, noise),
+  }
+}
+
+view NoiseTable() {
+  live columns = [data_table.column("noise", "Noise", sortable: false)] + sleep.sleeping_stages.map(
+    stage => data_table.column(stage.name, stage.label, sortable: false)
+  )
+  live rows = List.filled_by(loudest + 1, noise => noise_row(noise))
+  live table = data_table.table(@rows, row => row.noise, @columns)
+
+  <data_table.Table table={@table} label="What noise does" cards={false} class="compact"/>
+}
