@@ -1,6 +1,6 @@
 @import "stet/look";
 
-@palette { color: #4fb8a8; buttons: ink }
+@palette { color: #4f9fd8; gray: cool; buttons: ink }
 
 /* It's always night here, so the page has no light theme. */
 :root {
@@ -37,7 +37,8 @@ h2 { font: 700 1.2rem var(--font-heading) }
 
 /* The tables are short and sit in panels, so they do without a frame. */
 .compact { --row-background: transparent; border: 0; background: none; box-shadow: none }
-.compact :is(th, td) { height: auto; min-width: 0; padding: 3px 5px; border: 0; font-size: 0.78rem }
+.compact :is(th, td) { height: auto; min-width: 0; padding: 3px 5px; border: 0; vertical-align: middle; font-size: 0.78rem }
+.compact tr { --row-background: transparent }
 .compact th { background: none; color: var(--faint); font-size: 0.68rem; font-weight: 500 }
 
 @media (prefers-reduced-motion: reduce) {

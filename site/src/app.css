@@ -7,4 +7,17 @@ aside { display: grid; grid-template: 1fr auto / minmax(0, 1fr); gap: 10px }
 @media (max-width: 960px) {
   .game { padding-inline: 8px }
   main, .tabletop { grid-template-columns: minmax(0, 1fr); gap: 10px }
+
+  /* The moves come straight after the picture, so that both are in view. */
+  aside { order: 1; grid-template: none / repeat(auto-fit, minmax(min(300px, 100%), 1fr)) }
+}
+
+@media (min-width: 961px) and (max-height: 770px) {
+  .game { padding-bottom: 4px }
+  main, aside { gap: 8px }
+}
+
+@media (min-width: 1560px) and (min-height: 930px) {
+  .game { max-width: 1500px }
+  main { zoom: 1.18 }
 }

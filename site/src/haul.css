@@ -3,7 +3,7 @@ header, footer { display: flex; justify-content: space-between; align-items: cen
 .totals { color: var(--faint) }
 .totals b { color: var(--food); font-size: 1.1rem }
 
-.finds { display: flex; flex-wrap: wrap; gap: 6px; align-content: center; min-height: 92px }
+.finds { display: flex; gap: 4px; align-items: center; min-height: 92px }
 
 .nothing-yet {
   flex: 1;
@@ -20,7 +20,9 @@ header, footer { display: flex; justify-content: space-between; align-items: cen
   gap: 0;
   place-items: center;
   place-content: center;
-  width: 70px;
+  flex: 0 1 74px;
+  min-width: 0;
+  grid-template-columns: minmax(0, 1fr);
   padding: 10px 0 5px;
   border-radius: 8px;
   background: var(--bone);
@@ -34,12 +36,19 @@ header, footer { display: flex; justify-content: space-between; align-items: cen
 
 .find[aria-pressed="false"] { opacity: 0.4; rotate: 5deg }
 .find[aria-pressed="false"] .name { text-decoration: line-through }
-.find :global(.scrap) { width: 40px; height: 40px; margin: 6px 0 2px 8px }
-.name { font-weight: 700; letter-spacing: -0.03em; white-space: nowrap }
+.find :global(.scrap) { width: min(40px, 90%); height: 40px; margin: 8px 0 0 }
+.name { font-weight: 700; letter-spacing: -0.03em; white-space: nowrap; max-width: 100%; overflow: hidden; text-overflow: ellipsis }
 .food { position: absolute; top: 2px; left: 6px; color: #38600f; font-size: 1rem }
+
+/* A big haul is squeezed into one row, so that the buttons never move. */
+@media (min-width: 561px) {
+  .crowded .name { display: none }
+  .crowded .find { height: 90px; font-size: 0.6rem; text-align: center; white-space: normal }
+}
 
 .urgent { color: var(--nearly-awake); font-weight: 600 }
 .escape { flex: none; gap: 10px; min-height: 44px; background: var(--bone); color: var(--ink); touch-action: manipulation }
+.escape.empty-handed { background: var(--raised); color: var(--faint) }
 .escape strong { font: 700 1.1rem var(--font-heading) }
 #about-escape { display: flex; align-items: center; gap: 10px }
 .escape :global(.footnote) { margin: 0; padding-inline: 8px }
@@ -47,5 +56,11 @@ header, footer { display: flex; justify-content: space-between; align-items: cen
 @keyframes deal { from { transform: translateX(-60px) rotateY(90deg) scale(1.3) } }
 
 @media (max-width: 560px) {
-  footer { flex-direction: column; align-items: stretch }
+  footer { flex-direction: column-reverse; align-items: stretch }
+  .finds { order: 1; flex-wrap: wrap }
+  .find { flex-basis: calc(25% - 3px) }
+}
+
+@media (min-width: 961px) and (max-height: 770px) {
+  .haul { gap: 4px; padding-block: 6px 8px }
 }

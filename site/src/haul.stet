@@ -13,7 +13,7 @@ pub view Haul() {
       <h2>"Your haul"</h2>
       <p class="totals"><b>"{@tonight.food_carried()} food"</b> " · {@tonight.weight()} weight"</p>
     </header>
-    <div class="finds">
+    <div class="finds" class.crowded={@tonight.finds.size > 8}>
       for find in @tonight.finds { <FoundCard find={find}/> }
       if @tonight.finds.is_empty() {
         <p class="nothing-yet">"Draw from a pile to steal food. It only counts once it's home."</p>
@@ -51,6 +51,7 @@ view EscapeButton() {
 
   <button
     class="primary escape"
+    class.empty-handed={game.tonight.weight() == 0}
     aria-label="Creep home"
     aria-describedby="about-escape"
     disabled={game.tonight.refusal(:step) is not none}

@@ -5,3 +5,4 @@ b { color: var(--food) }
 
 .halves { display: grid; grid-template-columns: repeat(auto-fit, minmax(min(19rem, 100%), 1fr)); gap: 20px 36px }
 .halves > div { display: grid; grid-template-columns: minmax(0, 1fr); align-content: start; gap: 12px }
+.halves > div:first-child { gap: 18px; font-size: 1rem }

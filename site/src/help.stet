@@ -36,7 +36,7 @@ view Rules() {
   <div>
     <p>
       <b>"Feed your chicks. "</b>
-      "You have five nights, and each of the five needs {food_per_chick} food."
+      "You have five nights, and each chick needs {food_per_chick} food."
     </p>
     <p>
       <b>"Draw a card. "</b> "It gives food and makes noise. The nearer her jaws, the more of both."

@@ -12,3 +12,10 @@ ul { flex: 1; display: grid; gap: 6px; margin: 0; padding: 0; list-style: none }
 
 .instinct { display: grid; justify-items: center; gap: 10px; margin: auto; color: var(--faint); text-align: center }
 .instinct :global(svg) { width: 36px; height: 36px }
+
+@media (min-width: 961px) and (max-height: 770px) {
+  .meter { padding-block: 8px }
+  .reading svg { width: 78px }
+  ul { gap: 0 }
+  .note, .instinct :global(svg) { display: none }
+}

@@ -19,7 +19,7 @@
 
 .move:hover:enabled { translate: 0 -3px; filter: brightness(1.15) }
 .move:active:enabled { translate: 0 1px }
-.move:disabled { opacity: 0.5; filter: saturate(0.3) }
+.move:disabled { opacity: 0.7; filter: saturate(0.3) }
 .move strong { font: 700 1.15rem var(--font-heading) }
 
 /* The shadows are the edges of the cards underneath. */
@@ -56,4 +56,9 @@
   .move strong { font-size: 0.88rem }
   .figure, .footnote, .note { font-size: 0.72rem }
   .footnote { padding-inline: 2px }
+}
+
+@media (min-width: 961px) and (max-height: 770px) {
+  .move { gap: 2px; padding-block: 6px }
+  .contents { grid-template-columns: repeat(3, minmax(0, 28px)) }
 }

@@ -1,9 +1,9 @@
-.review { --truth-height: 88px; grid-column: 1 / -1; animation: appear 0.7s }
+.review { --guess-height: 96px; --truth-height: 88px; grid-column: 1 / -1; animation: appear 0.7s }
 header { display: flex; flex-wrap: wrap; justify-content: space-between; align-items: baseline; gap: 2px 20px; margin-bottom: 8px }
 .detail { color: var(--bone) }
 
 .chart { display: grid; grid-template-columns: 150px minmax(0, 1fr); gap: 10px }
-.labels, .turn { display: grid; grid-template: 56px 96px var(--truth-height) / minmax(0, 1fr); gap: 8px; align-items: center }
+.labels, .turn { display: grid; grid-template: 56px var(--guess-height) var(--truth-height) / minmax(0, 1fr); gap: 8px; align-items: center }
 .labels small { display: block; color: var(--faint); font-weight: 400 }
 .truth-labels { display: flex; justify-content: space-between; align-items: center }
 
@@ -45,4 +45,8 @@ polyline { fill: none; stroke: var(--faint); stroke-width: 2 }
   .truth-labels b { writing-mode: vertical-rl; rotate: 180deg; line-height: 1 }
   .lane { font-size: 0.64rem }
   .turn { padding-inline: 1px }
+}
+
+@media (min-width: 961px) and (max-height: 770px) {
+  .review { --guess-height: 68px; --truth-height: 68px; padding-block: 8px }
 }

@@ -18,7 +18,7 @@ hgroup { position: absolute; z-index: 1; display: block; padding: 12px 16px; tex
 hgroup p { max-width: 17rem; color: #d3e0e8; font-size: 0.85rem; line-height: 1.35 }
 
 /* A short window crops the sky, so that the cards stay in view. */
-svg { display: block; width: 100%; min-height: 100%; max-height: max(300px, 100dvh - 410px) }
+svg { display: block; width: 100%; min-height: 100%; max-height: max(316px, 100dvh - 410px) }
 .shaken svg { animation: shake 0.12s 7 }
 
 .thief { transition: translate 0.45s ease-in-out }

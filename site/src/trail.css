@@ -17,3 +17,7 @@ li { display: flex; align-items: center; height: 40px; margin: 0; border-radius:
   li { height: 32px; border-radius: 4px }
   .clock { display: flex; justify-content: space-between }
 }
+
+@media (min-width: 961px) and (max-height: 770px) {
+  .trail { padding-block: 4px }
+}

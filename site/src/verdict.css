@@ -10,3 +10,15 @@ h2 { font-size: 1.7rem }
 .onward { min-height: 46px; background: var(--bone); color: var(--ink); font: 700 1.1rem var(--font-heading) }
 
 @keyframes pop { from { transform: scale(0.4) } }
+
+@media (min-width: 961px) and (max-height: 770px) {
+  .verdict { padding-block: 10px }
+  .result, footer { gap: 6px }
+}
+
+/* On a phone, this has to leave room for the chart to show below it. */
+@media (max-width: 560px) {
+  .verdict { gap: 6px; padding: 10px 12px; font-size: 0.82rem }
+  .result { display: flex; flex-wrap: wrap; justify-content: space-between; align-items: baseline; gap: 2px 12px }
+  h2, .gain, .loss { font-size: 1.25rem }
+}

@@ -18,7 +18,7 @@ fn scatter_stars() -> List<Star> {
 // `progress` runs from 0 at dusk to 1 at dawn. The moon crosses the sky, and the east lightens.
 pub view Sky(progress: F64) {
   live moon_x = 270.0 + 370.0 * progress
-  live moon_y = 150.0 - 45.0 * (progress * tau / 2.0).sin()
+  live moon_y = 165.0 - 30.0 * (progress * tau / 2.0).sin()
 
   <defs>
     <linearGradient id="sky" x2="0" y2="1">

@@ -28,8 +28,8 @@
 [data-sign="snort"] .nostril { animation: flare 0.9s infinite alternate }
 [data-sign="eyelid"] .open-eye { transform: scaleY(0.6); animation: flicker 1.8s infinite }
 
-.drift { animation: drift 2.6s ease-out infinite; --toward: 10px, -16px }
-.puff { animation: drift 1.8s ease-out infinite; --toward: -20px, 0 }
+.drift { animation: drift 1.3s ease-in-out infinite alternate; --toward: 10px, -16px }
+.puff { animation: drift 0.9s ease-out infinite alternate; --toward: -20px, 0 }
 .flash { animation: flash 0.9s infinite alternate }
 .drip { transform-origin: 597px 320px; animation: drip 1.6s ease-in-out infinite alternate }
 
@@ -45,6 +45,6 @@
 @keyframes twitch { 10%, 34% { transform: rotate(var(--twitch, 11deg)) } 22%, 50% { transform: none } }
 @keyframes flare { to { transform: scale(1.6) } }
 @keyframes flicker { 0%, 70% { transform: scaleY(0.1) } 12%, 60%, 80% { transform: scaleY(0.65) } }
-@keyframes drift { 0% { opacity: 0 } 12%, 75% { opacity: 1 } 100% { opacity: 0; transform: translate(var(--toward)) } }
+@keyframes drift { to { opacity: 0.55; transform: translate(var(--toward)) } }
 @keyframes flash { to { opacity: 0.4 } }
 @keyframes drip { from { transform: scaleY(0.6) } }

@@ -1,0 +1,18 @@
+import test_tabs { css }
+import ./helpers { open_season }
+
+with test_tabs
+
+test "with a big haul, the way home is in view and nothing sticks out" {
+  set_time_limit(120s)
+  (width, height) = each((390, 800), (1366, 660), (1280, 800))
+  tab = open_season(15)
+  tab.resize(width, height)
+  for key in ["2", "2", "2", "1", "1", "1", "1", "1", "1"] { tab.press(key) }
+  expect tab.count(css(".find")) == 9
+  button = tab.bounding_box("Creep home")
+  expect button.y + button.height <= F64(height)
+  expect not tab.overflows_horizontally(css("html"))
+  for _ in 0..7 { tab.press("h") }
+  expect tab.is_visible("How she really slept") and not tab.overflows_horizontally(css("html"))
+}
