@@ -93,3 +93,13 @@ test "a damaged save gives way to a new season" {
   tab.click("Draw from the ferns")
   expect tab.count(css(".find")) == 1
 }
+
+test "a raid plays out the same with the sound on" {
+  tab = open_season(lucky_seed)
+  expect tab.attribute("Sound", "aria-pressed") == "false"
+  tab.click("Sound")
+  expect tab.attribute("Sound", "aria-pressed") == "true"
+  steal(tab)
+  get_home(tab)
+  expect text_of(tab, ".larder") == "21 of 200 food"
+}

@@ -2,8 +2,11 @@
 // second tab always shows the same game.
 import json { Json }
 import storage
+import ./preferences
 import ./raid { Move }
 import ./season { Choice }
+import ./speaker
+import ./tones { tones_for }
 
 data SavedSeason { seed: Int, choices: List<Choice> = [], earlier_best: Int? = none }
 SavedSeason is Json
@@ -19,17 +22,19 @@ pub live tonight = @current.tonight
 // The most food that an earlier, finished season brought home.
 pub live earlier_best = @saved.value.earlier_best
 
-// Returns false if the rules refuse the choice.
-fn choose(choice: Choice) -> Bool {
+// A choice that the rules refuse is neither saved nor heard.
+fn choose(choice: Choice) {
   var trial = copy @current
-  if not trial.choose(choice) { return false }
+  if not trial.choose(choice) { return }
   @saved.change(it => it.choices.push(choice))
-  true
+  if preferences.has_sound {
+    speaker.play(tones_for(@tonight.latest().clue, @tonight.outcome()))
+  }
 }
 
-pub fn play(move: Move) { _ = choose(:play(move)) }
+pub fn play(move: Move) { choose(:play(move)) }
 
-pub fn begin_next_night() { _ = choose(:next_night) }
+pub fn begin_next_night() { choose(:next_night) }
 
 pub fn begin_season() {
   var next = SavedSeason { ..fresh_season(), earlier_best: @earlier_best }

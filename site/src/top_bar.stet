@@ -5,6 +5,7 @@ import ./game
 import ./help { Help }
 import ./nest { Nest }
 import ./season { food_goal }
+import ./preferences
 
 pub view TopBar() {
   var shows_help = false
@@ -19,6 +20,15 @@ pub view TopBar() {
       <button class="ghost" aria-label="How to play" on.click={@shows_help = true}>
         <Icon name={icons.circle_question_mark}/>
         <span class="wide-only">"How to play"</span>
+      </button>
+      <button
+        class="ghost icon"
+        aria-label="Sound"
+        data-tip="Sound"
+        aria-pressed={preferences.has_sound}
+        on.click={preferences.toggle_sound()}
+      >
+        <Icon name={if preferences.has_sound { icons.volume_2 } else { icons.volume_x }}/>
       </button>
       <button
         class="ghost icon"
