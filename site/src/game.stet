@@ -6,7 +6,7 @@ import ./preferences
 import ./raid { Move }
 import ./season { Choice }
 import ./speaker
-import ./tones { tones_for }
+import ./tones { tones_between }
 
 data SavedSeason { seed: Int, choices: List<Choice> = [], earlier_best: Int? = none }
 SavedSeason is Json
@@ -26,10 +26,9 @@ pub live earlier_best = @saved.value.earlier_best
 fn choose(choice: Choice) {
   var trial = copy @current
   if not trial.choose(choice) { return }
+  heard = tones_between(@tonight, trial.tonight)
   @saved.change(it => it.choices.push(choice))
-  if preferences.has_sound {
-    speaker.play(tones_for(@tonight.latest().clue, @tonight.outcome()))
-  }
+  if preferences.has_sound { speaker.play(heard) }
 }
 
 pub fn play(move: Move) { choose(:play(move)) }

@@ -1,5 +1,5 @@
 // What each turn sounds like. Like the picture, it tells only what was witnessed.
-import ./raid { Outcome }
+import ./raid { Luck, Outcome, Raid }
 import ./sleep { Clue, Sign }
 
 // A tone slides from one pitch to another, in hertz. Its times are in seconds.
@@ -12,7 +12,13 @@ pub data Tone {
   is_rough: Bool = false,
 }
 
-pub fn tones_for(clue: Clue, outcome: Outcome?) -> List<Tone> {
+// A free move makes no noise, so it mustn't sound as if it did.
+pub fn tones_between(earlier: Raid, later: Raid) -> List<Tone> {
+  if later.turns == earlier.turns { return [] }
+  tones_for(later.latest().clue, later.outcome())
+}
+
+fn tones_for(clue: Clue, outcome: Outcome?) -> List<Tone> {
   clatter(clue.noise) + match outcome {
     some(:woke_her) => roar()
     some(:home) => chirps()
@@ -73,4 +79,14 @@ test "keeping still on a turn with no sign is silent, and each point of noise is
 
 test "no two signs sound alike" (first: Sign, second: Sign) {
   expect (sound_of(first) == sound_of(second)) == (first == second)
+}
+
+test "a draw is heard, but setting its card down isn't" {
+  luck = Luck { card: 0, stir: 99, sign: 0, glimpse: 99 }
+  var tonight = Raid(:moon, luck)
+  for (move, is_heard) in [(raid.Move.draw(:ferns), true), (raid.Move.set_down(:beetle), false)] {
+    earlier = copy tonight
+    expect tonight.play(move, luck)
+    expect tones_between(earlier, tonight).is_empty() != is_heard
+  }
 }
