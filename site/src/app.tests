@@ -103,3 +103,8 @@ test "a raid plays out the same with the sound on" {
   get_home(tab)
   expect text_of(tab, ".larder") == "21 of 200 food"
 }
+
+test "clicking at random never breaks the page" {
+  set_time_limit(120s)
+  open_tab("/").run_random_steps(150)
+}

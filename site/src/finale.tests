@@ -54,7 +54,8 @@ test "a chick is fed for every 40 food" {
   expect tab.attribute(css(".nest"), "aria-label") == "0 of 5 chicks fed"
   while tab.is_visible("Creep home") { tab.click("Creep home") }
   expect tab.attribute(css(".nest"), "aria-label") == "1 of 5 chicks fed"
-  expect tab.count(css(".chick.fed")) == 1
+  expect tab.count(css(".chick.fed")) == 1 and text_of(tab, ".larder") == "46 of 200 food"
+  expect tab.attribute(css(".chick:nth-child(2) .filling"), "style") == "height: 15%;"
 }
 
 test "starting over in the middle of a season asks first" {

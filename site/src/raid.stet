@@ -125,6 +125,9 @@ fn Raid.can_linger(self) -> Bool {
 }
 
 pub fn Raid.refusal(self, move: Move) -> Refusal? {
+  // An escape that has begun can always go on, and a single turn's load can always set off.
+  claim if move == :step and not @is_over() and (@is_leaving() or @weight() <= 3) { result is none }
+
   if @is_over() { return :over }
   match move {
     :draw(_) | :set_down(_) | :pick_up(_) if @is_leaving() => :already_leaving
@@ -145,6 +148,14 @@ pub fn Raid.play(edit self, move: Move, luck: Luck) -> Bool {
   spec takes_turn = result and move is :draw(_) | :keep_still | :step
   claim @turns.size == old @turns.size + (if takes_turn { 1 } else { 0 })
   claim every i in 0..old @stages.size { @stages[i] == (old @stages)[i] }
+
+  // The noise in the new clue is the very noise that moved her.
+  claim if takes_turn {
+    @stage() == next_stage(old @stage(), @latest().clue.noise, luck.stir)
+  }
+
+  // Every step counts toward the escape, and nothing else does.
+  claim @steps_taken == old @steps_taken + (if result and move == :step { 1 } else { 0 })
 
   // Once the escape has begun, neither the haul nor its number of turns can change.
   claim if old @steps_taken > 0 { @finds == old @finds }
