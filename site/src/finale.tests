@@ -68,3 +68,24 @@ test "starting over in the middle of a season asks first" {
   tab.click("Start over")
   expect tab.count(css(".find")) == 0
 }
+
+test "an abandoned season sets no record" {
+  tab = open_season(lucky_seed)
+  steal(tab)
+  get_home(tab)
+  tab.click("New season")
+  tab.click("Start over")
+  skip_to_finale(tab)
+  expect text_of(tab, ".score") == "You brought home 0 food."
+}
+
+test "a record has to be beaten, and not just matched" {
+  (best, comment) = each((20, "That beats your best of 20!"), (21, "Your best is 21."))
+  tab = open_season(lucky_seed)
+  tab.store(:local, "season", "\{\"seed\": {lucky_seed}, \"earlier_best\": {best}}")
+  steal(tab)
+  get_home(tab)
+  next_night(tab)
+  skip_to_finale(tab)
+  expect text_of(tab, ".score") == "You brought home 21 food. {comment}"
+}

@@ -18,6 +18,7 @@ test "the truth appears only after the raid, with a mark for each turn" {
   stages = ["dreaming", "dreaming", "nearly_awake", "dreaming", "deep", "deep", "deep", "deep"]
   expect tab.count(css(".truth")) == stages.size
   for turn, stage in stages { expect tab.count(css("{column(turn)} .truth.{stage}")) == 1 }
+  expect text_of(tab, ".lane") == "Awake | Nearly awake | Dreaming | Deep sleep"
   expect tab.attribute(css(".line polyline"), "points") == "1,5 3,5 5,3 7,5 9,7 11,7 13,7 15,7"
 }
 

@@ -61,3 +61,14 @@ test "fog covers her on just the turns whose sign is missed" {
 
   expect 0 < missed < 12
 }
+
+test "under the comet, a rib's 4 food comes home as 8, and its noise of 2 is heard as 3" {
+  tab = open_season(lucky_seed)
+  for _ in 0..4 { skip_night(tab) }
+  tab.click("Draw from the carcass")
+  expect text_of(tab, ".find .food, .find .name") == "8 | Spare rib"
+  expect tab.texts(css(".trail .past")).last() == "Noise 3, eye flicker"
+  for _ in 0..4 { tab.click("Keep still") }
+  tab.click("Creep home")
+  expect text_of(tab, ".larder") == "8 of 200 food"
+}
