@@ -50,6 +50,12 @@
 .chancy { color: var(--nearly-awake) }
 .reckless { background: #b02a1d; color: #fff }
 
+@media (max-width: 1120px) {
+  .moves { gap: 8px }
+  .move { padding-inline: 8px }
+  .move strong { font-size: 1.05rem }
+}
+
 @media (max-width: 560px) {
   .moves { gap: 6px }
   .move { padding: 8px 5px }

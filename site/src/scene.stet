@@ -21,7 +21,7 @@ pub view Scene(tonight: Raid) {
     <svg
       key={@night}
       viewBox="0 0 960 420"
-      preserveAspectRatio="xMidYMax slice"
+      preserveAspectRatio="xMinYMax slice"
       role="img"
       aria-label="A tyrannosaur {if @is_awake { "roars" } else { "sleeps" }} beside a carcass"
     >
