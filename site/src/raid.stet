@@ -3,7 +3,7 @@
 import json { Json }
 import ./cards { Card, Pile, escape_turns }
 import ./nights { Night }
-import ./sleep { Clue, Noise, Roll, Stage, next_stage, sign_for }
+import ./sleep { Clue, Noise, Roll, Sign, Stage, next_stage, sign_for }
 
 pub const arrival_noise = 2
 pub const step_noise = 1
@@ -56,18 +56,37 @@ fn witness(night: Night, stage: Stage, noise: Noise, luck: Luck) -> Clue {
   Clue { noise, sign: if luck.glimpse < night.murk { none } else { sign_for(stage, luck.sign) } }
 }
 
+// The weather and the dice decide whether a sign is missed, whatever her stage, so a missed sign
+// gives nothing away. One that's seen comes from the stage that she's in.
+spec fn is_fair_sign(sign: Sign?, night: Night, stage: Stage, luck: Luck) -> Bool {
+  if luck.glimpse >= night.murk { sign == sign_for(stage, luck.sign) } else { sign is none }
+}
+
 // She's deep asleep until the scavenger pushes into the clearing.
 pub fn Raid.new(night: Night, luck: Luck) -> Raid {
   claim result.night == night and result.finds.is_empty() and result.outcome() is none
+
+  // The arrival's clue is as honest as any other turn's.
+  claim result.turns.size == 1 and result.latest().clue.noise == arrival_noise
+  claim result.stage() == next_stage(:deep, arrival_noise, luck.stir)
+  claim is_fair_sign(result.latest().clue.sign, night, result.stage(), luck)
 
   stage = next_stage(:deep, arrival_noise, luck.stir)
   arrival = Turn { deed: :arrived, clue: witness(night, stage, arrival_noise, luck) }
   Raid { night, finds: [], steps_taken: 0, turns: [arrival], stages: [stage] }
 }
 
-fn Raid.stage(self) -> Stage { @stages[@stages.size - 1] }
+fn Raid.stage(self) -> Stage {
+  claim result == @stages.last()
 
-pub fn Raid.latest(self) -> Turn { @turns[@turns.size - 1] }
+  @stages[@stages.size - 1]
+}
+
+pub fn Raid.latest(self) -> Turn {
+  claim result == @turns.last()
+
+  @turns[@turns.size - 1]
+}
 
 pub fn Raid.clues(self) -> List<Clue> { @turns.map(turn => turn.clue) }
 
@@ -144,14 +163,23 @@ pub fn Raid.play(edit self, move: Move, luck: Luck) -> Bool {
   claim if not result { identical(self, old self) }
   claim @night == old @night
 
-  // A move adds a turn, or none if it's free, and never rewrites her earlier stages.
+  // A move adds a turn, or none if it's free, and never rewrites an earlier stage or clue.
   spec takes_turn = result and move is :draw(_) | :keep_still | :step
   claim @turns.size == old @turns.size + (if takes_turn { 1 } else { 0 })
   claim every i in 0..old @stages.size { @stages[i] == (old @stages)[i] }
+  claim every i in 0..old @turns.size { @turns[i] == (old @turns)[i] }
 
   // The noise in the new clue is the very noise that moved her.
   claim if takes_turn {
     @stage() == next_stage(old @stage(), @latest().clue.noise, luck.stir)
+  }
+
+  // Its sign is from the stage that the noise left her in.
+  claim if takes_turn { is_fair_sign(@latest().clue.sign, @night, @stage(), luck) }
+
+  // While she sleeps, missing a sign has nothing to do with how deeply.
+  claim if takes_turn and @stage() != :awake {
+    (@latest().clue.sign is none) == (luck.glimpse < @night.murk)
   }
 
   // Every step counts toward the escape, and nothing else does.

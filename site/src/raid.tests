@@ -63,6 +63,22 @@ test "fog hides half of her signs" {
   expect Raid(:fog, Luck { ..calm(), glimpse: 50 }).latest().clue.sign == :snore
 }
 
+test "each night hides the same share of signs in every stage of sleep" {
+  (night, share) =
+    each((Night.moon, 0), (Night.rain, 33), (Night.fog, 50), (Night.midsummer, 0), (Night.comet, 0))
+  (stage, first_stir, second_stir) =
+    each((Stage.deep, 99, 99), (Stage.dreaming, 99, 0), (Stage.nearly_awake, 0, 0))
+  var missed = 0
+  for glimpse in 0..100 {
+    var raid = Raid(night, Luck { ..calm(), stir: first_stir })
+    expect raid.play(:keep_still, Luck { ..calm(), stir: second_stir, glimpse })
+    expect raid.stage() == stage
+    if raid.latest().clue.sign is none { missed += 1 }
+  }
+
+  expect missed == share
+}
+
 test "whatever has been played, there's a way home" (night: Night, moves: List<(Move, u8)>) {
   var raid = Raid(night, calm())
   for (move, card) in moves { _ = raid.play(move, calm(card: card)) }

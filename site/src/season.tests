@@ -31,8 +31,18 @@ fn sensible_move(tonight: Raid, clues: [Clue]) -> Move {
   :draw(piles.first_where(pile => not tonight.cards_in(pile).is_empty()) else :ferns)
 }
 
-fn play_first_night(seed: Int, reads_signs: Bool) -> Raid {
+// Goes straight home on each night before this one.
+fn skip_to(seed: Int, night: Night) -> Season {
   var season = Season(seed)
+  for _ in 1..night.number() {
+    expect season.choose(:play(:step)) and season.choose(:next_night)
+  }
+
+  season
+}
+
+fn play_night(seed: Int, night: Night, reads_signs: Bool) -> Raid {
+  var season = skip_to(seed, night)
   while not season.tonight.is_over() {
     clues = season.tonight.clues()
       .map(clue => if reads_signs { clue } else { Clue { ..clue, sign: none } })
@@ -45,18 +55,20 @@ fn play_first_night(seed: Int, reads_signs: Bool) -> Raid {
 test "it pays to read the signs" {
   var watchful = 0, heedless = 0
   for seed in 0..500 {
-    watchful += play_first_night(seed, true).food_banked()
-    heedless += play_first_night(seed, false).food_banked()
+    watchful += play_night(seed, :moon, true).food_banked()
+    heedless += play_night(seed, :moon, false).food_banked()
   }
 
   expect watchful * 10 > heedless * 12
 }
 
 test "over many raids, she's nearly awake about as often as the meter says" {
+  night = Night.all[each(0..5)]
+
   // Turns are grouped by what the meter said: under a third, under two thirds, or more.
   var turns = [0.0; 3], predicted = [0.0; 3], actual = [0.0; 3]
   for seed in 0..1500 {
-    played = play_first_night(seed, true)
+    played = play_night(seed, night, true)
     clues = played.clues()
     for i, stage in played.true_stages() else panic("the raid is over") {
       if stage == :awake { continue }
@@ -72,4 +84,23 @@ test "over many raids, she's nearly awake about as often as the meter says" {
     expect turns[group] > 500.0
     expect (predicted[group] - actual[group]).abs() / turns[group] < 0.04
   }
+}
+
+test "on the turns whose sign is missed, she's in each stage about as often as the meter says" {
+  night = each(Night.rain, Night.fog)
+  var turns = 0.0, surplus = [0.0; 3]
+  for seed in 0..1500 {
+    played = play_night(seed, night, true)
+    clues = played.clues()
+    for i, truth in played.true_stages() else panic("the raid is over") {
+      if truth == :awake or clues[i].sign is not none { continue }
+      guess = estimate.from_clues(clues[..=i])
+      turns += 1.0
+      surplus[truth.level] += 1.0
+      for stage in sleep.sleeping_stages { surplus[stage.level] -= guess.chance(stage) }
+    }
+  }
+
+  expect turns > 5000.0
+  for count in surplus { expect count.abs() / turns < 0.02 }
 }

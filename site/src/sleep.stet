@@ -65,6 +65,10 @@ pub fn next_stage(stage: Stage, noise: Noise, roll: Roll) -> Stage {
   claim -1 <= result.level - stage.level <= 1
   claim if result == :awake and stage != :awake { stage == :nearly_awake and noise > 0 }
 
+  // She rises and sinks on as many rolls as the tables say, which is what the meter goes by.
+  claim (result.level > stage.level) == (roll < rise_chance(stage, noise))
+  claim (result.level < stage.level) == (99 - roll < sink_chance(stage, noise))
+
   if roll < rise_chance(stage, noise) { return lighter(stage) }
   if roll >= 100 - sink_chance(stage, noise) { return deeper(stage) }
   stage
@@ -102,6 +106,8 @@ claim every sign: Sign {
 
 // The sign that she gives on this roll. Once she's awake, she gives none.
 pub fn sign_for(stage: Stage, roll: Roll) -> Sign? {
+  claim (result is none) == (stage == :awake)
+
   var threshold = 0
   for sign in Sign.all {
     threshold += sign.chance(stage)
