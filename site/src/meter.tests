@@ -1,5 +1,5 @@
 import test_tabs { css }
-import ./helpers { lucky_seed, open_season, text_of }
+import ./helpers { lucky_seed, open_season, skip_night, text_of, unlucky_seed }
 import ./season
 
 with test_tabs
@@ -17,6 +17,31 @@ test "the meter and the risks agree with Bayes' rule, worked out by hand" {
 
   // If she's nearly awake, the piles wake her 33%, 53% and 70% of the time, and a step 25%.
   expect text_of(tab, ".risk") == "5% risk | 8% risk | 11% risk | 0% risk | 4% risk this step"
+}
+
+test "in the rain, the risks go by the hushed cards, and a missed sign favors no stage" {
+  // Drool gives 6 to 1, and noise 3 makes that 3.65 to 2.95 to 0.4.
+  tab = open_season(unlucky_seed)
+  skip_night(tab)
+  tab.click("Draw from her jaws")
+  expect text_of(tab, ".past") == "Noise 2, drool | Noise 3, no sign"
+  expect text_of(tab, ".share") == "Deep sleep 52% | Dreaming 42% | Nearly awake 6%"
+
+  // With the haunch gone, the piles wake her from nearly awake 25%, 33% and 49% of the time.
+  expect text_of(tab, ".risk") == "1% risk | 2% risk | 3% risk | 0% risk | 1% risk this step"
+}
+
+test "under the comet, the risks go by the louder cards, but a step is no louder" {
+  // A twitch gives 6 to 7, noise 3 makes that 3.95 to 6.25 to 2.8, and an eye flicker weighs those
+  // by 2, 4 and 40.
+  tab = open_season(lucky_seed)
+  for _ in 0..4 { skip_night(tab) }
+  tab.click("Draw from the carcass")
+  expect text_of(tab, ".past") == "Noise 2, tail twitch | Noise 3, eye flicker"
+  expect text_of(tab, ".share") == "Deep sleep 5% | Dreaming 18% | Nearly awake 77%"
+
+  // With the rib gone, the piles wake her from nearly awake 57%, 74% and 87% of the time.
+  expect text_of(tab, ".risk") == "44% risk | 57% risk | 67% risk | 0% risk | 19% risk this step"
 }
 
 test "turning the meter off hides the risks too, and is remembered" {

@@ -26,6 +26,13 @@ pub fn Night.food(self, card: Card) -> Int {
 pub fn Night.noise(self, card: Card) -> Noise {
   claim result >= 1
 
+  // This is what the forecasts promise.
+  claim result == match self {
+    :rain if card.noise > 1 => card.noise - 1
+    :comet if card.noise < 4 => card.noise + 1
+    else => card.noise
+  }
+
   (card.noise + @echo).clamp(1, loudest)
 }
 

@@ -107,6 +107,10 @@ pub fn Raid.spare_turns(self) -> Int { @turns_left() - @steps_left() }
 
 // A pile has no order. Its next card is only chosen as it's drawn.
 pub fn Raid.cards_in(self, pile: Pile) -> List<Card> {
+  claim every card: Card {
+    result.has(card) == (card.pile == pile and every find in @finds { find.card != card })
+  }
+
   Card.all.filter(card => card.pile == pile and not @finds.any(find => find.card == card))
 }
 
@@ -174,6 +178,12 @@ pub fn Raid.play(edit self, move: Move, luck: Luck) -> Bool {
     @stage() == next_stage(old @stage(), @latest().clue.noise, luck.stir)
   }
 
+  // The die picks that noise from just those that the move's risk was averaged over.
+  spec foreseen = old @possible_noises(move)
+  claim if takes_turn {
+    foreseen.size > 0 and @latest().clue.noise == foreseen[luck.card % foreseen.size]
+  }
+
   // Its sign is from the stage that the noise left her in.
   claim if takes_turn { is_fair_sign(@latest().clue.sign, @night, @stage(), luck) }
 
@@ -219,6 +229,13 @@ fn Raid.noise_of(self, deed: Deed) -> Noise {
 
 // The noises that a move could make, each as likely as the next.
 pub fn Raid.possible_noises(self, move: Move) -> List<Noise> {
+  claim match move {
+    :draw(pile) => result == @cards_in(pile).map(card => @night.noise(card))
+    :keep_still => result == [0]
+    :step => result == [1]
+    else => result.is_empty()
+  }
+
   match move {
     :draw(pile) => @cards_in(pile).map(card => @noise_of(:drew(card)))
     :keep_still => [@noise_of(:kept_still)]

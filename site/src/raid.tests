@@ -58,6 +58,16 @@ test "a pile gives each of its cards once" {
   expect raid.refusal(:draw(:ferns)) == :empty_pile
 }
 
+test "the noises to expect are tonight's, from the cards that are left" {
+  for (night, noises) in [
+    (Night.moon, [2, 3, 3, 3, 4]),
+    (Night.rain, [1, 2, 2, 2, 3]),
+    (Night.comet, [3, 4, 4, 4, 4]),
+  ] {
+    expect with_haunch_and_marrow(night).possible_noises(:draw(:jaws)) == noises
+  }
+}
+
 test "fog hides half of her signs" {
   expect Raid(:fog, Luck { ..calm(), glimpse: 49 }).latest().clue.sign is none
   expect Raid(:fog, Luck { ..calm(), glimpse: 50 }).latest().clue.sign == :snore
