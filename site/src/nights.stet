@@ -19,6 +19,7 @@ pub fn Night.number(self) -> Int { Int(self) + 1 }
 
 pub fn Night.food(self, card: Card) -> Int {
   claim result >= 1
+  claim result == (if self == :comet { 2 * card.food } else { card.food })
 
   card.food * @bounty
 }

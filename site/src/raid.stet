@@ -38,6 +38,11 @@ pub type Raid {
   // The sleeper moves at most one stage per turn.
   claim every i in 1..@stages.size { -1 <= @stages[i].level - @stages[i - 1].level <= 1 }
 
+  // No card is found twice, so none counts twice.
+  claim every later in 0..@finds.size {
+    every earlier in 0..later { @finds[earlier].card != @finds[later].card }
+  }
+
   // Each step of the escape took a turn of its own.
   claim @steps_taken == @turns.count(turn => turn.deed == :stepped)
   claim @steps_taken <= escape_turns(weight_of(@finds))
@@ -90,9 +95,17 @@ pub fn Raid.latest(self) -> Turn {
 
 pub fn Raid.clues(self) -> List<Clue> { @turns.map(turn => turn.clue) }
 
-pub fn Raid.weight(self) -> Int { weight_of(@finds) }
+spec fn Raid.haul(self) -> [Find] { @finds.filter(find => find.is_carried) }
+
+pub fn Raid.weight(self) -> Int {
+  claim result == @haul().sum(find => find.card.weight)
+
+  weight_of(@finds)
+}
 
 pub fn Raid.food_carried(self) -> Int {
+  claim result == @haul().sum(find => @night.food(find.card))
+
   @finds.sum(find => if find.is_carried { @night.food(find.card) } else { 0 })
 }
 
@@ -161,6 +174,20 @@ pub fn Raid.refusal(self, move: Move) -> Refusal? {
   }
 }
 
+// The haul's weight and food have both changed by this many of the card.
+spec fn has_gained(earlier: Raid, later: Raid, count: Int, card: Card) -> Bool {
+  later.weight() == earlier.weight() + count * card.weight
+    and later.food_carried() == earlier.food_carried() + count * earlier.night.food(card)
+}
+
+spec fn Raid.has_find(self, card: Card, is_carried: Bool) -> Bool {
+  @finds.has(Find { card, is_carried })
+}
+
+spec fn with_carried(finds: [Find], card: Card, is_carried: Bool) -> [Find] {
+  finds.map(find => if find.card == card { Find { card, is_carried } } else { find })
+}
+
 // Returns false if the move is refused.
 pub fn Raid.play(edit self, move: Move, luck: Luck) -> Bool {
   claim result == (old @refusal(move) is none)
@@ -194,6 +221,29 @@ pub fn Raid.play(edit self, move: Move, luck: Luck) -> Bool {
 
   // Every step counts toward the escape, and nothing else does.
   claim @steps_taken == old @steps_taken + (if result and move == :step { 1 } else { 0 })
+
+  // A draw adds a card that was left in its pile, and makes that card's noise.
+  claim if result and move is :draw(pile) {
+    @latest().deed is :drew(card)
+      and (old @cards_in(pile)).has(card)
+      and @latest().clue.noise == @night.noise(card)
+      and @finds == old @finds + [Find { card, is_carried: true }]
+      and has_gained(old self, self, 1, card)
+  }
+
+  // Setting a card down or picking it up changes that card alone, and only if it has been found.
+  claim if result and move is :set_down(card) {
+    @finds == with_carried(old @finds, card, false)
+      and has_gained(old self, self, if old @has_find(card, true) { -1 } else { 0 }, card)
+  }
+
+  claim if result and move is :pick_up(card) {
+    @finds == with_carried(old @finds, card, true)
+      and has_gained(old self, self, if old @has_find(card, false) { 1 } else { 0 }, card)
+  }
+
+  // No other move touches the haul.
+  claim if move is :keep_still | :step { @finds == old @finds }
 
   // Once the escape has begun, neither the haul nor its number of turns can change.
   claim if old @steps_taken > 0 { @finds == old @finds }
@@ -248,6 +298,9 @@ fn Raid.spend_turn(edit self, deed: Deed, luck: Luck) {
   proved require not @is_over()
   proved require if deed == :stepped { @spare_turns() >= 0 } else { @can_linger() }
   proved require if deed is :drew(_) { not @is_leaving() }
+  proved require if deed is :drew(card) {
+    every find in @finds { find.card != card }
+  }
 
   noise = @noise_of(deed)
   stage = next_stage(@stage(), noise, luck.stir)

@@ -41,6 +41,20 @@ test "a card can be set down and picked up for free, until the escape begins" {
   expect raid.refusal(:draw(:ferns)) == :already_leaving
 }
 
+test "a card can't be set down twice, picked up twice, or picked up before it's found" {
+  var raid = with_haunch_and_marrow(:comet)
+  for (move, food, weight) in [
+    (Move.pick_up(:heart), 42, 7),
+    (Move.set_down(:marrow), 28, 5),
+    (Move.set_down(:marrow), 28, 5),
+    (Move.pick_up(:marrow), 42, 7),
+    (Move.pick_up(:marrow), 42, 7),
+  ] {
+    expect raid.play(move, calm())
+    expect (raid.food_carried(), raid.weight()) == (food, weight)
+  }
+}
+
 test "a haul that can't be home by dawn has to be lightened" {
   var raid = with_haunch_and_marrow(:midsummer)
   for _ in 0..9 { expect raid.play(:keep_still, calm()) }
