@@ -111,9 +111,18 @@ pub fn Raid.food_carried(self) -> Int {
 
 pub fn Raid.steps_needed(self) -> Int { escape_turns(@weight()) }
 
-pub fn Raid.steps_left(self) -> Int { @steps_needed() - @steps_taken }
+// This is the number of escape turns that the page shows.
+pub fn Raid.steps_left(self) -> Int {
+  claim result == escape_turns(@weight()) - @turns.count(turn => turn.deed == :stepped)
 
-pub fn Raid.turns_left(self) -> Int { @night.turns + 1 - @turns.size }
+  @steps_needed() - @steps_taken
+}
+
+pub fn Raid.turns_left(self) -> Int {
+  claim result >= 0 and @turns[1..].size + result == @night.turns
+
+  @night.turns + 1 - @turns.size
+}
 
 // This is negative if the haul is too heavy to get home by dawn.
 pub fn Raid.spare_turns(self) -> Int { @turns_left() - @steps_left() }
@@ -129,6 +138,9 @@ pub fn Raid.cards_in(self, pile: Pile) -> List<Card> {
 
 // Waking her on the very last step still loses the haul.
 pub fn Raid.outcome(self) -> Outcome? {
+  claim (result == :woke_her) == (@stage() == :awake)
+  claim (result == :home) == (@stage() != :awake and @steps_left() == 0)
+
   if @stage() == :awake { return :woke_her }
   if @steps_left() == 0 { return :home }
   none
@@ -149,6 +161,7 @@ pub fn Raid.food_banked(self) -> Int {
 
 pub fn Raid.true_stages(self) -> List<Stage>? {
   claim if @is_over() { result == @stages } else { result is none }
+  claim (result is none) == (@stage() != :awake and @steps_left() > 0)
 
   if @is_over() { @stages } else { none }
 }
@@ -163,6 +176,17 @@ fn Raid.can_linger(self) -> Bool {
 pub fn Raid.refusal(self, move: Move) -> Refusal? {
   // An escape that has begun can always go on, and a single turn's load can always set off.
   claim if move == :step and not @is_over() and (@is_leaving() or @weight() <= 3) { result is none }
+
+  // A move is allowed just if the raid goes on, and there'd still be a way home by dawn.
+  spec has_set_off = @steps_taken > 0
+  spec is_possible = match move {
+    :draw(pile) => not has_set_off and @cards_in(pile).size > 0 and @turns_left() >= 2
+    :keep_still => @turns_left() > (if has_set_off { @steps_left() } else { 1 })
+    :step => @turns_left() >= @steps_left()
+    :set_down(_) | :pick_up(_) => not has_set_off
+  }
+
+  claim (result is none) == (@outcome() is none and is_possible)
 
   if @is_over() { return :over }
   match move {
@@ -221,6 +245,7 @@ pub fn Raid.play(edit self, move: Move, luck: Luck) -> Bool {
 
   // Every step counts toward the escape, and nothing else does.
   claim @steps_taken == old @steps_taken + (if result and move == :step { 1 } else { 0 })
+  claim if result and move == :step { @steps_left() == old @steps_left() - 1 }
 
   // A draw adds a card that was left in its pile, and makes that card's noise.
   claim if result and move is :draw(pile) {

@@ -13,6 +13,9 @@ pub type Choice = play(Move) | next_night
 pub Choice is Json
 
 pub type Season { seed: Int, earlier: List<Raid>, pub readonly tonight: Raid }
+  // The nights come in order, and each raid is over before the next begins.
+  claim Int(@tonight.night) == @earlier.size
+  claim every i, past in @earlier { Int(past.night) == i and past.outcome() is not none }
 
 // Each turn has dice of its own, so a free move or a refused one doesn't change what comes next.
 fn luck_for(seed: Int, night: Night, turn: Size) -> Luck {
@@ -37,6 +40,11 @@ pub fn replay(seed: Int, choices: [Choice]) -> Season {
 
 // Returns false if the choice is refused.
 pub fn Season.choose(edit self, choice: Choice) -> Bool {
+  claim result == match choice {
+    :play(move) => old @tonight.refusal(move) is none
+    :next_night => old @tonight.outcome() is not none and old @tonight.night != :comet
+  }
+
   claim if not result { identical(self, old self) }
 
   // The nest's food only changes on the step that finishes an escape, and then by what's carried.
@@ -65,6 +73,8 @@ pub fn Season.is_over(self) -> Bool { @tonight.is_over() and @next_night() is no
 pub fn Season.raids(self) -> List<Raid> { @earlier + [@tonight] }
 
 pub fn Season.food(self) -> Int {
+  claim result == (@earlier + [@tonight]).sum(played => played.food_banked())
+
   @earlier.sum(past => past.food_banked()) + @tonight.food_banked()
 }
 
