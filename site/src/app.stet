@@ -1,6 +1,7 @@
 // Let the Tyrant Sleep: a push-your-luck raid beside a sleeping tyrannosaur.
 import widgets/dialog
 import widgets/tooltips
+import ./danger
 import ./game
 import ./guide { FieldGuide }
 import ./haul { Haul }
@@ -25,7 +26,7 @@ view Page() {
         <Review recaps={recaps}/>
       } else {
         <aside>
-          <Meter clues={game.tonight.clues()}/>
+          <Meter guess={danger.reading(game.tonight)}/>
           <FieldGuide latest={game.tonight.latest().clue.sign}/>
         </aside>
         <Trail tonight={game.tonight}/>

@@ -1,12 +1,10 @@
-// The optional danger meter. It's given the clues, and nothing else.
+// The optional danger meter. It's given the estimate, and nothing else.
 import icons { Icon }
 import ./estimate { Estimate }
 import ./preferences
-import ./sleep { Clue, sleeping_stages }
+import ./sleep { sleeping_stages }
 
-pub view Meter(clues: [Clue]) {
-  live guess = estimate.from_clues(clues)
-
+pub view Meter(guess: Estimate) {
   <section class="panel meter">
     <header>
       <h2>"Danger meter"</h2>
@@ -20,10 +18,10 @@ pub view Meter(clues: [Clue]) {
     </header>
     if preferences.shows_meter {
       <div class="reading">
-        <Dial guess={@guess}/>
+        <Dial guess={guess}/>
         <ul>
           for stage in sleeping_stages {
-            <li class="share {stage.name}">"{stage.label} " <b>"{@guess.percent(stage)}%"</b></li>
+            <li class="share {stage.name}">"{stage.label} " <b>"{guess.percent(stage)}%"</b></li>
           }
         </ul>
       </div>

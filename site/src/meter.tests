@@ -1,5 +1,6 @@
 import test_tabs { css }
 import ./helpers { lucky_seed, open_season, skip_night, text_of, unlucky_seed }
+import ./nights { Night }
 import ./season
 
 with test_tabs
@@ -57,4 +58,46 @@ test "two raids with the same clues look the same, though she's in different sta
   expect season.replay(10, [:play(:step)]).tonight.true_stages()?.first() == :deep
   dreaming = open_season(6).screen()
   expect open_season(10).screen() == dreaming
+}
+
+// Gives what the page showed on each of a raid's first four turns, and then her stage on each.
+fn watch_raid(seed: Int, night: Night) -> (List<Text>, List<Text>) {
+  tab = open_season(seed)
+  for _ in 1..night.number() { skip_night(tab) }
+  var screens = List<Text>()
+  for move in ["Draw from her jaws", "Keep still", "Creep home", "Creep home"] {
+    arcs = sleeping_stages.map(
+      stage => tab.attribute(css(".arc.{stage.name}"), "stroke-dasharray")
+        else panic("the dial is drawn")
+    )
+    screens.push(tab.screen() + arcs.join(", "))
+    tab.click(move)
+  }
+
+  // The chart's first child is its line.
+  stages = [2, 3, 4, 5].map(
+    child => tab.attribute(css(".turn:nth-child({child}) .truth"), "class")
+      else panic("the raid is over")
+  )
+  tab.close()
+  (screens, stages)
+}
+
+test "on each night, two raids with the same clues look the same until they end" {
+  // A search found these seeds. After the draw, she's nearly awake with the first and in deep sleep
+  // with the second. In the rain and the fog, that turn's sign is missed.
+  (night, restless_seed, calm_seed) = each(
+    (Night.moon, 3939, 4132),
+    (Night.rain, 470, 1136),
+    (Night.fog, 1032, 1929),
+    (Night.midsummer, 1199, 1377),
+    (Night.comet, 1645, 1900),
+  )
+  (restless_screens, restless_stages) = watch_raid(restless_seed, night)
+  (calm_screens, calm_stages) = watch_raid(calm_seed, night)
+  expect (restless_stages[1], calm_stages[1]) == ("truth nearly_awake", "truth deep")
+  for turn in 0..4 {
+    expect restless_stages[turn] != calm_stages[turn]
+    expect restless_screens[turn] == calm_screens[turn]
+  }
 }

@@ -2,6 +2,7 @@
 import icons { Icon }
 import ./art/scraps { ScrapIcon }
 import ./cards { Card, Pile }
+import ./danger
 import ./estimate { risk_text }
 import ./game
 import ./preferences
@@ -60,7 +61,7 @@ pub view Footnote(move: Move) {
   if game.tonight.refusal(move) is some(refusal) {
     <span class="footnote">{words.refusal_text(refusal)}</span>
   } else if preferences.shows_meter {
-    risk = estimate.from_clues(game.tonight.clues()).risk(game.tonight.possible_noises(move))
+    risk = danger.risk(game.tonight, move)
     <span
       class="footnote risk"
       class.chancy={risk >= 0.05}

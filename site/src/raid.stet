@@ -93,7 +93,11 @@ pub fn Raid.latest(self) -> Turn {
   @turns[@turns.size - 1]
 }
 
-pub fn Raid.clues(self) -> List<Clue> { @turns.map(turn => turn.clue) }
+pub fn Raid.clues(self) -> List<Clue> {
+  claim result.size == @turns.size and every i, turn in @turns { result[i] == turn.clue }
+
+  @turns.map(turn => turn.clue)
+}
 
 spec fn Raid.haul(self) -> [Find] { @finds.filter(find => find.is_carried) }
 

@@ -1,0 +1,41 @@
+// What the danger meter says of a raid. The page and the claims here use the same two functions.
+import ./estimate { Estimate }
+import ./raid { Move, Raid }
+
+pub fn reading(tonight: Raid) -> Estimate {
+  claim identical(result, estimate.from_clues(tonight.clues()))
+
+  estimate.from_clues(tonight.clues())
+}
+
+// The chance that a move wakes her. The move has to be one that takes a turn.
+pub fn risk(tonight: Raid, move: Move) -> F64 {
+  claim identical(result, reading(tonight).risk(tonight.possible_noises(move)))
+
+  reading(tonight).risk(tonight.possible_noises(move))
+}
+
+spec fn have_same_clues(first: Raid, second: Raid) -> Bool {
+  first.turns.map(turn => turn.clue) == second.turns.map(turn => turn.clue)
+}
+
+// The two raids may differ in anything else, such as her stages or the night.
+pub proof fn meter_uses_only_clues(first: Raid, second: Raid) {
+  require have_same_clues(first, second)
+  claim identical(reading(first), reading(second))
+}
+
+// A move's risk also goes by the weather and the cards, which are in plain view.
+pub proof fn risk_uses_only_what_is_seen(first: Raid, second: Raid, move: Move) {
+  require have_same_clues(first, second), first.night == second.night, first.finds == second.finds
+  require first.refusal(move) is none and move is :draw(_) | :keep_still | :step
+  claim identical(risk(first, move), risk(second, move))
+}
+
+// While she sleeps, her stage can't be told from which moves are offered, or from when a raid ends.
+pub proof fn moves_give_nothing_away(first: Raid, second: Raid, move: Move) {
+  require first.night == second.night, first.finds == second.finds, first.turns == second.turns
+  require first.outcome() != :woke_her, second.outcome() != :woke_her
+  claim first.refusal(move) == second.refusal(move) and first.outcome() == second.outcome()
+  claim first.steps_left() == second.steps_left() and first.spare_turns() == second.spare_turns()
+}
