@@ -45,6 +45,15 @@ pub fn from_clues(clues: [Clue]) -> Estimate {
   estimate
 }
 
+// However long the night, no clue is skipped or forgotten, and each noise comes before its sign.
+pub proof fn every_clue_counts(clues: [Clue], i: Size) {
+  require i < clues.size
+  claim identical(
+    from_clues(clues[..=i]),
+    from_clues(clues[..i]).after_noise(clues[i].noise).after_sign(clues[i].sign),
+  )
+}
+
 // The chance that she wakes on a turn whose noise is equally likely to be each of these.
 pub fn Estimate.risk(self, noises: [Noise]) -> F64 {
   require not noises.is_empty()

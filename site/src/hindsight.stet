@@ -7,8 +7,24 @@ import ./sleep { Clue, Stage }
 pub data Recap { key turn: Size, deed: Deed, clue: Clue, risk: F64, guess: Estimate, truth: Stage }
 
 // No guess uses a later turn's clues. If she woke, that turn's guess is from just before she did.
+spec fn follows_from(recap: Recap, earlier: [Clue], so_far: [Clue]) -> Bool {
+  expected = estimate.from_clues(earlier).after_noise(recap.clue.noise)
+  identical(recap.risk, expected.chance(:awake))
+    and identical(
+      recap.guess,
+      if recap.truth == :awake { expected } else { estimate.from_clues(so_far) },
+    )
+}
+
 pub fn recaps(played: Raid) -> List<Recap> {
   claim result.map(recap => recap.truth) == (played.true_stages() else [])
+  claim every i, recap in result {
+    recap.turn == i and recap.deed == played.turns[i].deed and recap.clue == played.turns[i].clue
+  }
+
+  claim every i, recap in result {
+    follows_from(recap, played.clues()[..i], played.clues()[..=i])
+  }
 
   stages = played.true_stages() else return []
   clues = played.clues()
