@@ -1,4 +1,4 @@
-import test_tabs { css, open_tab }
+import test_tabs { css, open_blank_tab, open_tab }
 import ./helpers { get_home, lucky_seed, open_season, steal, text_of, unlucky_seed }
 
 with test_tabs
@@ -69,6 +69,19 @@ test "a reload keeps the raid, and doesn't undo a disaster" {
   expect text_of(tab, ".caption") == "You grab the sinew. She wakes!"
 }
 
+test "before the first move, neither a reload nor a second tab rerolls the arrival" {
+  tab = open_blank_tab()
+  is_save_damaged = each(false, true)
+  if is_save_damaged { tab.store(:local, "season", "scribbles") }
+  tab.visit("/")
+  arrival = text_of(tab, ".caption")
+  for _ in 0..5 {
+    tab.reload()
+    expect text_of(tab, ".caption") == arrival
+    expect text_of(open_tab("/"), ".caption") == arrival
+  }
+}
+
 test "two tabs play the same raid, and its food counts once" {
   first = open_season(lucky_seed)
   second = open_tab("/")
@@ -86,12 +99,22 @@ test "the game goes on when it can't be saved" {
   expect text_of(tab, ".larder") == "21 of 200 food"
 }
 
+test "a first season can be played, though not even its seed can be saved" {
+  tab = open_blank_tab()
+  tab.set_storage_full(true)
+  tab.visit("/")
+  arrival = text_of(tab, ".past")
+  tab.click("Draw from the ferns")
+  expect tab.count(css(".find")) == 1 and tab.texts(css(".past")).first() == arrival
+}
+
 test "a damaged save gives way to a new season" {
   tab = open_season(lucky_seed)
   tab.store(:local, "season", "scribbles")
   tab.reload()
   tab.click("Draw from the ferns")
   expect tab.count(css(".find")) == 1
+  expect tab.stored(:local, "season.unread") == "scribbles"
 }
 
 test "a raid plays out the same with the sound on" {

@@ -16,6 +16,12 @@ fn fresh_season() -> SavedSeason { SavedSeason { seed: Random.below(1_000_000_00
 var first_season = fresh_season()
 live saved = storage.slot("season", @first_season)
 
+// The arrival is rolled before any move, so its seed can't wait for one to be saved.
+task save_first_season {
+  // A slot won't save its own default over damaged text, so this can't be `first_season`.
+  if @saved.found is none { @saved.set(fresh_season()) }
+}
+
 pub live current = season.replay(@saved.value.seed, @saved.value.choices)
 pub live tonight = @current.tonight
 
