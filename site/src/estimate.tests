@@ -53,6 +53,26 @@ test "the estimate agrees with listing every way that she could have slept" (clu
   }
 }
 
+test "a risk is the share of sleeps, noises and rolls that wake her" (
+  clues: FewClues,
+  first: Noise,
+  others: List<Noise>,
+) {
+  noises = [first] + others
+  var total = 0.0, waking = 0.0
+  for stage in sleep.sleeping_stages {
+    chance = chance_of_paths(:deep, clues, stage)
+    for noise in noises {
+      total += chance
+      waking += chance * share_of_rolls(roll => sleep.next_stage(stage, noise, roll) == :awake)
+    }
+  }
+
+  risk = from_clues(clues).risk(noises)
+  expect (risk - waking / total).abs() < 1e-9
+  expect (risk_text(risk) == "0%") == (waking == 0.0)
+}
+
 test "the percentages add up to 100, and each is within a point" (clues: List<Clue>) {
   estimate = from_clues(clues)
   expect percents(estimate).sum() == 100

@@ -22,6 +22,67 @@ test "free moves can't be used to reroll a turn" (seed: Int) {
   expect plain == fidgety
 }
 
+// The claims hold for any dice, but the meter is only the best estimate if they're fair.
+test "each face of a die, and each card of a pile, comes up as often as the next" {
+  var faces = [[0; 100]; 3], picks = [[0; 6]; 6]
+  for seed in 0..120_000 {
+    luck = luck_for(seed, :fog, 1)
+    for die, roll in [luck.stir, luck.sign, luck.glimpse] { faces[die][roll] += 1 }
+    for size in 1..=6 { picks[size - 1][luck.card % size] += 1 }
+  }
+
+  // Each margin is about five standard deviations.
+  for counts in faces { expect counts.all(count => (count - 1200).abs() < 175) }
+  for size in 1..=6 {
+    expect picks[size - 1][..size].all(count => (count - 120_000 / size).abs() < 850)
+  }
+}
+
+// Says which fifth of its range each of a turn's four dice fell in.
+fn fifths(luck: Luck) -> List<Int> {
+  [luck.card / 12, luck.stir / 20, luck.sign / 20, luck.glimpse / 20]
+}
+
+test "no die tells of another, on its own turn, the next turn or the next night" {
+  rolls = List.filled_by(10_000, seed => {
+    [luck_for(seed, :rain, 1), luck_for(seed, :rain, 2), luck_for(seed, :fog, 1)].flat_map(fifths)
+  })
+
+  for later in 0..12 {
+    for earlier in 0..later {
+      var pairs = [0; 25]
+      for dice in rolls { pairs[5 * dice[earlier] + dice[later]] += 1 }
+      expect pairs.all(count => (count - 400).abs() < 100)
+    }
+  }
+}
+
+test "no two turns of a season share their dice" {
+  var seen = List<Luck>()
+  for night in Night.all {
+    for turn in 0..=night.turns {
+      expect not seen.has(luck_for(1, night, turn))
+      seen.push(luck_for(1, night, turn))
+    }
+  }
+}
+
+test "every turn is played with its own dice" (seed: Int, moves: List<Move>) {
+  way_home = cards.Card.all.map(card => Move.set_down(card)) + List.filled(18, Move.step)
+  var season = Season(seed)
+  for night in Night.all {
+    var model = Raid(night, luck_for(seed, night, 0)), turn = 1
+    for move in moves + way_home {
+      is_allowed = model.play(move, luck_for(seed, night, turn))
+      if is_allowed and move is :draw(_) | :keep_still | :step { turn += 1 }
+      expect season.choose(:play(move)) == is_allowed
+    }
+
+    expect season.tonight == model
+    expect season.choose(:next_night) == (night != :comet)
+  }
+}
+
 // A fair player, who is bolder when the clues say that it's safe.
 fn sensible_move(tonight: Raid, clues: [Clue]) -> Move {
   guess = estimate.from_clues(clues)
