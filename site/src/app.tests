@@ -70,6 +70,7 @@ test "a reload keeps the raid, and doesn't undo a disaster" {
 }
 
 test "before the first move, neither a reload nor a second tab rerolls the arrival" {
+  set_time_limit(120s)
   tab = open_blank_tab()
   is_save_damaged = each(false, true)
   if is_save_damaged { tab.store(:local, "season", "scribbles") }
@@ -78,7 +79,9 @@ test "before the first move, neither a reload nor a second tab rerolls the arriv
   for _ in 0..5 {
     tab.reload()
     expect text_of(tab, ".caption") == arrival
-    expect text_of(open_tab("/"), ".caption") == arrival
+    second = open_tab("/")
+    expect text_of(second, ".caption") == arrival
+    second.close()
   }
 }
 

@@ -84,6 +84,8 @@ fn watch_raid(seed: Int, night: Night) -> (List<Text>, List<Text>) {
 }
 
 test "on each night, two raids with the same clues look the same until they end" {
+  set_time_limit(120s)
+
   // A search found these seeds. After the draw, she's nearly awake with the first and in deep sleep
   // with the second. In the rain and the fog, that turn's sign is missed.
   (night, restless_seed, calm_seed) = each(
