@@ -52,3 +52,12 @@ expect [0, 1, 3, 4, 6, 7, 18].map(escape_turns) == [1, 1, 1, 2, 2, 3, 6]
 test "each pile has six cards" (pile: Pile) {
   expect Card.all.count(card => card.pile == pile) == 6
 }
+
+// A saved season is replayed from its moves, so retuning a card would change one that's under way.
+test "each pile's food, weight and noise are as they were" {
+  (pile, totals) =
+    each((Pile.ferns, (14, 8, 8)), (Pile.carcass, (27, 13, 13)), (Pile.jaws, (54, 18, 19)))
+  all = Card.all.filter(card => card.pile == pile)
+  expect (all.sum(card => card.food), all.sum(card => card.weight), all.sum(card => card.noise))
+    == totals
+}

@@ -16,6 +16,10 @@ test "with no signs, the noises alone move the estimate" {
   expect risk_text(estimate.risk([0])) == "0%"
 }
 
+test "a tie goes to the deeper stage" {
+  expect Estimate { chances: [0.2, 0.4, 0.4, 0.0] }.likeliest() == :dreaming
+}
+
 expect [0.0, 0.001, 0.006, 0.25].map(risk_text) == ["0%", "<1%", "1%", "25%"]
 
 // The model counts rolls of the game's own dice, and reads none of the tables of chances.

@@ -21,3 +21,11 @@ test "the keys still work once the focused button is disabled" {
   tab.press("h")
   expect tab.count(css(".truth")) == 17
 }
+
+test "a key that's held down draws only one card" {
+  tab = open_season(lucky_seed)
+  tab.key_down("1")
+  tab.key_repeat("1")
+  tab.key_up("1")
+  expect tab.count(css(".find")) == 1
+}

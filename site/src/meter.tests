@@ -45,6 +45,20 @@ test "under the comet, the risks go by the louder cards, but a step is no louder
   expect text_of(tab, ".risk") == "44% risk | 57% risk | 67% risk | 0% risk | 19% risk this step"
 }
 
+test "the dial's eye opens, and the risks change color, as the danger grows" {
+  // She's 54% dreaming and 15% nearly awake, and the risks are 5%, 8%, 11%, 0% and 4%.
+  tab = open_season(lucky_seed)
+  tab.click("Draw from her jaws")
+  expect (tab.attribute(css(".meter .eye"), "style") else "").contains("scale: 1 0.268")
+  expect text_of(tab, ".chancy") == "5% risk | 8% risk | 11% risk"
+  expect tab.count(css(".reckless")) == 0
+
+  // An eye flicker makes her 83% nearly awake.
+  tab.click("Draw from her jaws")
+  expect (tab.attribute(css(".meter .eye"), "style") else "").contains("scale: 1 0.85")
+  expect text_of(tab, ".risk:not(.reckless)") == "0% risk"
+}
+
 test "turning the meter off hides the risks too, and is remembered" {
   tab = open_season(lucky_seed)
   expect tab.count(css(".share, .arc, .risk")) == 11

@@ -1,5 +1,5 @@
 import test_tabs { BrowserTab, css, wait }
-import ./helpers { get_home, lucky_seed, open_season, steal, text_of, unlucky_seed }
+import ./helpers { get_home, lucky_seed, open_season, skip_night, steal, text_of, unlucky_seed }
 
 with test_tabs
 
@@ -56,6 +56,16 @@ test "a safe return gives the food, and the closest call" {
   expect text_of(tab, ".gain") == "+21 food"
   expect tab.is_visible("By the clues, the chance of your riskiest noise waking her was 41%.")
   expect tab.is_visible("The best estimate named her true stage 7 of 8 times.")
+}
+
+test "the estimate is judged on the turns whose sign was missed too" {
+  // A snore and two missed signs all leave deep sleep the likeliest, wrongly. An eye flicker then
+  // makes her 48% nearly awake, as she is, and the last step wakes her.
+  tab = open_season(470)
+  skip_night(tab)
+  for move in ["Draw from her jaws", "Keep still", "Creep home", "Creep home"] { tab.click(move) }
+  expect tab.is_visible("The best estimate named her true stage 1 of 4 times.")
+  expect tab.is_visible("By the clues, the chance of that noise waking her was 12%.")
 }
 
 test "pointing at a turn retells it" {

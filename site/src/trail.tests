@@ -12,6 +12,9 @@ test "the trail lists each clue, and marks the turns that the haul needs" {
   expect tab.count(css(".trail .dots i")) == 11
   expect (tab.count(css(".spare")), tab.count(css(".needed"))) == (10, 3)
   expect text_of(tab, ".clock > *") == "Dawn in 13 turns | 3 needed to get home"
+  tab.click("Creep home")
+  expect (tab.count(css(".spare")), tab.count(css(".needed"))) == (10, 2)
+  expect text_of(tab, ".clock > *") == "Dawn in 12 turns | 2 needed to get home"
 }
 
 test "the field guide points to the latest sign" {
