@@ -23,27 +23,59 @@ It's written in Stet, whose pages are experimental. It has only been tried in Ch
 
 ## Its rules
 
-These are **proved**, for every move and every roll of the dice:
+These are **proved**, for every move and every roll of the dice.
 
-- She moves at most one stage per turn, and her earlier stages are never rewritten.
+Her sleep:
+
+- She moves at most one stage per turn, and earlier stages and clues are never rewritten.
 - Only a draw or a step can wake her, and only if she was nearly awake.
 - With the same luck, a quieter turn never leaves her nearer to waking.
-- The noise that's recorded for a move is the noise that moved her.
-- The nest's food changes only on the step that finishes an escape, and then by what's carried. By
-  then you've spent a turn stepping for every 3 weight, rounded up, and she's still asleep. Adding
-  up the cards' food and weight is only tested.
-- A heavier haul is never quicker. Once you set off, the haul can't change.
-- A raid never runs past dawn, and an escape can always go on unless she wakes.
+- The noise that's recorded for a turn is the noise that moved her. She rises and sinks on just as
+  many rolls as the tables of odds say.
+- A sign that's seen is the one rolled for the stage that she's in. While she sleeps, whether it's
+  missed depends only on the weather and the dice, so a missed sign doesn't give her stage away.
+
+The meter and the chart:
+
+- The meter uses only the signs and noises that you've witnessed. Two raids with the same clues get
+  the same estimate, whatever her stages. With the same night and cards, they get the same risks.
+- The estimate takes in every clue, in order, however long the night.
+- A move's risk goes by just the noises that it could make tonight, from the cards that are left.
+- While she sleeps, her stage makes no difference to which moves are allowed.
 - A raid's `true_stages` gives nothing until it's over, and the chart is given exactly those stages.
+  Its estimate for a turn is the meter's, from the clues up to that turn. On the turn that she
+  wakes, it's from the earlier clues and that turn's noise.
 
-These are **only tested**:
+The haul and the escape:
 
-- The meter uses only the signs and noises that you've witnessed. Its code is given nothing else,
-  and her stages are private to the raid's file, but no claim says so.
-- The estimate is the best one possible. It's compared with a list of every way that she could have
-  slept, for up to five clues, and with what really happened in 1,500 raids.
-- All that the page shows, such as the escape turns, the risks and the chart. So are saving, two
-  tabs at once, the keys and the layout at three window sizes.
+- A haul's food and weight are the sums over the cards that are carried, and no card counts twice.
+- A draw adds one card that was left in its pile. Setting a card down or picking it up changes that
+  card alone, and no other move changes the haul. Once you set off, nothing does.
+- The comet doubles food and makes cards 1 louder, up to 4. Rain makes them 1 quieter, down to 1.
+- An escape takes a turn for every 3 weight, rounded up, and at least one, so a heavier haul is
+  never quicker. Each step takes one off the turns to go.
+- The nest's food changes only on the step that brings those turns to zero with her still asleep,
+  and then by what's carried.
+- A raid never runs past dawn, and an escape can always go on unless she wakes.
+- A move is refused only if the raid is over, its pile is empty, it would leave no way home by dawn,
+  or it handles a card after you've set off. The five nights come in order, and the next can begin
+  just when a raid is over.
+
+The proofs stop at the rules' functions, and say nothing of a call that panics. They take the tables
+of cards, nights, odds and signs as given. These are **only tested**:
+
+- The estimate is the best one possible. Its arithmetic, and that of the risks, is compared with a
+  list of every way that she could have slept, for up to five clues. The estimate is also compared
+  with what really happened in 1,500 raids on each night, and on their missed signs alone.
+- Each stage gives each sign as often as the field guide says.
+- The dice are fair, each turn has its own, and none tells of another.
+- The percentages add up to 100, and a risk is only called 0% if the move can't wake her.
+- All that the page shows, such as the meter, the escape turns, the risks and the chart. On each
+  night, two raids that differ only in her stages are compared on four turns, by the page's text,
+  its controls and the meter's ring.
+- Saving, reloading, two tabs at once, the keys and the layout at three window sizes.
+
+One thing is **checked at run time**: that a risk is only asked for a move that has a noise to make.
 
 The sounds play without an error, but nobody has listened to them yet.
 
@@ -59,13 +91,15 @@ The sounds play without an error, but nobody has listened to them yet.
   from after the noise and before the roar.
 - A season follows from a seed and your choices, so a reload can't reroll a turn. Someone who reads
   the seed out of the browser's storage could cheat.
+- A save that can't be read gives way to a new season as the page opens. Its text is kept in the
+  browser's storage, under `season.unread`.
 
 ## The code
 
 It's all in site/src.
 
-- **The rules** have no vars or views: `sleep`, `cards`, `nights`, `raid`, `season`, `estimate` and
-  `hindsight`. `words` and `tones` say how a turn reads and sounds.
+- **The rules** have no vars or views: `sleep`, `cards`, `nights`, `raid`, `season`, `estimate`,
+  `danger` and `hindsight`. `words` and `tones` say how a turn reads and sounds.
 - **The saved state** is in `game` and `preferences`.
 - **The views** start at `app`, and the drawings are in art/.
 
