@@ -75,7 +75,8 @@ of cards, nights, odds and signs as given. These are **only tested**:
   its controls and the meter's ring.
 - Saving, reloading, two tabs at once, the keys and the layout at three window sizes.
 
-One thing is **checked at run time**: that a risk is only asked for a move that has a noise to make.
+It's **checked at run time** that a risk is only asked for a move that has a noise to make. So are
+the indexes and sums that the compiler couldn't prove safe.
 
 The sounds play without an error, but nobody has listened to them yet.
 
