@@ -20,6 +20,13 @@ test "the meter and the risks agree with Bayes' rule, worked out by hand" {
   expect text_of(tab, ".risk") == "5% risk | 8% risk | 11% risk | 0% risk | 4% risk this step"
 }
 
+test "when two stages are close, the likelier one gets the larger figure" {
+  // A claw flex, a twitch and drool leave 47.58%, 47.63% and 4.79%.
+  tab = open_season(2146)
+  for _ in 0..2 { tab.click("Draw from the carcass") }
+  expect text_of(tab, ".share") == "Deep sleep 47% | Dreaming 48% | Nearly awake 5%"
+}
+
 test "in the rain, the risks go by the hushed cards, and a missed sign favors no stage" {
   // Drool gives 6 to 1, and noise 3 makes that 3.65 to 2.95 to 0.4.
   tab = open_season(unlucky_seed)
