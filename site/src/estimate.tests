@@ -84,3 +84,20 @@ test "the percentages add up to 100, and each is within a point" (clues: List<Cl
     expect (F64(estimate.percent(stage)) - 100.0 * estimate.chance(stage)).abs() <= 1.0
   }
 }
+
+test "no stage is rounded up while one with a better right to the point is rounded down" (
+  clues: List<Clue>,
+  last_noise: Noise?,
+) {
+  // The chart's estimate for the turn that woke her is one from after a noise.
+  asleep = from_clues(clues)
+  estimate = if last_noise is some(noise) { asleep.after_noise(noise) } else { asleep }
+  for first in Stage.all {
+    for second in Stage.all {
+      lead = 100.0 * (estimate.chance(first) - estimate.chance(second))
+      shown_lead = estimate.percent(first) - estimate.percent(second)
+      expect (F64(shown_lead) - lead).abs() <= 1.0 + 1e-9
+      if lead > 0.0 { expect shown_lead >= 0 }
+    }
+  }
+}
