@@ -71,14 +71,22 @@ pub fn Estimate.likeliest(self) -> Stage {
   best
 }
 
-// Rounding the running total, and not each chance, makes the percentages add up to exactly 100.
-pub fn Estimate.percent(self, stage: Stage) -> Int {
-  to_percent(@chances[..=stage.level].sum()) - @percent_deeper_than(stage)
+// Each chance is rounded down, and the points that are left go to the stages that lost the most by
+// that. So the percentages add up to exactly 100, and a likelier stage of sleep never gets less.
+fn Estimate.percents(self) -> List<Int> {
+  var points = @chances.map(chance => (chance * 100.0).floor().to_int_clamped(0, 100))
+
+  // The chance of waking is also shown as a risk, so it's rounded as one.
+  points[Stage.awake.level] = to_percent(@chance(:awake))
+  by_loss =
+    sleep.sleeping_stages.sorted_by(stage => F64(points[stage.level]) - @chance(stage) * 100.0)
+  for stage in by_loss[..100 - points.sum()] { points[stage.level] += 1 }
+  points
 }
 
-pub fn Estimate.percent_deeper_than(self, stage: Stage) -> Int {
-  to_percent(@chances[..stage.level].sum())
-}
+pub fn Estimate.percent(self, stage: Stage) -> Int { @percents()[stage.level] }
+
+pub fn Estimate.percent_deeper_than(self, stage: Stage) -> Int { @percents()[..stage.level].sum() }
 
 fn to_percent(chance: F64) -> Int { (chance * 100.0).round().to_int_clamped(0, 100) }
 

@@ -92,8 +92,9 @@ test "no stage is rounded up while one with a better right to the point is round
   // The chart's estimate for the turn that woke her is one from after a noise.
   asleep = from_clues(clues)
   estimate = if last_noise is some(noise) { asleep.after_noise(noise) } else { asleep }
-  for first in Stage.all {
-    for second in Stage.all {
+  expect estimate.percent(:awake) == to_percent(estimate.chance(:awake))
+  for first in sleep.sleeping_stages {
+    for second in sleep.sleeping_stages {
       lead = 100.0 * (estimate.chance(first) - estimate.chance(second))
       shown_lead = estimate.percent(first) - estimate.percent(second)
       expect (F64(shown_lead) - lead).abs() <= 1.0 + 1e-9

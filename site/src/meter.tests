@@ -41,12 +41,12 @@ test "in the rain, the risks go by the hushed cards, and a missed sign favors no
 
 test "under the comet, the risks go by the louder cards, but a step is no louder" {
   // A twitch gives 6 to 7, noise 3 makes that 3.95 to 6.25 to 2.8, and an eye flicker weighs those
-  // by 2, 4 and 40.
+  // by 2, 4 and 40. That gives 5.45%, 17.25% and 77.29%.
   tab = open_season(lucky_seed)
   for _ in 0..4 { skip_night(tab) }
   tab.click("Draw from the carcass")
   expect text_of(tab, ".past") == "Noise 2, tail twitch | Noise 3, eye flicker"
-  expect text_of(tab, ".share") == "Deep sleep 5% | Dreaming 18% | Nearly awake 77%"
+  expect text_of(tab, ".share") == "Deep sleep 6% | Dreaming 17% | Nearly awake 77%"
 
   // With the rib gone, the piles wake her from nearly awake 57%, 74% and 87% of the time.
   expect text_of(tab, ".risk") == "44% risk | 57% risk | 67% risk | 0% risk | 19% risk this step"
