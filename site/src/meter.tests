@@ -27,6 +27,15 @@ test "when two stages are close, the likelier one gets the larger figure" {
   expect text_of(tab, ".share") == "Deep sleep 47% | Dreaming 48% | Nearly awake 5%"
 }
 
+test "the meter doesn't call a small chance 0%, just before it comes true" {
+  // A snore and drool leave 83.5%, 16.2% and 0.3%.
+  tab = open_season(2547)
+  tab.click("Draw from the ferns")
+  expect text_of(tab, ".share") == "Deep sleep 84% | Dreaming 16% | Nearly awake <1%"
+  tab.click("Creep home")
+  expect tab.is_visible("You woke the tyrant")
+}
+
 test "in the rain, the risks go by the hushed cards, and a missed sign favors no stage" {
   // Drool gives 6 to 1, and noise 3 makes that 3.65 to 2.95 to 0.4.
   tab = open_season(unlucky_seed)

@@ -86,3 +86,12 @@ test "a click too many doesn't skip the review" {
   tab.click("Next night")
   expect text_of(tab, ".totals") == "0 food · 0 weight" and tab.count(css(".truth")) == 0
 }
+
+test "an estimate that gave the truth a small chance is retold with it" {
+  tab = open_season(2547)
+  for move in ["Draw from the ferns", "Creep home"] { tab.click(move) }
+  tab.hover(css(column(1)))
+  expect text_of(tab, ".detail")
+    == "You grab the turtle egg. Noise 2, drool. "
+      + "Estimate: 84% deep sleep, 16% dreaming, <1% nearly awake. Truth: nearly awake."
+}
