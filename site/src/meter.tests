@@ -36,6 +36,22 @@ test "the meter doesn't call a small chance 0%, just before it comes true" {
   expect tab.is_visible("You woke the tyrant")
 }
 
+// Every sign can come from every stage, so only the arrival rules one out: it can't lift her twice.
+test "the meter and the chart rule out a stage only if she can't be in it" {
+  tab = open_season(each(0..12))
+  for turn, move in ["Keep still", "Draw from the ferns", "Keep still", "Creep home"] {
+    ruled_out = sleeping_stages.filter(stage => text_of(tab, ".share.{stage.name} b") == "0%")
+    expect ruled_out.map(stage => stage.name) == (if turn == 0 { ["nearly_awake"] } else { [] })
+    tab.click(move)
+  }
+
+  for turn in 0..5 {
+    retold = tab.name_of(css(".turn:nth-child({turn + 2})"))
+    expect retold.contains("% deep sleep") and retold.contains("% dreaming")
+    expect retold.contains("% nearly awake") == (turn > 0)
+  }
+}
+
 test "in the rain, the risks go by the hushed cards, and a missed sign favors no stage" {
   // Drool gives 6 to 1, and noise 3 makes that 3.65 to 2.95 to 0.4.
   tab = open_season(unlucky_seed)
