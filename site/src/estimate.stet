@@ -88,9 +88,15 @@ pub fn Estimate.percent(self, stage: Stage) -> Int { @percents()[stage.level] }
 
 pub fn Estimate.percent_deeper_than(self, stage: Stage) -> Int { @percents()[..stage.level].sum() }
 
+pub fn Estimate.percent_text(self, stage: Stage) -> Text {
+  chance_text(@chance(stage), @percent(stage))
+}
+
 fn to_percent(chance: F64) -> Int { (chance * 100.0).round().to_int_clamped(0, 100) }
 
-// A move is only called 0% if it can't wake her.
-pub fn risk_text(risk: F64) -> Text {
-  if risk > 0.0 and to_percent(risk) == 0 { "<1%" } else { "{to_percent(risk)}%" }
+pub fn risk_text(risk: F64) -> Text { chance_text(risk, to_percent(risk)) }
+
+// Only what can't happen is called 0%.
+fn chance_text(chance: F64, percent: Int) -> Text {
+  if chance > 0.0 and percent == 0 { "<1%" } else { "{percent}%" }
 }

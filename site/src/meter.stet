@@ -21,7 +21,7 @@ pub view Meter(guess: Estimate) {
         <Dial guess={guess}/>
         <ul>
           for stage in sleeping_stages {
-            <li class="share {stage.name}">"{stage.label} " <b>"{guess.percent(stage)}%"</b></li>
+            <li class="share {stage.name}">"{stage.label} " <b>{guess.percent_text(stage)}</b></li>
           }
         </ul>
       </div>

@@ -47,8 +47,8 @@ pub fn clue_text(clue: Clue) -> Text {
 
 // Tells a past turn, now that the truth is known.
 pub fn retell(recap: Recap) -> Text {
-  likely = Stage.all.filter(stage => recap.guess.percent(stage) > 0)
-  shares = likely.map(stage => "{recap.guess.percent(stage)}% {stage.label.lower_ascii()}")
+  possible = Stage.all.filter(stage => recap.guess.chance(stage) > 0.0)
+  shares = possible.map(stage => "{recap.guess.percent_text(stage)} {stage.label.lower_ascii()}")
   "{deed_sentence(recap.deed)} {clue_text(recap.clue)}. "
     + "Estimate: {shares.join(", ")}. Truth: {recap.truth.label.lower_ascii()}."
 }
