@@ -1,5 +1,5 @@
-import test_tabs { css }
-import ./helpers { open_season }
+import test_tabs { BrowserTab, css }
+import ./helpers { lucky_seed, open_season }
 
 with test_tabs
 
@@ -15,4 +15,20 @@ test "with a big haul, the way home is in view and nothing sticks out" {
   expect not tab.overflows_horizontally(css("html"))
   for _ in 0..7 { tab.press("h") }
   expect tab.is_visible("How she really slept") and not tab.overflows_horizontally(css("html"))
+}
+
+fn is_in_picture(tab: BrowserTab, selector: Str) -> Bool {
+  frame = tab.bounding_box(css(".scene > svg"))
+  part = tab.bounding_box(css(selector))
+  frame.x <= part.x
+    and part.x + part.width <= frame.x + frame.width
+    and frame.y <= part.y
+    and part.y + part.height <= frame.y + frame.height
+}
+
+test "on an upright tablet, her claws can be seen to flex" {
+  tab = open_season(lucky_seed)
+  tab.resize(1024, 1366)
+  expect tab.attribute(css(".tyrant"), "data-sign") == "claws"
+  expect is_in_picture(tab, ".arm")
 }
