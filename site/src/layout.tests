@@ -32,3 +32,18 @@ test "on an upright tablet, her claws can be seen to flex" {
   expect tab.attribute(css(".tyrant"), "data-sign") == "claws"
   expect is_in_picture(tab, ".arm")
 }
+
+test "at any size of window, each part of her that gives a sign is in the picture" {
+  set_time_limit(120s)
+  tab = open_season(lucky_seed)
+  is_over = each(false, true)
+  if is_over { tab.click("Creep home") }
+
+  // These are the ends of each range that the styles treat differently.
+  for width in [320, 560, 561, 960, 961, 1120, 1121, 1559, 1560, 2560] {
+    for height in [400, 770, 771, 930, 1400] {
+      tab.resize(width, height)
+      for part in [".skull", ".arm", ".tail-tip", ".marks"] { expect is_in_picture(tab, part) }
+    }
+  }
+}
