@@ -2,6 +2,7 @@
   --zenith: #0b1433;
   --horizon: #2f6a80;
   position: relative;
+  container-type: inline-size;
   display: grid;
   grid-template: 1fr auto / minmax(0, 1fr);
   overflow: hidden;
@@ -17,8 +18,9 @@
 hgroup { position: absolute; z-index: 1; display: block; padding: 12px 16px; text-shadow: 0 1px 6px var(--zenith), 0 0 3px var(--zenith) }
 hgroup p { max-width: 17rem; color: #d3e0e8; font-size: 0.85rem; line-height: 1.35 }
 
-/* A short window crops the sky, so that the cards stay in view. */
-svg { display: block; width: 100%; min-height: 100%; max-height: max(316px, 100dvh - 410px) }
+/* A short window crops the sky, so that the cards stay in view. A narrow one crops her back, but
+   any taller than 53% of its width, the picture would lose her claws and her tail too. */
+svg { display: block; width: 100%; min-height: min(100%, 53cqw); max-height: max(316px, 100dvh - 410px) }
 .shaken svg { animation: shake 0.12s 7 }
 
 .thief { transition: translate 0.45s ease-in-out }
