@@ -1,5 +1,7 @@
 import test_tabs { BrowserTab, css }
-import ./helpers { lucky_seed, open_season }
+import ./helpers { lucky_seed, open_season, skip_night, text_of }
+import ./nights { Night }
+import ./season { Season }
 
 with test_tabs
 
@@ -14,4 +16,26 @@ test "a pile shows the noise of each card that's left" {
   expect noises_shown(tab, :jaws) == [2, 3, 3, 3, 4, 4]
   tab.click("Draw from her jaws")
   expect noises_shown(tab, :jaws) == [2, 3, 3, 3, 4]
+}
+
+test "on each night, the piles show and tell every noise that their risks go by" {
+  night = Night.all[each(0..5)]
+  tab = open_season(lucky_seed)
+  var model = Season(lucky_seed)
+  for _ in 1..night.number() {
+    skip_night(tab)
+    expect model.choose(:play(:step)) and model.choose(:next_night)
+  }
+
+  for drawn in Pile.all {
+    for pile in Pile.all {
+      noises = model.tonight.possible_noises(:draw(pile)).map(noise => Int(noise))
+      expect noises_shown(tab, pile) == noises
+      expect text_of(tab, "#about-{pile.name} .sr-only")
+        == "Noises left: {noises.map(noise => "{noise}").join(", ")}."
+    }
+
+    tab.click("Draw from {drawn.label.lower_ascii()}")
+    expect model.choose(:play(:draw(drawn)))
+  }
 }
