@@ -25,7 +25,7 @@ pub proof fn meter_uses_only_clues(first: Raid, second: Raid) {
   claim identical(reading(first), reading(second))
 }
 
-// A move's risk also goes by the weather and the cards, which are in plain view.
+// A move's risk also goes by the weather and the cards, whose noises the piles show.
 pub proof fn risk_uses_only_what_is_seen(first: Raid, second: Raid, move: Move) {
   require have_same_clues(first, second), first.night == second.night, first.finds == second.finds
   require first.refusal(move) is none and move is :draw(_) | :keep_still | :step

@@ -31,6 +31,7 @@
 
 .contents { display: grid; grid-template-columns: repeat(3, minmax(0, 32px)); justify-content: center; gap: 3px 6px }
 .contents :global(.scrap) { display: block; width: 100%; height: auto }
+.contents :global(.dots) { justify-content: center }
 .taken { filter: brightness(0); opacity: 0.3 }
 .emblem { align-self: center; width: 42px; height: 42px; color: #9cc3ee; stroke-width: 1.5 }
 

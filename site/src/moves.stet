@@ -1,5 +1,6 @@
 // The three piles to draw from, and the choice to do nothing.
 import icons { Icon }
+import ./art/glyphs { NoiseDots }
 import ./art/scraps { ScrapIcon }
 import ./cards { Card, Pile }
 import ./danger
@@ -32,6 +33,7 @@ pub view Moves() {
 view PileButton(pile: Pile) {
   live left = game.tonight.cards_in(pile)
   live night = game.tonight.night
+  live noises = game.tonight.possible_noises(:draw(pile)).map(noise => Int(noise))
 
   <button
     class="plain move pile pile-{pile.name}"
@@ -43,14 +45,18 @@ view PileButton(pile: Pile) {
     <strong>{pile.label}</strong>
     <span class="contents">
       for card in Card.all.filter(card => card.pile == pile) {
-        <span class.taken={not @left.has(card)}><ScrapIcon card={card}/></span>
+        <span class.taken={not @left.has(card)}>
+          <ScrapIcon card={card}/>
+          <NoiseDots noise={@night.noise(card)}/>
+        </span>
       }
     </span>
     <span class="about" id="about-{pile.name}">
       <span class="figure">"Food " <b>{words.span(@left.map(card => @night.food(card)))}</b></span>
-      <span class="figure">
-        "Noise " <b>{words.span(@left.map(card => Int(@night.noise(card))))}</b>
-      </span>
+      <span class="figure">"Noise " <b>{words.span(@noises)}</b></span>
+      if not @noises.is_empty() {
+        <span class="sr-only">"Noises left: {@noises.map(noise => "{noise}").join(", ")}."</span>
+      }
       <Footnote move={:draw(pile)}/>
     </span>
   </button>

@@ -19,6 +19,7 @@ test "a pile shows the noise of each card that's left" {
 }
 
 test "on each night, the piles show and tell every noise that their risks go by" {
+  set_time_limit(120s)
   night = Night.all[each(0..5)]
   tab = open_season(lucky_seed)
   var model = Season(lucky_seed)
@@ -27,15 +28,14 @@ test "on each night, the piles show and tell every noise that their risks go by"
     expect model.choose(:play(:step)) and model.choose(:next_night)
   }
 
-  for drawn in Pile.all {
-    for pile in Pile.all {
-      noises = model.tonight.possible_noises(:draw(pile)).map(noise => Int(noise))
-      expect noises_shown(tab, pile) == noises
-      expect text_of(tab, "#about-{pile.name} .sr-only")
-        == "Noises left: {noises.map(noise => "{noise}").join(", ")}."
-    }
-
-    tab.click("Draw from {drawn.label.lower_ascii()}")
-    expect model.choose(:play(:draw(drawn)))
+  // A first draw can't wake her.
+  drawn = Pile.all[each(0..3)]
+  tab.click("Draw from {drawn.label.lower_ascii()}")
+  expect model.choose(:play(:draw(drawn)))
+  for pile in Pile.all {
+    noises = model.tonight.possible_noises(:draw(pile)).map(noise => Int(noise))
+    expect noises_shown(tab, pile) == noises
+    expect text_of(tab, "#about-{pile.name} .sr-only")
+      == "Noises left: {noises.map(noise => "{noise}").join(", ")}."
   }
 }

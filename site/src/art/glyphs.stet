@@ -1,5 +1,5 @@
 // The marks that stand for a clue: a glyph for its sign, and a dot for each point of noise.
-import ../sleep { Clue, Sign }
+import ../sleep { Clue, Noise, Sign }
 import ../words { clue_text }
 
 table outline(sign: Sign?) -> Literal {
@@ -16,12 +16,16 @@ pub view SignGlyph(sign: Sign?) {
   <svg class="glyph" viewBox="0 0 24 24" aria-hidden="true"><path d={outline(sign)}/></svg>
 }
 
+pub view NoiseDots(noise: Noise) {
+  <span class="dots">
+    for _ in 0..noise { <i></i> }
+  </span>
+}
+
 pub view ClueMark(clue: Clue) {
   <span class="clue" data-tip={clue_text(clue)}>
     <SignGlyph sign={clue.sign}/>
-    <span class="dots">
-      for _ in 0..clue.noise { <i></i> }
-    </span>
+    <NoiseDots noise={clue.noise}/>
     <span class="sr-only">{clue_text(clue)}</span>
   </span>
 }
