@@ -17,3 +17,9 @@ test "the help gives the odds for each noise, and no key plays a move behind it"
   tab.click("Close")
   expect text_of(tab, ".clock b") == "Dawn in 16 turns"
 }
+
+test "the help says what a risk is the chance of" {
+  tab = open_season(lucky_seed)
+  tab.press_in("How to play", "enter")
+  expect tab.has_text(css(".help"), "The chance that this turn wakes her")
+}
