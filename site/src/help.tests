@@ -23,3 +23,19 @@ test "the help says what a risk is the chance of" {
   tab.press_in("How to play", "enter")
   expect tab.has_text(css(".help"), "The chance that this turn wakes her")
 }
+
+test "the help explains each kind of tooltip that the keyboard can't reach" {
+  tab = open_season(lucky_seed)
+  tips = [".past .clue", ".needed", ".still .risk"].map(
+    mark => tab.attribute(css(mark), "data-tip") else panic("each has a tooltip")
+  )
+
+  // A button shows its tooltip when it has the focus. No other kind may be added unexplained.
+  others = css("[data-tip]:not(button, .clue, .needed, .risk)")
+  expect tab.count(others) == 0
+  tab.click("Creep home")
+  expect tab.count(others) == 0
+
+  tab.press_in("How to play", "enter")
+  expect tips.filter(tip => not tab.texts(css(".legend dd")).any(text => text.contains(tip))) == []
+}
