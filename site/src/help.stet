@@ -4,11 +4,13 @@ import extra/data_table
 import widgets/dialog
 import widgets/shortcuts
 
+import ./art/glyphs { ClueMark }
 import ./cards { weight_per_turn }
 import ./keyboard
 import ./raid { arrival_noise, step_noise }
 import ./season { food_per_chick }
-import ./sleep { Noise, Stage, loudest, rise_chance, sink_chance }
+import ./sleep { Clue, Noise, Stage, loudest, rise_chance, sink_chance }
+import ./words { clue_text }
 
 pub view Help(on.close) {
   <dialog.Dialog class="help" aria-label="How to play" on.close={on.close()}>
@@ -56,7 +58,25 @@ view Rules() {
       "It takes a turn for every {weight_per_turn} weight, rounded up, and each step makes noise "
       "{step_noise}. Once you set off, your haul is fixed, and it only counts after the last step."
     </p>
+    <Legend/>
   </div>
+}
+
+// These marks have tooltips, but can't take the focus, so a keyboard needs this.
+view Legend() {
+  live seen = Clue { noise: 2, sign: :claws }
+  live missed = Clue { noise: 1, sign: none }
+
+  <dl class="legend note">
+    <dt><ClueMark clue={@seen}/></dt>
+    <dd>"{clue_text(@seen)}. Each dot under a sign or a card is a point of noise."</dd>
+    <dt><ClueMark clue={@missed}/></dt>
+    <dd>"{clue_text(@missed)}. Rain and fog can hide one."</dd>
+    <dt>"Stripes"</dt>
+    <dd>"You need this turn to get home."</dd>
+    <dt>"Risk"</dt>
+    <dd>"The chance that this turn wakes her, going by the meter."</dd>
+  </dl>
 }
 
 pub data NoiseRow { noise: Text, deep: Text, dreaming: Text, nearly_awake: Text }
