@@ -94,6 +94,22 @@ test "two tabs play the same raid, and its food counts once" {
   for tab in [first, second] { expect text_of(tab, ".larder") == "21 of 200 food" }
 }
 
+test "a tab that's behind doesn't spend a night of the other tab's season" {
+  tab = open_season(lucky_seed)
+  steal(tab)
+  tab.store(:local, "season", `{"seed":15,"choices":[]}`, is_heard: false)
+  tab.click("Creep home")
+  expect tab.stored(:local, "season") == `{"seed":15,"choices":[]}`
+}
+
+test "a tab that's behind doesn't erase the other tab's record" {
+  tab = open_season(lucky_seed)
+  tab.store(:local, "season", `{"seed":15,"earlier_best":180}`, is_heard: false)
+  tab.click("New season")
+  tab.click("Start over")
+  expect (tab.stored(:local, "season") else "").contains(`"earlier_best":180`)
+}
+
 test "the game goes on when it can't be saved" {
   tab = open_season(lucky_seed)
   tab.set_storage_full(true)
