@@ -1,5 +1,5 @@
-import test_tabs { css, open_blank_tab, open_tab }
-import ./helpers { get_home, lucky_seed, open_season, steal, text_of, unlucky_seed }
+import test_tabs { css, open_blank_tab, open_tab, wait }
+import ./helpers { get_home, lucky_seed, open_season, skip_night, steal, text_of, unlucky_seed }
 
 with test_tabs
 
@@ -108,6 +108,32 @@ test "a tab that's behind doesn't erase the other tab's record" {
   tab.click("New season")
   tab.click("Start over")
   expect (tab.stored(:local, "season") else "").contains(`"earlier_best":180`)
+}
+
+test "whatever is pressed in a tab that's behind, it only catches up" {
+  set_time_limit(120s)
+  tab = open_season(lucky_seed)
+  (nights_over, earlier_presses, press) = each(
+    (0, List<Text>(), "Draw from the ferns"),
+    (0, List<Text>(), "Keep still"),
+    (0, List<Text>(), "Creep home"),
+    (0, ["Draw from her jaws"], "Carry Drumstick: 10 food, 4 weight"),
+    (0, ["Creep home"], "Next night"),
+    (0, ["New season"], "Start over"),
+    (4, ["Creep home"], "New season"),
+    (4, ["Creep home", "See your season"], "Play again"),
+  )
+  for _ in 0..nights_over { skip_night(tab) }
+  for earlier in earlier_presses {
+    tab.click(earlier)
+    wait(1s)
+  }
+
+  newer = `{"seed":15,"choices":[{"play":"keep_still"},{"play":"keep_still"}],"earlier_best":180}`
+  tab.store(:local, "season", newer, is_heard: false)
+  tab.click(press)
+  expect tab.stored(:local, "season") == newer
+  expect text_of(tab, ".clock b") == "Dawn in 14 turns"
 }
 
 test "the game goes on when it can't be saved" {
