@@ -144,6 +144,29 @@ test "the game goes on when it can't be saved" {
   expect text_of(tab, ".larder") == "21 of 200 food"
 }
 
+test "a new season can begin when it can't be saved, and is saved once there's room" {
+  tab = open_season(lucky_seed)
+  tab.set_storage_full(true)
+  steal(tab)
+  for press in ["New season", "Start over", "Draw from the ferns"] { tab.click(press) }
+  tab.set_storage_full(false)
+  tab.click("Keep still")
+  tab.reload()
+  expect tab.count(css(".find")) == 1 and text_of(tab, ".clock b") == "Dawn in 14 turns"
+}
+
+test "a raid can go on if the save is erased or damaged while the page is open" {
+  tab = open_season(lucky_seed)
+  steal(tab)
+
+  // An open page keeps its season over damaged text, but starts afresh if the save is erased.
+  is_erased = each(false, true)
+  tab.store(:local, "season", if is_erased { none } else { "scribbles" })
+  tab.click("Draw from the ferns")
+  tab.reload()
+  expect tab.count(css(".find")) == (if is_erased { 1 } else { 4 })
+}
+
 test "a first season can be played, though not even its seed can be saved" {
   tab = open_blank_tab()
   tab.set_storage_full(true)

@@ -28,13 +28,25 @@ pub live tonight = @current.tonight
 // The most food that an earlier, finished season brought home.
 pub live earlier_best = @saved.value.earlier_best
 
+// What's pressed is meant for the season on the screen. If another tab has saved since, this only
+// catches up with that, and returns false.
+fn save(next: SavedSeason) -> Bool {
+  shown = copy @saved.value
+  @saved.change(it => {
+    if it != shown { return false }
+    it = copy next
+    true
+  })
+}
+
 // A choice that the rules refuse is neither saved nor heard.
 fn choose(choice: Choice) {
   var trial = copy @current
   if not trial.choose(choice) { return }
   heard = tones_between(@tonight, trial.tonight)
-  @saved.change(it => it.choices.push(choice))
-  if preferences.has_sound { speaker.play(heard) }
+  var next = copy @saved.value
+  next.choices.push(choice)
+  if save(next) and preferences.has_sound { speaker.play(heard) }
 }
 
 pub fn play(move: Move) { choose(:play(move)) }
@@ -47,5 +59,5 @@ pub fn begin_season() {
     next.earlier_best = max(@current.food(), @earlier_best else 0)
   }
 
-  @saved.set(next)
+  _ = save(next)
 }
