@@ -32,10 +32,40 @@ pub fn Season.new(seed: Int) -> Season {
   Season { seed, earlier: [], tonight: Raid(:moon, luck_for(seed, :moon, 0)) }
 }
 
-pub fn replay(seed: Int, choices: [Choice]) -> Season {
-  var season = Season(seed)
-  for choice in choices { _ = season.choose(choice) }
+// Only proofs call this, but they don't go through if it's a spec function.
+fn after_choice(take season: Season, choice: Choice) -> Season {
+  _ = season.choose(choice)
   season
+}
+
+spec fn after_choices(seed: Int, choices: [Choice]) -> Season {
+  latest = choices.last() else return Season(seed)
+  after_choice(after_choices(seed, choices[..choices.size - 1]), latest)
+}
+
+pub fn replay(seed: Int, choices: [Choice]) -> Season {
+  // The page gets its season only from here, so each saved choice has to be made once, in order.
+  claim identical(result, after_choices(seed, choices))
+
+  var season = Season(seed)
+  for i, choice in choices {
+    invariant identical(season, after_choices(seed, choices[..i]))
+
+    spec before = season
+    prove choices[..=i].last() == choice
+    prove identical(choices[..=i][..i], choices[..i])
+    prove identical(after_choices(seed, choices[..=i]), after_choice(before, choice))
+    _ = season.choose(choice)
+    prove identical(season, after_choice(before, choice))
+  }
+
+  season
+}
+
+spec fn after_move(tonight: Raid, move: Move, luck: Luck) -> Raid {
+  var later = tonight
+  _ = later.play(move, luck)
+  later
 }
 
 // Returns false if the choice is refused.
@@ -46,6 +76,19 @@ pub fn Season.choose(edit self, choice: Choice) -> Bool {
   }
 
   claim if not result { identical(self, old self) }
+  claim @seed == old @seed
+
+  // The move that was chosen is played once, with that turn's own dice.
+  spec dice = luck_for(old @seed, old @tonight.night, old @tonight.turns.size)
+  claim if choice is :play(move) {
+    identical(@tonight, after_move(old @tonight, move, dice)) and identical(@earlier, old @earlier)
+  }
+
+  // Nothing is carried over into the next night's raid.
+  claim if result and choice == :next_night {
+    identical(@earlier, old @earlier + [old @tonight])
+      and identical(@tonight, Raid(@tonight.night, luck_for(@seed, @tonight.night, 0)))
+  }
 
   // The nest's food only changes on the step that finishes an escape, and then by what's carried.
   claim if result and choice == :play(:step) and @tonight.outcome() == :home {
