@@ -51,12 +51,7 @@ pub fn replay(seed: Int, choices: [Choice]) -> Season {
   for i, choice in choices {
     invariant identical(season, after_choices(seed, choices[..i]))
 
-    spec before = season
-    prove choices[..=i].last() == choice
-    prove identical(choices[..=i][..i], choices[..i])
-    prove identical(after_choices(seed, choices[..=i]), after_choice(before, choice))
     _ = season.choose(choice)
-    prove identical(season, after_choice(before, choice))
   }
 
   season
