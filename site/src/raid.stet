@@ -137,6 +137,11 @@ pub fn Raid.cards_in(self, pile: Pile) -> List<Card> {
     result.has(card) == (card.pile == pile and every find in @finds { find.card != card })
   }
 
+  // None is listed twice, which would make it likelier to be drawn.
+  claim every later in 0..result.size {
+    every earlier in 0..later { result[earlier] != result[later] }
+  }
+
   Card.all.filter(card => card.pile == pile and not @finds.any(find => find.card == card))
 }
 

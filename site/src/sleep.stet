@@ -108,6 +108,13 @@ claim every sign: Sign {
 pub fn sign_for(stage: Stage, roll: Roll) -> Sign? {
   claim (result is none) == (stage == :awake)
 
+  // Each sign comes on a run of just as many of the rolls as its table says.
+  claim every sign: Sign {
+    first = Sign.all[..Int(sign)].sum(earlier => earlier.chance(stage))
+    end = first + sign.chance(stage)
+    end <= 100 and (result == sign) == (first <= roll < end)
+  }
+
   var threshold = 0
   for sign in Sign.all {
     threshold += sign.chance(stage)
