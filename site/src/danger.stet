@@ -3,6 +3,7 @@ import ./estimate { Estimate }
 import ./raid { Move, Raid }
 
 pub fn reading(tonight: Raid) -> Estimate {
+  claim never panics
   claim identical(result, estimate.from_clues(tonight.clues()))
 
   estimate.from_clues(tonight.clues())
@@ -10,6 +11,8 @@ pub fn reading(tonight: Raid) -> Estimate {
 
 // The chance that a move wakes her. The move has to be one that takes a turn.
 pub fn risk(tonight: Raid, move: Move) -> F64 {
+  require not tonight.possible_noises(move).is_empty()
+  claim never panics
   claim identical(result, reading(tonight).risk(tonight.possible_noises(move)))
 
   reading(tonight).risk(tonight.possible_noises(move))

@@ -17,6 +17,7 @@ spec fn follows_from(recap: Recap, earlier: [Clue], so_far: [Clue]) -> Bool {
 }
 
 pub fn recaps(played: Raid) -> List<Recap> {
+  claim never panics
   claim result.map(recap => recap.truth) == (played.true_stages() else [])
   claim every i, recap in result {
     recap.turn == i and recap.deed == played.turns[i].deed and recap.clue == played.turns[i].clue

@@ -44,6 +44,8 @@ spec fn after_choices(seed: Int, choices: [Choice]) -> Season {
 }
 
 pub fn replay(seed: Int, choices: [Choice]) -> Season {
+  claim never panics
+
   // The page gets its season only from here, so each saved choice has to be made once, in order.
   claim identical(result, after_choices(seed, choices))
 
@@ -65,6 +67,7 @@ spec fn after_move(tonight: Raid, move: Move, luck: Luck) -> Raid {
 
 // Returns false if the choice is refused.
 pub fn Season.choose(edit self, choice: Choice) -> Bool {
+  claim never panics
   claim result == match choice {
     :play(move) => old @tonight.refusal(move) is none
     :next_night => old @tonight.outcome() is not none and old @tonight.night != :comet
