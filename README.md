@@ -21,6 +21,15 @@ It's written in Stet, whose pages are experimental. It has only been tried in Ch
     stet prove --thorough
     stet test --thorough --scripts
 
+## Open questions
+
+- **Should cheating be harder?** The seed is in the browser's storage, so a copy of the save can be
+  played ahead in another browser. Fresh dice on each turn would stop that, but change the save.
+- **Should the page ask before it replaces a save that it can't read?** Today the season and the
+  best score give way without a word, and only their text is kept.
+- **Should a season survive a change to the cards or the odds?** It's replayed by today's tables, and
+  any choice that's now refused is skipped, so even its finished nights could change.
+
 ## Its rules
 
 These are **proved**, for every move and every roll of the dice.
@@ -32,8 +41,9 @@ Her sleep:
 - With the same luck, a quieter turn never leaves her nearer to waking.
 - The noise that's recorded for a turn is the noise that moved her. She rises and sinks on just as
   many rolls as the tables of odds say.
-- A sign that's seen is the one rolled for the stage that she's in. While she sleeps, whether it's
-  missed depends only on the weather and the dice, so a missed sign doesn't give her stage away.
+- A sign that's seen is the one rolled for the stage that she's in, and each comes on just as many
+  rolls as the field guide's table says. While she sleeps, whether it's missed depends only on the
+  weather and the dice, so a missed sign doesn't give her stage away.
 
 The meter and the chart:
 
@@ -61,22 +71,33 @@ The haul and the escape:
   or it handles a card after you've set off. The five nights come in order, and the next can begin
   just when a raid is over.
 
-The proofs stop at the rules' functions, and say nothing of a call that panics. They take the tables
-of cards, nights, odds and signs as given. These are **only tested**:
+The season:
+
+- A season plays the move that was chosen, once, with the dice for that seed, night and turn. Each
+  night begins afresh. A replay makes each saved choice once, in order.
+- Making a choice, replaying a season, and working out the meter's estimate, a move's risk or the
+  chart's turns can't panic.
+
+The proofs stop at the rules' functions. They take the tables of cards, nights, odds and signs as
+given, and wouldn't stop a view from peeking by playing a copy of the season ahead. These are
+**only tested**:
 
 - The estimate is the best one possible. Its arithmetic, and that of the risks, is compared with a
   list of every way that she could have slept, for up to five clues. The estimate is also compared
   with what really happened in 1,500 raids on each night, and on their missed signs alone.
-- Each stage gives each sign as often as the field guide says.
 - The dice are fair, each turn has its own, and none tells of another.
-- The percentages add up to 100, and a risk is only called 0% if the move can't wake her.
+- The percentages add up to 100, and a likelier stage of sleep never gets a smaller one. A stage or
+  a risk is only called 0% if it can't happen.
 - All that the page shows, such as the meter, the escape turns, the risks and the chart. On each
   night, two raids that differ only in her stages are compared on four turns, by the page's text,
   its controls and the meter's ring.
-- Saving, reloading, two tabs at once, the keys and the layout at three window sizes.
+- The piles show every noise that their risks go by, and the help explains each tooltip that the
+  keyboard can't reach.
+- Saving, reloading, two tabs, and the keys. The layout is tried at three window sizes, and that her
+  signs are in the picture at fifty.
 
 It's **checked at run time** that a risk is only asked for a move that has a noise to make. So are
-the indexes and sums that the compiler couldn't prove safe.
+the season's total, the rounding of the percentages, and the sums in the views.
 
 The sounds play without an error, but nobody has listened to them yet.
 
@@ -87,11 +108,14 @@ The sounds play without an error, but nobody has listened to them yet.
 - Dawn never catches you out. A move that would leave no way home is refused, and a haul that's too
   heavy has to be lightened. Setting cards down and picking them up is free until you set off.
 - Weather changes the cards and hides some signs, but never how she sleeps.
-- A pile's risk is the meter's, averaged over the cards that are left in it, which you can see.
+- A pile's risk is the meter's, averaged over the cards that are left in it. The dots under
+  each card are its noise tonight.
 - The chart's estimate for a turn uses no later clues. On the turn that she wakes, it's the estimate
   from after the noise and before the roar.
-- A season follows from a seed and your choices, so a reload can't reroll a turn. Someone who reads
-  the seed out of the browser's storage could cheat.
+- A season follows from a seed and your choices, so a reload can't reroll a turn. If the browser's
+  storage is full, the page says so and plays on, and a reload goes back to the last save.
+- A press in a tab that hasn't yet heard of another tab's save only brings it up to date. Browsers
+  don't lock their storage, so of two saves within a few milliseconds, one may still be lost.
 - A save that can't be read gives way to a new season as the page opens. Its text is kept in the
   browser's storage, under `season.unread`.
 
