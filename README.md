@@ -114,8 +114,8 @@ The sounds play without an error, but nobody has listened to them yet.
   from after the noise and before the roar.
 - A season follows from a seed and your choices, so a reload can't reroll a turn. If the browser's
   storage is full, the page says so and plays on, and a reload goes back to the last save.
-- A press in a tab that hasn't yet heard of another tab's save only brings it up to date. Browsers
-  don't lock their storage, so of two saves within a few milliseconds, one may still be lost.
+- A move or a restart in a tab that hasn't yet heard of another tab's save only brings it up to date.
+  Browsers don't lock their storage, so of two saves within a few milliseconds, one may be lost.
 - A save that can't be read gives way to a new season as the page opens. Its text is kept in the
   browser's storage, under `season.unread`.
 
