@@ -1,7 +1,7 @@
 # Let the Tyrant Sleep
 
 A push-your-luck game. You're a small scavenger with five hungry chicks, and five nights to steal
-200 food from beside a sleeping tyrannosaur. She's in deep sleep, dreaming or nearly awake, but all
+250 food from beside a sleeping tyrannosaur. She's in deep sleep, dreaming or nearly awake, but all
 you see are snores and twitches, and any of them can mislead.
 
 On each turn, you do one of these:
@@ -9,6 +9,7 @@ On each turn, you do one of these:
 - **Draw a card** from the ferns, the carcass or her jaws (keys 1, 2 and 3). Richer piles are louder.
 - **Keep still** (S), and hope that she settles.
 - **Creep home** (H). That takes a turn for every 3 weight, and each step makes a little noise.
+- **Use a trick**, if you've earned one: a lullaby (L) or a snatch (G).
 
 If she wakes, the night's haul is lost. The danger meter (M) does the reasoning for you, or you can
 switch it off and go by instinct. After each raid, a chart shows her true stages beneath the best
@@ -21,14 +22,23 @@ It's written in Stet, whose pages are experimental. It has only been tried in Ch
     stet prove --thorough
     stet test --thorough --scripts
 
-## Open questions
+## Cravings and tricks
 
-- **Should cheating be harder?** The seed is in the browser's storage, so a copy of the save can be
-  played ahead in another browser. Fresh dice on each turn would stop that, but change the save.
-- **Should the page ask before it replaces a save that it can't read?** Today the season and the
-  best score give way without a word, and only their text is kept.
-- **Should a season survive a change to the cards or the odds?** It's replayed by today's tables, and
-  any choice that's now refused is skipped, so even its finished nights could change.
+- Each night the chicks **crave** one card from the ferns and one from the carcass. These follow from
+  the season's seed alone, favor no card, and never repeat within a season. A craved card is worth 12
+  extra food, added after the comet's doubling. Its weight, noise and chance of being drawn stay.
+- Carrying the ferns' craving home earns a lullaby, and the carcass's earns a snatch, on any night
+  but the last. Tricks add up, and last until they're used or the season ends. A used one is gone,
+  however the raid ends, and a refused one isn't spent.
+- A **lullaby** takes a turn, and is allowed just when keeping still is. She sinks exactly one stage,
+  or stays in deep sleep. The meter and the chart reckon with it, and it's never a step.
+- A **snatch** takes the card of your choice, and is allowed just when a draw from its pile is. It
+  takes a turn, makes that card's noise, and can wake her. Backing out of the choice costs nothing.
+- Whenever Creep home gives the step's risk, it also gives the risk of **the whole way**: the chance
+  that she wakes before you're home, if you step on every turn from now.
+- **A season keeps the rules that it began with.** One saved before there were cravings plays to its
+  end with the same dice, no cravings, no tricks and a goal of 200, but shows the whole way's risk.
+  The next season has the new rules, and the best score is kept.
 
 ## Its rules
 
@@ -114,10 +124,12 @@ The sounds play without an error, but nobody has listened to them yet.
   from after the noise and before the roar.
 - A season follows from a seed and your choices, so a reload can't reroll a turn. If the browser's
   storage is full, the page says so and plays on, and a reload goes back to the last save.
+- Cheating isn't made hard. The seed is in the browser's storage, so a copy of the save can be played
+  ahead in another browser.
 - A move or a restart in a tab that hasn't yet heard of another tab's save only brings it up to date.
   Browsers don't lock their storage, so of two saves within a few milliseconds, one may be lost.
-- A save that can't be read gives way to a new season as the page opens. Its text is kept in the
-  browser's storage, under `season.unread`.
+- A save that can't be read gives way to a new season as the page opens, without asking, and its best
+  score goes with it. Its text is kept in the browser's storage, under `season.unread`.
 
 ## The code
 
