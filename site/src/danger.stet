@@ -1,6 +1,6 @@
-// What the danger meter says of a raid. The page and the claims here use the same two functions.
+// What the danger meter says of a raid. The page and the claims here use the same functions.
 import ./estimate { Estimate }
-import ./raid { Move, Raid }
+import ./raid { Move, Raid, step_noise }
 
 pub fn reading(tonight: Raid) -> Estimate {
   claim never panics
@@ -18,6 +18,14 @@ pub fn risk(tonight: Raid, move: Move) -> F64 {
   reading(tonight).risk(tonight.possible_noises(move))
 }
 
+// The chance that she wakes before the scavenger is home, if it steps on every turn from now.
+pub fn escape_risk(tonight: Raid) -> F64 {
+  claim never panics
+  claim identical(result, reading(tonight).risk_over(tonight.steps_left(), step_noise))
+
+  reading(tonight).risk_over(tonight.steps_left(), step_noise)
+}
+
 spec fn have_same_clues(first: Raid, second: Raid) -> Bool {
   first.turns.map(turn => turn.clue) == second.turns.map(turn => turn.clue)
 }
@@ -33,6 +41,12 @@ pub proof fn risk_uses_only_what_is_seen(first: Raid, second: Raid, move: Move) 
   require have_same_clues(first, second), first.night == second.night, first.finds == second.finds
   require first.refusal(move) is none and move is :draw(_) | :keep_still | :step
   claim identical(risk(first, move), risk(second, move))
+}
+
+// The whole way's risk goes by nothing but the clues and the number of turns that's shown.
+pub proof fn escape_risk_uses_only_what_is_seen(first: Raid, second: Raid) {
+  require have_same_clues(first, second), first.steps_left() == second.steps_left()
+  claim identical(escape_risk(first), escape_risk(second))
 }
 
 // While she sleeps, her stage can't be told from which moves are offered, or from when a raid ends.

@@ -61,6 +61,14 @@ pub fn Estimate.risk(self, noises: [Noise]) -> F64 {
   noises.sum(noise => @after_noise(noise).chance(:awake)) / F64(noises.size)
 }
 
+// The chance that she wakes on any of this many turns in a row, each with this much noise. She
+// never goes back to sleep, so that's the chance that she's awake after the last of them.
+pub fn Estimate.risk_over(self, turns: Int, noise: Noise) -> F64 {
+  var later = self
+  for _ in 0..turns { later = later.after_noise(noise) }
+  later.chance(:awake)
+}
+
 // A tie goes to the deeper stage.
 pub fn Estimate.likeliest(self) -> Stage {
   var best = Stage.deep

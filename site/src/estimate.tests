@@ -77,6 +77,44 @@ test "a risk is the share of sleeps, noises and rolls that wake her" (
   expect (risk_text(risk) == "0%") == (waking == 0.0)
 }
 
+// Adds up every way that she could wake within this many steps.
+fn chance_of_waking(from: Stage, steps: Int) -> F64 {
+  if from == :awake { return 1.0 }
+  if steps == 0 { return 0.0 }
+  Stage.all.sum(next => {
+    moves = share_of_rolls(roll => sleep.next_stage(from, 1, roll) == next)
+    if moves > 0.0 { moves * chance_of_waking(next, steps - 1) } else { 0.0 }
+  })
+}
+
+type FewSteps = Int where 1 <= it <= 5
+
+test "the whole way's risk is the share of sleeps and rolls that wake her on any step" (
+  clues: FewClues,
+  steps: FewSteps,
+) {
+  var total = 0.0, waking = 0.0
+  for stage in sleep.sleeping_stages {
+    chance = chance_of_paths(:deep, clues, stage)
+    total += chance
+    waking += chance * chance_of_waking(stage, steps)
+  }
+
+  risk = from_clues(clues).risk_over(steps, 1)
+  expect (risk - waking / total).abs() < 1e-9
+  expect (risk_text(risk) == "0%") == (waking == 0.0)
+}
+
+test "one step is the whole way, and each further step adds to the risk" (clues: List<Clue>) {
+  estimate = from_clues(clues)
+  expect estimate.risk_over(1, 1) == estimate.risk([1])
+
+  // All eighteen cards would take thirteen steps.
+  for steps in 1..13 {
+    expect estimate.risk_over(steps, 1) <= estimate.risk_over(steps + 1, 1)
+  }
+}
+
 test "the percentages add up to 100, and each is within a point" (clues: List<Clue>) {
   estimate = from_clues(clues)
   expect percents(estimate).sum() == 100

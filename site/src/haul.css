@@ -47,11 +47,13 @@ header, footer { display: flex; justify-content: space-between; align-items: cen
 }
 
 .urgent { color: var(--nearly-awake); font-weight: 600 }
-.escape { flex: none; gap: 10px; min-height: 44px; background: var(--bone); color: var(--ink); touch-action: manipulation }
+.escape { flex: none; gap: 10px; min-height: 44px; padding-block: 0; background: var(--bone); color: var(--ink); touch-action: manipulation }
 .escape.empty-handed { background: var(--raised); color: var(--faint) }
 .escape strong { font: 700 1.1rem var(--font-heading) }
 #about-escape { display: flex; align-items: center; gap: 10px }
-.escape :global(.footnote) { margin: 0; padding-inline: 8px }
+.footnotes { display: grid; gap: 2px }
+.footnotes:empty { display: none }
+.escape :global(.footnote) { margin: 0; padding: 0 8px; line-height: 17px }
 
 @keyframes deal { from { transform: translateX(-60px) rotateY(90deg) scale(1.3) } }
 

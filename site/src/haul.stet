@@ -62,7 +62,7 @@ view EscapeButton() {
       <span class="steps">
         if game.tonight.is_leaving() { "{@turns} to go" } else { {@turns} }
       </span>
-      <Footnote move={:step}/>
+      <span class="footnotes"><Footnote move={:step}/></span>
     </span>
   </button>
 }

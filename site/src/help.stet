@@ -76,6 +76,8 @@ view Legend() {
     <dd>"You need this turn to get home."</dd>
     <dt>"Risk"</dt>
     <dd>"The chance that this turn wakes her, going by the meter."</dd>
+    <dt>"Whole way"</dt>
+    <dd>"The chance that she wakes before you're home, if you step on every turn from now."</dd>
   </dl>
 }
 

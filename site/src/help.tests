@@ -26,7 +26,7 @@ test "the help says what a risk is the chance of" {
 
 test "the help explains each kind of tooltip that the keyboard can't reach" {
   tab = open_season(lucky_seed)
-  tips = [".past .clue", ".needed", ".still .risk"].map(
+  tips = [".past .clue", ".needed", ".still .risk", ".escape .risk:last-child"].map(
     mark => tab.attribute(css(mark), "data-tip") else panic("each has a tooltip")
   )
 

@@ -1,5 +1,5 @@
 import test_tabs { css }
-import ./helpers { lucky_seed, open_season, skip_night, text_of, unlucky_seed }
+import ./helpers { lucky_seed, open_season, skip_night, steal, text_of, unlucky_seed }
 import ./nights { Night }
 import ./season
 
@@ -16,8 +16,10 @@ test "the meter and the risks agree with Bayes' rule, worked out by hand" {
   expect tab.attribute(css(".arc.nearly_awake"), "stroke-dasharray") == "15 100"
   expect tab.attribute(css(".arc.nearly_awake"), "stroke-dashoffset") == "-85"
 
-  // If she's nearly awake, the piles wake her 33%, 53% and 70% of the time, and a step 25%.
-  expect text_of(tab, ".risk") == "5% risk | 8% risk | 11% risk | 0% risk | 4% risk this step"
+  // If she's nearly awake, the piles wake her 33%, 53% and 70% of the time, and a step 25%. The
+  // drumstick takes two steps, and the second adds 4.13% to the first's 3.85%.
+  expect text_of(tab, ".risk")
+    == "5% risk | 8% risk | 11% risk | 0% risk | 4% risk this step | 8% the whole way"
 }
 
 test "when two stages are close, the likelier one gets the larger figure" {
@@ -61,7 +63,8 @@ test "in the rain, the risks go by the hushed cards, and a missed sign favors no
   expect text_of(tab, ".share") == "Deep sleep 52% | Dreaming 42% | Nearly awake 6%"
 
   // With the haunch gone, the piles wake her from nearly awake 25%, 33% and 49% of the time.
-  expect text_of(tab, ".risk") == "1% risk | 2% risk | 3% risk | 0% risk | 1% risk this step"
+  expect text_of(tab, ".risk")
+    == "1% risk | 2% risk | 3% risk | 0% risk | 1% risk this step | 4% the whole way"
 }
 
 test "under the comet, the risks go by the louder cards, but a step is no louder" {
@@ -74,15 +77,16 @@ test "under the comet, the risks go by the louder cards, but a step is no louder
   expect text_of(tab, ".share") == "Deep sleep 6% | Dreaming 17% | Nearly awake 77%"
 
   // With the rib gone, the piles wake her from nearly awake 57%, 74% and 87% of the time.
-  expect text_of(tab, ".risk") == "44% risk | 57% risk | 67% risk | 0% risk | 19% risk this step"
+  expect text_of(tab, ".risk")
+    == "44% risk | 57% risk | 67% risk | 0% risk | 19% risk this step | 19% the whole way"
 }
 
 test "the dial's eye opens, and the risks change color, as the danger grows" {
-  // She's 54% dreaming and 15% nearly awake, and the risks are 5%, 8%, 11%, 0% and 4%.
+  // She's 54% dreaming and 15% nearly awake, and the risks are 5%, 8%, 11%, 0%, 4% and 8%.
   tab = open_season(lucky_seed)
   tab.click("Draw from her jaws")
   expect (tab.attribute(css(".meter .eye"), "style") else "").contains("scale: 1 0.268")
-  expect text_of(tab, ".chancy") == "5% risk | 8% risk | 11% risk"
+  expect text_of(tab, ".chancy") == "5% risk | 8% risk | 11% risk | 8% the whole way"
   expect tab.count(css(".reckless")) == 0
 
   // An eye flicker makes her 83% nearly awake.
@@ -91,9 +95,36 @@ test "the dial's eye opens, and the risks change color, as the danger grows" {
   expect text_of(tab, ".risk:not(.reckless)") == "0% risk"
 }
 
+test "the whole way's risk follows the haul, and then the steps that are left" {
+  // She's 3.57%, 57.07% and 39.36%, so one, two and three steps risk 9.84%, 17.39% and 23.25%.
+  tab = open_season(lucky_seed)
+  steal(tab)
+  for (card, shown) in [
+    ("Drumstick: 10 food, 4 weight", "10% risk this step | 17% the whole way"),
+    ("Liver: 8 food, 2 weight", "10% risk this step | 10% the whole way"),
+    ("Drumstick: 10 food, 4 weight", "10% risk this step | 23% the whole way"),
+  ] {
+    tab.click("Carry {card}")
+    expect text_of(tab, ".escape .risk") == shown
+  }
+
+  tab.click("Creep home")
+  expect text_of(tab, ".steps, .escape .risk")
+    == "2 turns to go | 19% risk this step | 31% the whole way"
+}
+
+test "a haul that's too heavy to get home has neither risk" {
+  tab = open_season(lucky_seed)
+  steal(tab)
+  for _ in 0..10 { tab.press("s") }
+  expect tab.count(css(".escape .risk")) == 2
+  tab.press("s")
+  expect text_of(tab, ".escape .footnote") == "Too heavy"
+}
+
 test "turning the meter off hides the risks too, and is remembered" {
   tab = open_season(lucky_seed)
-  expect tab.count(css(".share, .arc, .risk")) == 11
+  expect tab.count(css(".share, .arc, .risk")) == 12
   tab.click("Show the danger meter")
   tab.reload()
   expect tab.count(css(".share, .arc, .risk")) == 0

@@ -67,15 +67,27 @@ pub view Footnote(move: Move) {
   if game.tonight.refusal(move) is some(refusal) {
     <span class="footnote">{words.refusal_text(refusal)}</span>
   } else if preferences.shows_meter {
-    risk = danger.risk(game.tonight, move)
-    <span
-      class="footnote risk"
-      class.chancy={risk >= 0.05}
-      class.reckless={risk >= 0.2}
-      data-tip="The chance that this turn wakes her"
-    >
-      "{risk_text(risk)} risk"
-      if move == :step { " this step" }
-    </span>
+    <Risk chance={danger.risk(game.tonight, move)} tip="The chance that this turn wakes her">
+      if move == :step { "risk this step" } else { "risk" }
+    </Risk>
+    if move == :step {
+      <Risk
+        chance={danger.escape_risk(game.tonight)}
+        tip="The chance that she wakes before you're home"
+      >
+        "the whole way"
+      </Risk>
+    }
   }
+}
+
+view Risk(chance: F64, tip: Str, children: view()) {
+  <span
+    class="footnote risk"
+    class.chancy={chance >= 0.05}
+    class.reckless={chance >= 0.2}
+    data-tip={tip}
+  >
+    "{risk_text(chance)} " children()
+  </span>
 }
