@@ -6,7 +6,6 @@ import widgets/dialog
 import ./game
 import ./nest { Nest }
 import ./raid { Raid }
-import ./season { chicks_fed }
 
 pub data Entry { night: Text, ending: Text, food: Int }
 pub Entry is fields.Fields
@@ -35,8 +34,8 @@ pub view Finale(on.close) {
 
   <dialog.Dialog aria-label="Your season" on.close={on.close()}>
     <div class="finale">
-      <Nest food={@food}/>
-      <h2>{headline(chicks_fed(@food))}</h2>
+      <Nest food={@food} edition={game.current.edition}/>
+      <h2>{headline(game.current.edition.chicks_fed(@food))}</h2>
       <p class="score">
         "You brought home {@food} food."
         if game.earlier_best is some(best) {

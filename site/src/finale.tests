@@ -41,7 +41,7 @@ test "playing again empties the nest, and the best season is remembered" {
   tab = play_short_season()
   for _ in 0..2 {
     tab.click("Play again")
-    expect text_of(tab, ".larder, .scene h2") == "0 of 200 food | Night 1 of 5 · Full moon"
+    expect text_of(tab, ".larder, .scene h2") == "0 of 250 food | Night 1 of 5 · Full moon"
     skip_to_finale(tab)
     expect text_of(tab, ".score") == "You brought home 0 food. Your best is 21."
   }

@@ -2,16 +2,26 @@
 // second tab always shows the same game.
 import json { Json }
 import storage
+import ./editions { Edition, latest_edition }
 import ./preferences
 import ./raid { Move }
 import ./season { Choice }
 import ./speaker
 import ./tones { tones_between }
 
-data SavedSeason { seed: Int, choices: List<Choice> = [], earlier_best: Int? = none }
+// A save from before there were editions doesn't name one.
+data SavedSeason {
+  edition: Edition = :first,
+  seed: Int,
+  choices: List<Choice> = [],
+  earlier_best: Int? = none,
+}
+
 SavedSeason is Json
 
-fn fresh_season() -> SavedSeason { SavedSeason { seed: Random.below(1_000_000_000) } }
+fn fresh_season() -> SavedSeason {
+  SavedSeason { edition: latest_edition, seed: Random.below(1_000_000_000) }
+}
 
 var first_season = fresh_season()
 live saved = storage.slot("season", @first_season)
@@ -22,7 +32,7 @@ task save_first_season {
   if @saved.found is none { @saved.set(fresh_season()) }
 }
 
-pub live current = season.replay(@saved.value.seed, @saved.value.choices)
+pub live current = season.replay(@saved.value.edition, @saved.value.seed, @saved.value.choices)
 pub live tonight = @current.tonight
 
 // The most food that an earlier, finished season brought home.

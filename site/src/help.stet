@@ -6,9 +6,9 @@ import widgets/shortcuts
 
 import ./art/glyphs { ClueMark }
 import ./cards { weight_per_turn }
+import ./game
 import ./keyboard
 import ./raid { arrival_noise, step_noise }
-import ./season { food_per_chick }
 import ./sleep { Clue, Noise, Stage, loudest, rise_chance, sink_chance }
 import ./words { clue_text }
 
@@ -38,7 +38,7 @@ view Rules() {
   <div>
     <p>
       <b>"Feed your chicks. "</b>
-      "You have five nights, and each chick needs {food_per_chick} food."
+      "You have five nights, and each chick needs {game.current.edition.food_per_chick} food."
     </p>
     <p>
       <b>"Draw a card. "</b> "It gives food and makes noise. The nearer her jaws, the more of both."

@@ -131,8 +131,8 @@ test "turning the meter off hides the risks too, and is remembered" {
 }
 
 test "two raids with the same clues look the same, though she's in different stages" {
-  expect season.replay(6, [:play(:step)]).tonight.true_stages()?.first() == :dreaming
-  expect season.replay(10, [:play(:step)]).tonight.true_stages()?.first() == :deep
+  expect season.replay(:first, 6, [:play(:step)]).tonight.true_stages()?.first() == :dreaming
+  expect season.replay(:first, 10, [:play(:step)]).tonight.true_stages()?.first() == :deep
   dreaming = open_season(6).screen()
   expect open_season(10).screen() == dreaming
 }

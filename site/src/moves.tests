@@ -22,7 +22,7 @@ test "on each night, the piles show and tell every noise that their risks go by"
   set_time_limit(120s)
   night = Night.all[each(0..5)]
   tab = open_season(lucky_seed)
-  var model = Season(lucky_seed)
+  var model = Season(:first, lucky_seed)
   for _ in 1..night.number() {
     skip_night(tab)
     expect model.choose(:play(:step)) and model.choose(:next_night)

@@ -1,14 +1,17 @@
 // The five chicks. Each fills with color as its share of the food comes home.
-import ./season { chicks, chicks_fed, food_per_chick }
+import ./editions { Edition, chicks }
 
-pub view Nest(food: Int) {
-  <span class="nest" role="img" aria-label="{chicks_fed(food)} of {chicks} chicks fed">
+pub view Nest(food: Int, edition: Edition) {
+  live fed = edition.chicks_fed(food)
+  live needed = edition.food_per_chick
+
+  <span class="nest" role="img" aria-label="{@fed} of {chicks} chicks fed">
     for i in 0..chicks {
-      share = (food - i * food_per_chick).clamp(0, food_per_chick)
-      is_fed = i < chicks_fed(food)
+      share = (food - i * @needed).clamp(0, @needed)
+      is_fed = i < @fed
       <span class="chick" class.fed={is_fed}>
         <Chick is_fed={is_fed}/>
-        <span class="filling" style.height="{share * 100 / food_per_chick}%">
+        <span class="filling" style.height="{share * 100 / @needed}%">
           <Chick is_fed={is_fed}/>
         </span>
       </span>

@@ -1,18 +1,20 @@
-// Five raids in a row, and the chicks that they feed. A season follows from its seed and the
-// player's choices, so those are all that has to be saved, and a reload can't reroll a turn.
+// Five raids in a row. A season follows from its edition of the rules, its seed and the player's
+// choices, so those are all that has to be saved, and a reload can't reroll a turn.
 import json { Json }
 import random
+import ./editions { Edition }
 import ./nights { Night }
 import ./raid { Luck, Move, Raid }
-
-pub const chicks = 5
-pub const food_per_chick = 40
-pub const food_goal = chicks * food_per_chick
 
 pub type Choice = play(Move) | next_night
 pub Choice is Json
 
-pub type Season { seed: Int, earlier: List<Raid>, pub readonly tonight: Raid }
+pub type Season {
+  pub readonly edition: Edition,
+  seed: Int,
+  earlier: List<Raid>,
+  pub readonly tonight: Raid,
+}
   // The nights come in order, and each raid is over before the next begins.
   claim Int(@tonight.night) == @earlier.size
   claim every i, past in @earlier { Int(past.night) == i and past.outcome() is not none }
@@ -26,10 +28,10 @@ fn luck_for(seed: Int, night: Night, turn: Size) -> Luck {
   Luck { card, stir: dice.below(100), sign: dice.below(100), glimpse: dice.below(100) }
 }
 
-pub fn Season.new(seed: Int) -> Season {
-  claim result.food() == 0
+pub fn Season.new(edition: Edition, seed: Int) -> Season {
+  claim result.edition == edition and result.food() == 0
 
-  Season { seed, earlier: [], tonight: Raid(:moon, luck_for(seed, :moon, 0)) }
+  Season { edition, seed, earlier: [], tonight: Raid(:moon, luck_for(seed, :moon, 0)) }
 }
 
 // Only proofs call this, but they don't go through if it's a spec function.
@@ -38,20 +40,20 @@ fn after_choice(take season: Season, choice: Choice) -> Season {
   season
 }
 
-spec fn after_choices(seed: Int, choices: [Choice]) -> Season {
-  latest = choices.last() else return Season(seed)
-  after_choice(after_choices(seed, choices[..choices.size - 1]), latest)
+spec fn after_choices(edition: Edition, seed: Int, choices: [Choice]) -> Season {
+  latest = choices.last() else return Season(edition, seed)
+  after_choice(after_choices(edition, seed, choices[..choices.size - 1]), latest)
 }
 
-pub fn replay(seed: Int, choices: [Choice]) -> Season {
+pub fn replay(edition: Edition, seed: Int, choices: [Choice]) -> Season {
   claim never panics
 
   // The page gets its season only from here, so each saved choice has to be made once, in order.
-  claim identical(result, after_choices(seed, choices))
+  claim identical(result, after_choices(edition, seed, choices))
 
-  var season = Season(seed)
+  var season = Season(edition, seed)
   for i, choice in choices {
-    invariant identical(season, after_choices(seed, choices[..i]))
+    invariant identical(season, after_choices(edition, seed, choices[..i]))
 
     _ = season.choose(choice)
   }
@@ -74,7 +76,7 @@ pub fn Season.choose(edit self, choice: Choice) -> Bool {
   }
 
   claim if not result { identical(self, old self) }
-  claim @seed == old @seed
+  claim @edition == old @edition and @seed == old @seed
 
   // The move that was chosen is played once, with that turn's own dice.
   spec dice = luck_for(old @seed, old @tonight.night, old @tonight.turns.size)
@@ -118,5 +120,3 @@ pub fn Season.food(self) -> Int {
 
   @earlier.sum(past => past.food_banked()) + @tonight.food_banked()
 }
-
-pub fn chicks_fed(food: Int) -> Int { min(chicks, food / food_per_chick) }

@@ -2,10 +2,8 @@ import ./cards { Pile }
 import ./estimate
 import ./sleep { Clue }
 
-expect [0, 39, 40, 199, 200, 900].map(chicks_fed) == [0, 0, 1, 4, 5, 5]
-
-test "a night can't be skipped, and there are five of them" (seed: Int) {
-  var season = Season(seed)
+test "a night can't be skipped, and there are five of them" (edition: Edition, seed: Int) {
+  var season = Season(edition, seed)
   for night in Night.all {
     expect season.tonight.night == night and not season.is_over()
     expect not season.choose(:next_night)
@@ -16,9 +14,9 @@ test "a night can't be skipped, and there are five of them" (seed: Int) {
   expect season.is_over() and season.raids().size == 5
 }
 
-test "free moves can't be used to reroll a turn" (seed: Int) {
-  plain = replay(seed, [:play(:draw(:jaws))])
-  fidgety = replay(seed, [:play(:set_down(:egg)), :next_night, :play(:draw(:jaws))])
+test "free moves can't be used to reroll a turn" (edition: Edition, seed: Int) {
+  plain = replay(edition, seed, [:play(:draw(:jaws))])
+  fidgety = replay(edition, seed, [:play(:set_down(:egg)), :next_night, :play(:draw(:jaws))])
   expect plain == fidgety
 }
 
@@ -67,9 +65,9 @@ test "no two turns of a season share their dice" {
   }
 }
 
-test "every turn is played with its own dice" (seed: Int, moves: List<Move>) {
+test "every turn is played with its own dice" (edition: Edition, seed: Int, moves: List<Move>) {
   way_home = cards.Card.all.map(card => Move.set_down(card)) + List.filled(18, Move.step)
-  var season = Season(seed)
+  var season = Season(edition, seed)
   for night in Night.all {
     var model = Raid(night, luck_for(seed, night, 0)), turn = 1
     for move in moves + way_home {
@@ -94,7 +92,7 @@ fn sensible_move(tonight: Raid, clues: [Clue]) -> Move {
 
 // Goes straight home on each night before this one.
 fn skip_to(seed: Int, night: Night) -> Season {
-  var season = Season(seed)
+  var season = Season(:second, seed)
   for _ in 1..night.number() {
     expect season.choose(:play(:step)) and season.choose(:next_night)
   }
@@ -164,4 +162,31 @@ test "on the turns whose sign is missed, she's in each stage about as often as t
 
   expect turns > 5000.0
   for count in surplus { expect count.abs() / turns < 0.02 }
+}
+
+// Plays a season at random, and boils its stages, clues and food down to a number.
+fn fingerprint(seed: Int) -> Int {
+  var season = Season(:first, seed), dice = random.new(seed), sum = 0
+  while not season.is_over() {
+    card = cards.Card.all[dice.below(18)]
+    moves: List<Move> = [:draw(card.pile), :draw(card.pile), :keep_still, :step, :set_down(card)]
+    _ = season.choose(:play(moves[dice.below(5)])) or season.choose(:next_night)
+  }
+
+  for played in season.raids() {
+    for i, stage in played.true_stages() else panic("the raid is over") {
+      clue = played.turns[i].clue
+      sign = clue.sign.map(seen => Int(seen)) else 6
+      sum = (sum * 31 + 100 * stage.level + 10 * clue.noise + sign) % 1_000_003
+    }
+
+    sum = (sum * 31 + played.food_banked()) % 1_000_003
+  }
+
+  sum
+}
+
+test "seasons of the first edition play just as they did before there was a second" {
+  // The last version that had no editions gave this sum.
+  expect List.filled_by(300, fingerprint).sum() == 147_057_041
 }

@@ -4,7 +4,6 @@ import widgets/dialog
 import ./game
 import ./help { Help }
 import ./nest { Nest }
-import ./season { food_goal }
 import ./preferences
 
 pub view TopBar() {
@@ -13,8 +12,8 @@ pub view TopBar() {
   <header>
     <h1>"Let the Tyrant Sleep"</h1>
     <div class="progress">
-      <Nest food={game.current.food()}/>
-      <p class="larder"><b>"{game.current.food()}"</b> " of {food_goal} food"</p>
+      <Nest food={game.current.food()} edition={game.current.edition}/>
+      <p class="larder"><b>"{game.current.food()}"</b> " of {game.current.edition.food_goal()} food"</p>
     </div>
     <div class="tools">
       <button class="ghost" aria-label="How to play" on.click={@shows_help = true}>
