@@ -15,6 +15,7 @@
   --faint: #9db3bf;
   --ink: #2a1d17;
   --food: #b9e37a;
+  --craved: #ffd23e;
 
   --deep: #6495f5;
   --dreaming: #e9a3e0;

@@ -4,9 +4,9 @@ import json { Json }
 
 pub const chicks = 5
 
-pub table Edition | food_per_chick: Int {
-  first           | 40
-  second          | 50
+pub table Edition | food_per_chick: Int | has_cravings: Bool {
+  first           | 40                  | false
+  second          | 50                  | true
 }
 
 pub Edition is Json

@@ -39,6 +39,8 @@ header, footer { display: flex; justify-content: space-between; align-items: cen
 .find :global(.scrap) { width: min(40px, 90%); height: 40px; margin: 8px 0 0 }
 .name { font-weight: 700; letter-spacing: -0.03em; white-space: nowrap; max-width: 100%; overflow: hidden; text-overflow: ellipsis }
 .food { position: absolute; top: 2px; left: 6px; color: #38600f; font-size: 1rem }
+.craved { background: color-mix(in srgb, var(--craved) 55%, var(--bone)) }
+.craved :global(.craving-star) { position: absolute; top: -6px; right: -3px; width: 18px }
 
 /* A big haul is squeezed into one row, so that the buttons never move. */
 @media (min-width: 561px) {

@@ -1,4 +1,6 @@
+import json
 import test_tabs { BrowserTab, css, open_blank_tab, wait }
+import ./season { Choice }
 
 // With `steal`, this seed gives the drumstick, the liver and the hide: 21 food and 9 weight. If
 // the scavenger then keeps still once, she sleeps through the escape.
@@ -7,9 +9,22 @@ pub const lucky_seed = 3
 // With `steal`, this one takes her from deep sleep to awake in three turns.
 pub const unlucky_seed = 2
 
+// With this one, the first night's cravings are the egg and the steak. A draw from the ferns and one
+// from her jaws give the egg and the liver, and she sleeps through the escape.
+pub const egg_seed = 173
+
+// This save is as they were before cravings, so its season has the first edition's rules.
 pub fn open_season(seed: Int) -> BrowserTab {
   tab = open_blank_tab()
   tab.store(:local, "season", "\{\"seed\": {seed}}")
+  tab.visit("/")
+  tab
+}
+
+pub fn open_with_cravings(seed: Int, choices: List<Choice> = []) -> BrowserTab {
+  tab = open_blank_tab()
+  saved = "\{\"edition\":\"second\",\"seed\":{seed},\"choices\":{json.encode(choices)}}"
+  tab.store(:local, "season", saved)
   tab.visit("/")
   tab
 }

@@ -33,6 +33,8 @@
 .contents :global(.scrap) { display: block; width: 100%; height: auto }
 .contents :global(.dots) { justify-content: center }
 .taken { filter: brightness(0); opacity: 0.3 }
+.craved { position: relative; border-radius: 6px; background: #ffd23e30; box-shadow: 0 0 0 1.5px var(--craved) }
+.craved :global(.craving-star) { position: absolute; top: -6px; right: -6px }
 .emblem { align-self: center; width: 42px; height: 42px; color: #9cc3ee; stroke-width: 1.5 }
 
 .about { display: grid; gap: 1px }

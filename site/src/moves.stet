@@ -1,6 +1,6 @@
 // The three piles to draw from, and the choice to do nothing.
 import icons { Icon }
-import ./art/glyphs { NoiseDots }
+import ./art/glyphs { CravingStar, NoiseDots }
 import ./art/scraps { ScrapIcon }
 import ./cards { Card, Pile }
 import ./danger
@@ -33,6 +33,8 @@ pub view Moves() {
 view PileButton(pile: Pile) {
   live left = game.tonight.cards_in(pile)
   live night = game.tonight.night
+  live foods = @left.map(card => game.tonight.food(card))
+  live craved = @left.filter(card => game.tonight.craves(card))
   live noises = game.tonight.possible_noises(:draw(pile)).map(noise => Int(noise))
 
   <button
@@ -45,17 +47,21 @@ view PileButton(pile: Pile) {
     <strong>{pile.label}</strong>
     <span class="contents">
       for card in Card.all.filter(card => card.pile == pile) {
-        <span class.taken={not @left.has(card)}>
+        <span class.taken={not @left.has(card)} class.craved={@craved.has(card)}>
+          if @craved.has(card) { <CravingStar/> }
           <ScrapIcon card={card}/>
           <NoiseDots noise={@night.noise(card)}/>
         </span>
       }
     </span>
     <span class="about" id="about-{pile.name}">
-      <span class="figure">"Food " <b>{words.span(@left.map(card => @night.food(card)))}</b></span>
+      <span class="figure">"Food " <b>{words.span(@foods)}</b></span>
       <span class="figure">"Noise " <b>{words.span(@noises)}</b></span>
       if not @noises.is_empty() {
         <span class="sr-only">"Noises left: {@noises.map(noise => "{noise}").join(", ")}."</span>
+      }
+      if not @craved.is_empty() {
+        <span class="sr-only">"Craved: {words.card_names(@craved)}."</span>
       }
       <Footnote move={:draw(pile)}/>
     </span>

@@ -2,6 +2,7 @@
 // gives them out once the raid is over.
 import json { Json }
 import ./cards { Card, Pile, escape_turns }
+import ./cravings { craving_bonus }
 import ./nights { Night }
 import ./sleep { Clue, Noise, Roll, Sign, Stage, next_stage, sign_for }
 
@@ -26,6 +27,7 @@ pub data Luck { card: Size, stir: Roll, sign: Roll, glimpse: Roll }
 
 pub type Raid {
   pub readonly night: Night,
+  pub readonly cravings: List<Card>,
   pub readonly finds: List<Find>,
   pub readonly steps_taken: Size,
 
@@ -68,8 +70,9 @@ spec fn is_fair_sign(sign: Sign?, night: Night, stage: Stage, luck: Luck) -> Boo
 }
 
 // She's deep asleep until the scavenger pushes into the clearing.
-pub fn Raid.new(night: Night, luck: Luck) -> Raid {
+pub fn Raid.new(night: Night, luck: Luck, cravings: List<Card> = []) -> Raid {
   claim result.night == night and result.finds.is_empty() and result.outcome() is none
+  claim result.cravings == cravings
 
   // The arrival's clue is as honest as any other turn's.
   claim result.turns.size == 1 and result.latest().clue.noise == arrival_noise
@@ -78,7 +81,7 @@ pub fn Raid.new(night: Night, luck: Luck) -> Raid {
 
   stage = next_stage(:deep, arrival_noise, luck.stir)
   arrival = Turn { deed: :arrived, clue: witness(night, stage, arrival_noise, luck) }
-  Raid { night, finds: [], steps_taken: 0, turns: [arrival], stages: [stage] }
+  Raid { night, cravings, finds: [], steps_taken: 0, turns: [arrival], stages: [stage] }
 }
 
 fn Raid.stage(self) -> Stage {
@@ -107,10 +110,19 @@ pub fn Raid.weight(self) -> Int {
   weight_of(@finds)
 }
 
-pub fn Raid.food_carried(self) -> Int {
-  claim result == @haul().sum(find => @night.food(find.card))
+pub fn Raid.craves(self, card: Card) -> Bool { @cravings.has(card) }
 
-  @finds.sum(find => if find.is_carried { @night.food(find.card) } else { 0 })
+// What a card is worth tonight. The comet doesn't double a craving's extra.
+pub fn Raid.food(self, card: Card) -> Int {
+  claim result == @night.food(card) + (if @cravings.has(card) { 12 } else { 0 })
+
+  @night.food(card) + (if @craves(card) { craving_bonus } else { 0 })
+}
+
+pub fn Raid.food_carried(self) -> Int {
+  claim result == @haul().sum(find => @food(find.card))
+
+  @finds.sum(find => if find.is_carried { @food(find.card) } else { 0 })
 }
 
 pub fn Raid.steps_needed(self) -> Int { escape_turns(@weight()) }
@@ -210,7 +222,7 @@ pub fn Raid.refusal(self, move: Move) -> Refusal? {
 // The haul's weight and food have both changed by this many of the card.
 spec fn has_gained(earlier: Raid, later: Raid, count: Int, card: Card) -> Bool {
   later.weight() == earlier.weight() + count * card.weight
-    and later.food_carried() == earlier.food_carried() + count * earlier.night.food(card)
+    and later.food_carried() == earlier.food_carried() + count * earlier.food(card)
 }
 
 spec fn Raid.has_find(self, card: Card, is_carried: Bool) -> Bool {
@@ -225,7 +237,7 @@ spec fn with_carried(finds: [Find], card: Card, is_carried: Bool) -> [Find] {
 pub fn Raid.play(edit self, move: Move, luck: Luck) -> Bool {
   claim result == (old @refusal(move) is none)
   claim if not result { identical(self, old self) }
-  claim @night == old @night
+  claim @night == old @night and @cravings == old @cravings
 
   // A move adds a turn, or none if it's free, and never rewrites an earlier stage or clue.
   spec takes_turn = result and move is :draw(_) | :keep_still | :step

@@ -17,11 +17,12 @@
 
 hgroup { position: absolute; z-index: 1; display: block; padding: 12px 16px; text-shadow: 0 1px 6px var(--zenith), 0 0 3px var(--zenith) }
 hgroup p { max-width: 17rem; color: #d3e0e8; font-size: 0.85rem; line-height: 1.35 }
+hgroup .cravings { margin-top: 4px; color: var(--craved); font-weight: 600 }
 
 /* A short window crops the sky, so that the cards stay in view. A narrow one crops her back, but
    any taller than 53% of its width, the picture would lose her claws and her tail too. */
-svg { display: block; width: 100%; min-height: min(100%, 53cqw); max-height: max(316px, 100dvh - 410px) }
-.shaken svg { animation: shake 0.12s 7 }
+.scene > svg { display: block; width: 100%; min-height: min(100%, 53cqw); max-height: max(316px, 100dvh - 410px) }
+.shaken > svg { animation: shake 0.12s 7 }
 
 .thief { transition: translate 0.45s ease-in-out }
 .ring { fill: none; stroke: #fff6dc; stroke-width: 2; opacity: 0; animation: spread 1s ease-out }
@@ -36,5 +37,6 @@ svg { display: block; width: 100%; min-height: min(100%, 53cqw); max-height: max
   hgroup { position: static; padding: 8px 12px 2px; background: var(--zenith) }
   hgroup h2 { font-size: 1rem }
   hgroup p { max-width: none; font-size: 0.75rem }
+  hgroup .cravings { margin-top: 1px; font-weight: 400 }
   .caption { display: grid; place-content: center; min-height: 3.4rem; font-size: 0.92rem; padding-block: 4px }
 }

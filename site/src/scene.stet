@@ -1,4 +1,5 @@
 // The picture of tonight's raid, with a sentence that tells the latest turn.
+import ./art/glyphs { CravingStar }
 import ./art/scavenger { Scavenger }
 import ./art/scenery { Burrow, Carcass, Fern, Land, Sky }
 import ./art/tyrant { Tyrant }
@@ -17,6 +18,12 @@ pub view Scene(tonight: Raid) {
     <hgroup>
       <h2>"Night {@night.number()} of {Night.all.size} · {@night.title}"</h2>
       <p>{words.forecast(@night)}</p>
+      if not tonight.cravings.is_empty() {
+        <p class="cravings">
+          <CravingStar/>
+          " The chicks crave {words.card_names(tonight.cravings)}."
+        </p>
+      }
     </hgroup>
     <svg
       key={@night}

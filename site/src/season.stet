@@ -2,6 +2,8 @@
 // choices, so those are all that has to be saved, and a reload can't reroll a turn.
 import json { Json }
 import random
+import ./cards { Card }
+import ./cravings { cravings_for }
 import ./editions { Edition }
 import ./nights { Night }
 import ./raid { Luck, Move, Raid }
@@ -19,6 +21,9 @@ pub type Season {
   claim Int(@tonight.night) == @earlier.size
   claim every i, past in @earlier { Int(past.night) == i and past.outcome() is not none }
 
+  // Each night's cravings follow from the seed, whatever has been played.
+  claim @tonight.cravings == cravings_for(@edition, @seed, @tonight.night)
+
 // Each turn has dice of its own, so a free move or a refused one doesn't change what comes next.
 fn luck_for(seed: Int, night: Night, turn: Size) -> Luck {
   var dice = random.stream(seed, night.number() * 100 + turn)
@@ -31,7 +36,9 @@ fn luck_for(seed: Int, night: Night, turn: Size) -> Luck {
 pub fn Season.new(edition: Edition, seed: Int) -> Season {
   claim result.edition == edition and result.food() == 0
 
-  Season { edition, seed, earlier: [], tonight: Raid(:moon, luck_for(seed, :moon, 0)) }
+  cravings = cravings_for(edition, seed, :moon)
+  tonight = Raid(:moon, luck_for(seed, :moon, 0), cravings: cravings)
+  Season { edition, seed, earlier: [], tonight }
 }
 
 // Only proofs call this, but they don't go through if it's a spec function.
@@ -87,7 +94,10 @@ pub fn Season.choose(edit self, choice: Choice) -> Bool {
   // Nothing is carried over into the next night's raid.
   claim if result and choice == :next_night {
     identical(@earlier, old @earlier + [old @tonight])
-      and identical(@tonight, Raid(@tonight.night, luck_for(@seed, @tonight.night, 0)))
+      and identical(
+        @tonight,
+        Raid(@tonight.night, luck_for(@seed, @tonight.night, 0), cravings: @tonight.cravings),
+      )
   }
 
   // The nest's food only changes on the step that finishes an escape, and then by what's carried.
@@ -102,14 +112,17 @@ pub fn Season.choose(edit self, choice: Choice) -> Bool {
     :next_night => {
       night = @next_night() else return false
       if not @tonight.is_over() { return false }
+      next = Raid(night, luck_for(@seed, night, 0), cravings: @cravings_on(night))
       @earlier.push(@tonight)
-      @tonight = Raid(night, luck_for(@seed, night, 0))
+      @tonight = next
       true
     }
   }
 }
 
 pub fn Season.next_night(self) -> Night? { Night.all.get(Int(@tonight.night) + 1) }
+
+pub fn Season.cravings_on(self, night: Night) -> List<Card> { cravings_for(@edition, @seed, night) }
 
 pub fn Season.is_over(self) -> Bool { @tonight.is_over() and @next_night() is none }
 

@@ -55,6 +55,30 @@ test "no die tells of another, on its own turn, the next turn or the next night"
   }
 }
 
+test "a night's cravings tell nothing of each other, or of its dice" {
+  var pairs = [[0; 30]; 8], both = [0; 36]
+  for seed in 0..12_000 {
+    [fern, meat] = cravings_for(:second, seed, :moon).map(card => Int(card) % 6) else {
+      panic("there are two")
+    }
+
+    both[6 * fern + meat] += 1
+    for die, fifth in fifths(luck_for(seed, :moon, 1)) {
+      pairs[die][5 * fern + fifth] += 1
+      pairs[4 + die][5 * meat + fifth] += 1
+    }
+  }
+
+  expect both.all(count => (count - 333).abs() < 90)
+  for counts in pairs { expect counts.all(count => (count - 400).abs() < 100) }
+}
+
+test "cravings change no draw, noise, sign or weight" (seed: Int, choices: List<Choice>) {
+  before = replay(:first, seed, choices).tonight
+  after = replay(:second, seed, choices).tonight
+  expect (after.turns, after.finds, after.weight()) == (before.turns, before.finds, before.weight())
+}
+
 test "no two turns of a season share their dice" {
   var seen = List<Luck>()
   for night in Night.all {
@@ -69,7 +93,8 @@ test "every turn is played with its own dice" (edition: Edition, seed: Int, move
   way_home = cards.Card.all.map(card => Move.set_down(card)) + List.filled(18, Move.step)
   var season = Season(edition, seed)
   for night in Night.all {
-    var model = Raid(night, luck_for(seed, night, 0)), turn = 1
+    cravings = cravings_for(edition, seed, night)
+    var model = Raid(night, luck_for(seed, night, 0), cravings: cravings), turn = 1
     for move in moves + way_home {
       is_allowed = model.play(move, luck_for(seed, night, turn))
       if is_allowed and move is :draw(_) | :keep_still | :step { turn += 1 }

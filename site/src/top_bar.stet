@@ -13,7 +13,9 @@ pub view TopBar() {
     <h1>"Let the Tyrant Sleep"</h1>
     <div class="progress">
       <Nest food={game.current.food()} edition={game.current.edition}/>
-      <p class="larder"><b>"{game.current.food()}"</b> " of {game.current.edition.food_goal()} food"</p>
+      <p class="larder">
+        <b>"{game.current.food()}"</b> " of {game.current.edition.food_goal()} food"
+      </p>
     </div>
     <div class="tools">
       <button class="ghost" aria-label="How to play" on.click={@shows_help = true}>

@@ -1,6 +1,7 @@
 .verdict { display: flex; flex-direction: column; justify-content: space-between; gap: 12px; padding: 20px }
 .result, footer { display: grid; gap: 10px }
 footer b { color: var(--bone) }
+.cravings { color: var(--craved) }
 h2 { font-size: 1.7rem }
 
 .gain, .loss { font: 700 2.6rem / 1.1 var(--font-heading); transform-origin: left; animation: pop 0.5s cubic-bezier(0.3, 1.6, 0.6, 1) }

@@ -1,4 +1,5 @@
 // How the raid went, and the way on to the next one.
+import ./art/glyphs { CravingStar }
 import ./estimate { risk_text }
 import ./finale { Finale }
 import ./game
@@ -13,6 +14,13 @@ pub view Verdict(recaps: [Recap]) {
     <footer>
       if game.current.next_night() is some(night) {
         <p class="note"><b>"Tomorrow: {night.title}. "</b> {words.forecast(night)}</p>
+        cravings = game.current.cravings_on(night)
+        if not cravings.is_empty() {
+          <p class="note cravings">
+            <CravingStar/>
+            " The chicks will crave {words.card_names(cravings)}."
+          </p>
+        }
         <Onward label="Next night" on.press={game.begin_next_night()}/>
       } else {
         <p class="note">"That was the last night. The comet looks rather large."</p>

@@ -1,4 +1,5 @@
 // The sentences that tell the story of a raid.
+import ./cards { Card }
 import ./hindsight { Recap }
 import ./nights { Night }
 import ./raid { Deed, Raid, Refusal }
@@ -10,6 +11,15 @@ pub table forecast(night: Night) -> Str {
   :fog       => "The night is 18 turns long, but you'll miss about half of her signs."
   :midsummer => "It's the shortest night of the year. You have only 12 turns."
   :comet     => "Food is doubled, but in the hush, cards are 1 louder, up to 4."
+}
+
+pub fn card_names(cards: [Card]) -> Text {
+  cards.map(card => "the {card.label.lower_ascii()}").join(" and ")
+}
+
+pub fn card_summary(tonight: Raid, card: Card) -> Text {
+  craved = if tonight.craves(card) { ", craved" } else { "" }
+  "{card.label}{craved}: {tonight.food(card)} food, {card.weight} weight"
 }
 
 pub fn deed_sentence(deed: Deed) -> Text {

@@ -1,4 +1,5 @@
-// The marks that stand for a clue: a glyph for its sign, and a dot for each point of noise.
+// The marks that stand for a clue: a glyph for its sign, and a dot for each point of noise. A star
+// marks a craving.
 import ../sleep { Clue, Noise, Sign }
 import ../words { clue_text }
 
@@ -28,4 +29,10 @@ pub view ClueMark(clue: Clue) {
     <NoiseDots noise={clue.noise}/>
     <span class="sr-only">{clue_text(clue)}</span>
   </span>
+}
+
+pub view CravingStar() {
+  <svg class="craving-star" viewBox="0 0 24 24" aria-hidden="true">
+    <path d="M12 2l3.1 6.3 6.9 1-5 4.9 1.2 6.8-6.2-3.2-6.2 3.2 1.2-6.8-5-4.9 6.9-1Z"/>
+  </svg>
 }
