@@ -16,6 +16,7 @@
   --ink: #2a1d17;
   --food: #b9e37a;
   --craved: #ffd23e;
+  --trick: #8fe3d9;
 
   --deep: #6495f5;
   --dreaming: #e9a3e0;

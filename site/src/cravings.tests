@@ -14,7 +14,8 @@ test "tonight's cravings are named, and marked in their piles and then in the ha
   expect text_of(tab, ".find .food") == "16 | 8" and text_of(tab, ".pile-ferns b") == "1–3 | 1–2"
 }
 
-test "a craving's extra food counts only if it's carried all the way home" with test_tabs {
+test "a craving's extra food and its trick count only if it's carried all the way home"
+    with test_tabs {
   tab = open_with_cravings(egg_seed)
   for key in ["1", "3"] { tab.press(key) }
   expect text_of(tab, ".totals, .steps") == "24 food · 4 weight | 2 turns"
@@ -30,6 +31,12 @@ test "a craving's extra food counts only if it's carried all the way home" with 
   tab.click("Creep home")
   food = if is_set_down { 8 } else { 24 }
   expect text_of(tab, ".larder, .gain") == "{food} of 250 food | +{food} food"
+  expect text_of(tab, ".earnings")
+    == if is_set_down {
+      "You earned no tricks. You hold 0 lullabies and 0 snatches."
+    } else {
+      "You earned a lullaby. You hold 1 lullaby and 0 snatches."
+    }
 }
 
 test "the comet doesn't double a craving's extra" with test_tabs {
@@ -42,7 +49,7 @@ test "the comet doesn't double a craving's extra" with test_tabs {
   expect tab.texts(css(".past"))[1].starts_with("Noise 4")
   tab.click("Carry Flank steak: 10 food, 2 weight")
   tab.click("Creep home")
-  expect text_of(tab, ".larder") == "26 of 250 food"
+  expect text_of(tab, ".larder, .earnings") == "26 of 250 food | The last night earns no tricks."
   expect tab.count(css(".verdict .cravings")) == 0
 }
 
@@ -66,7 +73,7 @@ test "an older season has no cravings" with test_tabs {
   for key in ["1", "3"] { tab.press(key) }
   expect text_of(tab, ".totals") == "12 food · 4 weight"
   for _ in 0..3 {
-    expect tab.count(css(".cravings, .craved, .craving-star")) == 0
+    expect tab.count(css(".cravings, .craved, .craving-star, .earnings")) == 0
     tab.press("h")
   }
 }

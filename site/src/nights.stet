@@ -17,6 +17,8 @@ pub table Night | title: Str  | turns: Turns | echo: Int | murk: Percent | bount
 
 pub fn Night.number(self) -> Int { Int(self) + 1 }
 
+pub fn Night.is_last(self) -> Bool { @number() == Night.all.size }
+
 pub fn Night.food(self, card: Card) -> Int {
   claim result >= 1
   claim result == (if self == :comet { 2 * card.food } else { card.food })

@@ -5,6 +5,7 @@ import ./cards { Card, Pile, escape_turns }
 import ./cravings { craving_bonus }
 import ./nights { Night }
 import ./sleep { Clue, Noise, Roll, Sign, Stage, next_stage, sign_for }
+import ./tricks { Trick, Tricks }
 
 pub const arrival_noise = 2
 pub const step_noise = 1
@@ -28,6 +29,7 @@ pub data Luck { card: Size, stir: Roll, sign: Roll, glimpse: Roll }
 pub type Raid {
   pub readonly night: Night,
   pub readonly cravings: List<Card>,
+  pub readonly tricks_at_dusk: Tricks,
   pub readonly finds: List<Find>,
   pub readonly steps_taken: Size,
 
@@ -70,9 +72,14 @@ spec fn is_fair_sign(sign: Sign?, night: Night, stage: Stage, luck: Luck) -> Boo
 }
 
 // She's deep asleep until the scavenger pushes into the clearing.
-pub fn Raid.new(night: Night, luck: Luck, cravings: List<Card> = []) -> Raid {
+pub fn Raid.new(
+  night: Night,
+  luck: Luck,
+  cravings: List<Card> = [],
+  tricks: Tricks = Tricks {},
+) -> Raid {
   claim result.night == night and result.finds.is_empty() and result.outcome() is none
-  claim result.cravings == cravings
+  claim result.cravings == cravings and result.tricks_at_dusk == tricks
 
   // The arrival's clue is as honest as any other turn's.
   claim result.turns.size == 1 and result.latest().clue.noise == arrival_noise
@@ -81,7 +88,15 @@ pub fn Raid.new(night: Night, luck: Luck, cravings: List<Card> = []) -> Raid {
 
   stage = next_stage(:deep, arrival_noise, luck.stir)
   arrival = Turn { deed: :arrived, clue: witness(night, stage, arrival_noise, luck) }
-  Raid { night, cravings, finds: [], steps_taken: 0, turns: [arrival], stages: [stage] }
+  Raid {
+    night,
+    cravings,
+    tricks_at_dusk: tricks,
+    finds: [],
+    steps_taken: 0,
+    turns: [arrival],
+    stages: [stage],
+  }
 }
 
 fn Raid.stage(self) -> Stage {
@@ -180,6 +195,23 @@ pub fn Raid.food_banked(self) -> Int {
   if @outcome() == :home { @food_carried() } else { 0 }
 }
 
+pub fn Raid.earns(self, trick: Trick) -> Bool {
+  spec steps = @turns.count(turn => turn.deed == :stepped)
+  spec is_home = steps == escape_turns(@weight()) and @stage() != :awake
+  spec pile = if trick == :lullaby { Pile.ferns } else { Pile.carcass }
+  spec has_craving = any card in @cravings { card.pile == pile and @has_find(card, true) }
+  claim result == (is_home and has_craving and @night != :comet)
+
+  @outcome() == :home
+    and not @night.is_last()
+    and @finds.any(find => find.is_carried and @craves(find.card) and find.card.pile == trick.pile)
+}
+
+// How many of a trick are held now, which takes in one that this raid has earned.
+pub fn Raid.held(self, trick: Trick) -> Int {
+  @tricks_at_dusk.count(trick) + (if @earns(trick) { 1 } else { 0 })
+}
+
 pub fn Raid.true_stages(self) -> List<Stage>? {
   claim if @is_over() { result == @stages } else { result is none }
   claim (result is none) == (@stage() != :awake and @steps_left() > 0)
@@ -238,6 +270,7 @@ pub fn Raid.play(edit self, move: Move, luck: Luck) -> Bool {
   claim result == (old @refusal(move) is none)
   claim if not result { identical(self, old self) }
   claim @night == old @night and @cravings == old @cravings
+  claim @tricks_at_dusk == old @tricks_at_dusk
 
   // A move adds a turn, or none if it's free, and never rewrites an earlier stage or clue.
   spec takes_turn = result and move is :draw(_) | :keep_still | :step

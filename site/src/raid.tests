@@ -110,3 +110,32 @@ test "whatever has been played, there's a way home" (night: Night, moves: List<(
   while not raid.is_over() { expect raid.play(:step, calm()) }
   expect raid.outcome() == :home and raid.turns_left() >= 0
 }
+
+fn tricks_held(raid: Raid) -> List<Int> { Trick.all.map(trick => raid.held(trick)) }
+
+test "each craving earns its own trick, only if it's carried home, and not on the last night" {
+  (night, left_behind, luck, held) = each(
+    (Night.moon, Card.haunch, calm(), [3, 2]),
+    (Night.midsummer, Card.haunch, calm(), [3, 2]),
+    (Night.moon, Card.egg, calm(), [2, 2]),
+    (Night.moon, Card.marrow, calm(), [3, 1]),
+    (Night.moon, Card.haunch, restless, [2, 1]),
+    (Night.comet, Card.haunch, calm(), [2, 1]),
+  )
+  tricks = Tricks { lullabies: 2, snatches: 1 }
+  var raid = Raid(night, calm(), cravings: [:egg, :marrow], tricks: tricks)
+  for pile in Pile.all { expect raid.play(:draw(pile), calm(card: 5)) }
+  expect raid.play(:set_down(left_behind), calm()) and raid.play(:keep_still, luck)
+  while not raid.is_over() {
+    expect tricks_held(raid) == [2, 1]
+    expect raid.play(:step, luck)
+  }
+
+  expect raid.steps_left() == 0 and tricks_held(raid) == held
+}
+
+test "a card that isn't craved earns nothing" {
+  var raid = Raid(:moon, calm(), cravings: [:egg, :marrow])
+  for move in [Move.draw(:ferns), Move.draw(:carcass), Move.step] { expect raid.play(move, calm()) }
+  expect raid.food_banked() == 4 and tricks_held(raid) == [0, 0]
+}

@@ -7,6 +7,7 @@ import ./cravings { cravings_for }
 import ./editions { Edition }
 import ./nights { Night }
 import ./raid { Luck, Move, Raid }
+import ./tricks { Trick, Tricks }
 
 pub type Choice = play(Move) | next_night
 pub Choice is Json
@@ -91,13 +92,22 @@ pub fn Season.choose(edit self, choice: Choice) -> Bool {
     identical(@tonight, after_move(old @tonight, move, dice)) and identical(@earlier, old @earlier)
   }
 
-  // Nothing is carried over into the next night's raid.
+  // Nothing but the tricks that are held is carried over into the next night's raid.
   claim if result and choice == :next_night {
     identical(@earlier, old @earlier + [old @tonight])
       and identical(
         @tonight,
-        Raid(@tonight.night, luck_for(@seed, @tonight.night, 0), cravings: @tonight.cravings),
+        Raid(
+          @tonight.night,
+          luck_for(@seed, @tonight.night, 0),
+          cravings: @tonight.cravings,
+          tricks: @tonight.tricks_at_dusk,
+        ),
       )
+  }
+
+  claim if result and choice == :next_night {
+    every trick: Trick { @tonight.held(trick) == old @tonight.held(trick) }
   }
 
   // The nest's food only changes on the step that finishes an escape, and then by what's carried.
@@ -112,7 +122,8 @@ pub fn Season.choose(edit self, choice: Choice) -> Bool {
     :next_night => {
       night = @next_night() else return false
       if not @tonight.is_over() { return false }
-      next = Raid(night, luck_for(@seed, night, 0), cravings: @cravings_on(night))
+      tricks = Tricks { lullabies: @tonight.held(:lullaby), snatches: @tonight.held(:snatch) }
+      next = Raid(night, luck_for(@seed, night, 0), cravings: @cravings_on(night), tricks: tricks)
       @earlier.push(@tonight)
       @tonight = next
       true

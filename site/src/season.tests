@@ -94,7 +94,8 @@ test "every turn is played with its own dice" (edition: Edition, seed: Int, move
   var season = Season(edition, seed)
   for night in Night.all {
     cravings = cravings_for(edition, seed, night)
-    var model = Raid(night, luck_for(seed, night, 0), cravings: cravings), turn = 1
+    tricks = season.tonight.tricks_at_dusk
+    var model = Raid(night, luck_for(seed, night, 0), cravings: cravings, tricks: tricks), turn = 1
     for move in moves + way_home {
       is_allowed = model.play(move, luck_for(seed, night, turn))
       if is_allowed and move is :draw(_) | :keep_still | :step { turn += 1 }

@@ -7,6 +7,7 @@ h2 { font-size: 1.7rem }
 .gain, .loss { font: 700 2.6rem / 1.1 var(--font-heading); transform-origin: left; animation: pop 0.5s cubic-bezier(0.3, 1.6, 0.6, 1) }
 .gain { color: var(--food) }
 .loss { color: var(--awake) }
+.earnings { color: var(--trick) }
 
 .onward { min-height: 46px; background: var(--bone); color: var(--ink); font: 700 1.1rem var(--font-heading) }
 

@@ -66,6 +66,9 @@ view Result(recaps: [Recap]) {
       <p class="loss">"{game.tonight.food_carried()} food lost"</p>
       <p>"By the clues, the chance of that noise waking her was {risk_text(risk)}."</p>
     }
+    if game.current.edition.has_cravings {
+      <p class="earnings">{words.earnings(game.tonight)}</p>
+    }
     <p>
       "The best estimate named her true stage {@asleep.count(recap => recap.was_right())} of "
       "{@asleep.size} times."

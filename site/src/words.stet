@@ -4,6 +4,7 @@ import ./hindsight { Recap }
 import ./nights { Night }
 import ./raid { Deed, Raid, Refusal }
 import ./sleep { Clue, Sign, Stage }
+import ./tricks { Trick }
 
 pub table forecast(night: Night) -> Str {
   :moon      => "Your chicks are hungry. Steal what you can, and get home before she wakes."
@@ -61,6 +62,15 @@ pub fn retell(recap: Recap) -> Text {
   shares = possible.map(stage => "{recap.guess.percent_text(stage)} {stage.label.lower_ascii()}")
   "{deed_sentence(recap.deed)} {clue_text(recap.clue)}. "
     + "Estimate: {shares.join(", ")}. Truth: {recap.truth.label.lower_ascii()}."
+}
+
+// Says which tricks a finished raid earned, and how many are held for the nights to come.
+pub fn earnings(played: Raid) -> Text {
+  if played.night.is_last() { return "The last night earns no tricks." }
+  earned = Trick.all.filter(trick => played.earns(trick)).map(trick => "a {trick.name}")
+  held = Trick.all.map(trick => played.held(trick).with_noun(trick.name, trick.plural))
+  "You earned {if earned.is_empty() { "no tricks" } else { earned.join(" and ") }}. "
+    + "You hold {held.join(" and ")}."
 }
 
 pub table refusal_text(refusal: Refusal) -> Str {
