@@ -2,6 +2,10 @@
 
 main { display: grid; grid-template-columns: minmax(0, 1fr) 330px; gap: 12px; padding: 0; outline: none }
 aside { display: grid; grid-template: 1fr auto / minmax(0, 1fr); gap: 10px }
+
+/* The tricks share a row with the trail, so that they add nothing to the height. */
+main:has(> :global(.tricks)) > :global(.trail) { grid-column: auto }
+
 .tabletop { grid-column: 1 / -1; display: grid; grid-template-columns: 1fr 1fr; gap: 14px }
 
 @media (max-width: 960px) {

@@ -13,6 +13,7 @@ import ./review { Review }
 import ./scene { Scene }
 import ./top_bar { TopBar }
 import ./trail { Trail }
+import ./trick_bar { TrickBar }
 import ./verdict { Verdict }
 
 view Page() {
@@ -30,6 +31,7 @@ view Page() {
           <FieldGuide latest={game.tonight.latest().clue.sign}/>
         </aside>
         <Trail tonight={game.tonight}/>
+        if game.current.edition.has_cravings { <TrickBar/> }
         <div class="tabletop"><Moves/><Haul/></div>
       }
     </main>

@@ -39,7 +39,7 @@ pub proof fn meter_uses_only_clues(first: Raid, second: Raid) {
 // A move's risk also goes by the weather and the cards, whose noises the piles show.
 pub proof fn risk_uses_only_what_is_seen(first: Raid, second: Raid, move: Move) {
   require have_same_clues(first, second), first.night == second.night, first.finds == second.finds
-  require first.refusal(move) is none and move is :draw(_) | :keep_still | :step
+  require first.refusal(move) is none and move is not :set_down(_) | :pick_up(_)
   claim identical(risk(first, move), risk(second, move))
 }
 
@@ -52,6 +52,7 @@ pub proof fn escape_risk_uses_only_what_is_seen(first: Raid, second: Raid) {
 // While she sleeps, her stage can't be told from which moves are offered, or from when a raid ends.
 pub proof fn moves_give_nothing_away(first: Raid, second: Raid, move: Move) {
   require first.night == second.night, first.finds == second.finds, first.turns == second.turns
+  require first.tricks_at_dusk == second.tricks_at_dusk
   require first.outcome() != :woke_her, second.outcome() != :woke_her
   claim first.refusal(move) == second.refusal(move) and first.outcome() == second.outcome()
   claim first.steps_left() == second.steps_left() and first.spare_turns() == second.spare_turns()

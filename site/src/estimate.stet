@@ -1,6 +1,6 @@
 // The best estimate of the sleeper's stage, by Bayes' rule. Everything here is worked out from
 // clues alone. This file never sees a raid, so it can't peek at the truth.
-import ./sleep { Clue, Noise, Sign, Stage, deeper, lighter, rise_chance, sink_chance }
+import ./sleep { Clue, Noise, Sign, Stage, deeper, lighter, lulled, rise_chance, sink_chance }
 
 // The chance of each stage, by its level.
 pub type Estimate { chances: [F64; 4] }
@@ -23,6 +23,19 @@ pub fn Estimate.after_noise(self, noise: Noise) -> Estimate {
   Estimate { chances }
 }
 
+fn Estimate.after_lullaby(self) -> Estimate {
+  var chances = [0.0; 4]
+  for stage in Stage.all { chances[lulled(stage).level] += @chance(stage) }
+  Estimate { chances }
+}
+
+// Where she may be after a turn's noise or lullaby, leaving out its sign.
+pub fn Estimate.after_sound(self, clue: Clue) -> Estimate {
+  claim identical(result, if clue.is_lullaby { @after_lullaby() } else { @after_noise(clue.noise) })
+
+  if clue.is_lullaby { @after_lullaby() } else { @after_noise(clue.noise) }
+}
+
 // Even a missed sign says something, since it shows that she's still asleep.
 fn Estimate.after_sign(self, sign: Sign?) -> Estimate {
   var chances = [0.0; 4]
@@ -38,19 +51,17 @@ fn Estimate.after_sign(self, sign: Sign?) -> Estimate {
 // The estimate after these clues, given that she slept through all of them.
 pub fn from_clues(clues: [Clue]) -> Estimate {
   var estimate = before_arriving
-  for clue in clues {
-    estimate = estimate.after_noise(clue.noise).after_sign(clue.sign)
-  }
+  for clue in clues { estimate = estimate.after_sound(clue).after_sign(clue.sign) }
 
   estimate
 }
 
-// However long the night, no clue is skipped or forgotten, and each noise comes before its sign.
+// However long the night, no clue is skipped or forgotten, and each sound comes before its sign.
 pub proof fn every_clue_counts(clues: [Clue], i: Size) {
   require i < clues.size
   claim identical(
     from_clues(clues[..=i]),
-    from_clues(clues[..i]).after_noise(clues[i].noise).after_sign(clues[i].sign),
+    from_clues(clues[..i]).after_sound(clues[i]).after_sign(clues[i].sign),
   )
 }
 

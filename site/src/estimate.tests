@@ -16,6 +16,14 @@ test "with no signs, the noises alone move the estimate" {
   expect risk_text(estimate.risk([0])) == "0%"
 }
 
+test "a lullaby moves every stage's share one deeper, and leaves no risk" {
+  (sign, shown) = each((some(Sign.snore), "83% 17% 0%"), (none, "50% 50% 0%"))
+  clue = Clue { noise: 0, sign, is_lullaby: true }
+  estimate = Estimate { chances: [0.2, 0.3, 0.5, 0.0] }.after_sound(clue).after_sign(sign)
+  expect sleep.sleeping_stages.map(stage => estimate.percent_text(stage)).join(" ") == shown
+  for noise in 1..=4 { expect risk_text(estimate.risk([noise])) == "0%" }
+}
+
 test "a tie goes to the deeper stage" {
   expect Estimate { chances: [0.2, 0.4, 0.4, 0.0] }.likeliest() == :dreaming
 }
@@ -37,7 +45,16 @@ fn chance_of_paths(from: Stage, clues: [Clue], to: Stage) -> F64 {
   clue = clues.first() else return if from == to { 1.0 } else { 0.0 }
   var total = 0.0
   for next in sleep.sleeping_stages {
-    moves = share_of_rolls(roll => sleep.next_stage(from, clue.noise, roll) == next)
+    moves = if clue.is_lullaby {
+      if next == (if from == :nearly_awake { Stage.dreaming } else { Stage.deep }) {
+        1.0
+      } else {
+        0.0
+      }
+    } else {
+      share_of_rolls(roll => sleep.next_stage(from, clue.noise, roll) == next)
+    }
+
     shows = share_of_rolls(roll => clue.sign is none or sleep.sign_for(next, roll) == clue.sign)
     if moves > 0.0 {
       total += moves * shows * chance_of_paths(next, clues[1..], to)

@@ -9,8 +9,8 @@ pub const lucky_seed = 3
 // With `steal`, this one takes her from deep sleep to awake in three turns.
 pub const unlucky_seed = 2
 
-// With this one, the first night's cravings are the egg and the steak. A draw from the ferns and one
-// from her jaws give the egg and the liver, and she sleeps through the escape.
+// With this one, the first night's cravings are the egg and the steak. A draw from the ferns and
+// one from her jaws give the egg and the liver, and she sleeps through the escape.
 pub const egg_seed = 173
 
 // This save is as they were before cravings, so its season has the first edition's rules.
@@ -28,6 +28,18 @@ pub fn open_with_cravings(seed: Int, choices: List<Choice> = []) -> BrowserTab {
   tab.visit("/")
   tab
 }
+
+// With this seed, these choices carry both of the first night's cravings home, for 1 trick of each
+// kind, and begin the second night.
+pub const tricks_seed = 10282
+
+pub const earn_both: List<Choice> = [
+  :play(:draw(:ferns)),
+  :play(:draw(:carcass)),
+  :play(:step),
+  :play(:step),
+  :next_night,
+]
 
 pub fn steal(tab: BrowserTab) {
   for pile in ["her jaws", "her jaws", "the carcass"] { tab.click("Draw from {pile}") }

@@ -8,7 +8,7 @@ pub data Recap { key turn: Size, deed: Deed, clue: Clue, risk: F64, guess: Estim
 
 // No guess uses a later turn's clues. If she woke, that turn's guess is from just before she did.
 spec fn follows_from(recap: Recap, earlier: [Clue], so_far: [Clue]) -> Bool {
-  expected = estimate.from_clues(earlier).after_noise(recap.clue.noise)
+  expected = estimate.from_clues(earlier).after_sound(recap.clue)
   identical(recap.risk, expected.chance(:awake))
     and identical(
       recap.guess,
@@ -32,7 +32,7 @@ pub fn recaps(played: Raid) -> List<Recap> {
   var all = List<Recap>()
   for turn, truth in stages {
     clue = clues[turn]
-    forecast = estimate.from_clues(clues[..turn]).after_noise(clue.noise)
+    forecast = estimate.from_clues(clues[..turn]).after_sound(clue)
     risk = forecast.chance(:awake)
     guess = if truth == :awake { forecast } else { estimate.from_clues(clues[..=turn]) }
     all.push(Recap { turn, deed: played.turns[turn].deed, clue, risk, guess, truth })

@@ -12,6 +12,7 @@ pub const commands: List<Command<Shortcut>> = [
   Command { id: :play(:draw(:jaws)), label: "Draw from her jaws", keys: "3" },
   Command { id: :play(:keep_still), label: "Keep still", keys: "s" },
   Command { id: :play(:step), label: "Creep home", keys: "h" },
+  Command { id: :play(:lullaby), label: "Sing a lullaby", keys: "l" },
   Command { id: :toggle_meter, label: "Show or hide the meter", keys: "m" },
 ]
 

@@ -4,23 +4,23 @@ import json { Json }
 import ./cards { Card, Pile, escape_turns }
 import ./cravings { craving_bonus }
 import ./nights { Night }
-import ./sleep { Clue, Noise, Roll, Sign, Stage, next_stage, sign_for }
+import ./sleep { Clue, Noise, Roll, Sign, Stage, lulled, next_stage, sign_for }
 import ./tricks { Trick, Tricks }
 
 pub const arrival_noise = 2
 pub const step_noise = 1
 
 // Setting a card down and picking it up take no time. Every other move takes a turn.
-pub type Move = draw(Pile) | keep_still | step | set_down(Card) | pick_up(Card)
+pub type Move = draw(Pile) | keep_still | step | set_down(Card) | pick_up(Card) | lullaby
 pub Move is Json
 
 // What a turn was spent on.
-pub type Deed = arrived | drew(Card) | kept_still | stepped
+pub type Deed = arrived | drew(Card) | kept_still | stepped | sang
 
 pub data Turn { deed: Deed, clue: Clue }
 pub data Find { key card: Card, is_carried: Bool }
 pub type Outcome = home | woke_her
-pub type Refusal = over | already_leaving | empty_pile | no_time | too_heavy
+pub type Refusal = over | already_leaving | empty_pile | no_time | too_heavy | no_trick
 
 // The dice for one turn: which card is drawn, how she stirs, which sign she gives, and whether
 // that sign is noticed.
@@ -51,6 +51,9 @@ pub type Raid {
   claim @steps_taken == @turns.count(turn => turn.deed == :stepped)
   claim @steps_taken <= escape_turns(weight_of(@finds))
 
+  // No trick is used that wasn't brought, so none is used twice.
+  claim every trick: Trick { times_used(@turns, trick) <= @tricks_at_dusk.count(trick) }
+
   // Nobody is left out at dawn: there's time to set off, or to finish an escape that has begun.
   claim if @steps_taken == 0 { @turns.size <= @night.turns }
   claim if @steps_taken > 0 {
@@ -61,8 +64,17 @@ fn weight_of(finds: [Find]) -> Int {
   finds.sum(find => if find.is_carried { Int(find.card.weight) } else { 0 })
 }
 
-fn witness(night: Night, stage: Stage, noise: Noise, luck: Luck) -> Clue {
-  Clue { noise, sign: if luck.glimpse < night.murk { none } else { sign_for(stage, luck.sign) } }
+pub table trick_of(deed: Deed) -> Trick? {
+  :sang => :lullaby
+  else  => none
+}
+
+pub fn times_used(turns: [Turn], trick: Trick) -> Int {
+  turns.count(turn => trick_of(turn.deed) == trick)
+}
+
+fn witness(night: Night, stage: Stage, luck: Luck) -> Sign? {
+  if luck.glimpse < night.murk { none } else { sign_for(stage, luck.sign) }
 }
 
 // The weather and the dice decide whether a sign is missed, whatever her stage, so a missed sign
@@ -83,11 +95,13 @@ pub fn Raid.new(
 
   // The arrival's clue is as honest as any other turn's.
   claim result.turns.size == 1 and result.latest().clue.noise == arrival_noise
+  claim result.latest().deed == :arrived and not result.latest().clue.is_lullaby
   claim result.stage() == next_stage(:deep, arrival_noise, luck.stir)
   claim is_fair_sign(result.latest().clue.sign, night, result.stage(), luck)
 
   stage = next_stage(:deep, arrival_noise, luck.stir)
-  arrival = Turn { deed: :arrived, clue: witness(night, stage, arrival_noise, luck) }
+  clue = Clue { noise: arrival_noise, sign: witness(night, stage, luck) }
+  arrival = Turn { deed: :arrived, clue }
   Raid {
     night,
     cravings,
@@ -209,7 +223,7 @@ pub fn Raid.earns(self, trick: Trick) -> Bool {
 
 // How many of a trick are held now, which takes in one that this raid has earned.
 pub fn Raid.held(self, trick: Trick) -> Int {
-  @tricks_at_dusk.count(trick) + (if @earns(trick) { 1 } else { 0 })
+  @tricks_at_dusk.count(trick) - times_used(@turns, trick) + (if @earns(trick) { 1 } else { 0 })
 }
 
 pub fn Raid.true_stages(self) -> List<Stage>? {
@@ -232,9 +246,11 @@ pub fn Raid.refusal(self, move: Move) -> Refusal? {
 
   // A move is allowed just if the raid goes on, and there'd still be a way home by dawn.
   spec has_set_off = @steps_taken > 0
+  spec can_wait = @turns_left() > (if has_set_off { @steps_left() } else { 1 })
   spec is_possible = match move {
     :draw(pile) => not has_set_off and @cards_in(pile).size > 0 and @turns_left() >= 2
-    :keep_still => @turns_left() > (if has_set_off { @steps_left() } else { 1 })
+    :keep_still => can_wait
+    :lullaby => can_wait and @held(:lullaby) > 0
     :step => @turns_left() >= @steps_left()
     :set_down(_) | :pick_up(_) => not has_set_off
   }
@@ -243,9 +259,10 @@ pub fn Raid.refusal(self, move: Move) -> Refusal? {
 
   if @is_over() { return :over }
   match move {
+    :lullaby if @held(:lullaby) == 0 => :no_trick
     :draw(_) | :set_down(_) | :pick_up(_) if @is_leaving() => :already_leaving
     :draw(pile) if @cards_in(pile).is_empty() => :empty_pile
-    :draw(_) | :keep_still if not @can_linger() => :no_time
+    :draw(_) | :keep_still | :lullaby if not @can_linger() => :no_time
     :step if @spare_turns() < 0 => :too_heavy
     else => none
   }
@@ -273,15 +290,23 @@ pub fn Raid.play(edit self, move: Move, luck: Luck) -> Bool {
   claim @tricks_at_dusk == old @tricks_at_dusk
 
   // A move adds a turn, or none if it's free, and never rewrites an earlier stage or clue.
-  spec takes_turn = result and move is :draw(_) | :keep_still | :step
+  spec takes_turn = result and move is not :set_down(_) | :pick_up(_)
   claim @turns.size == old @turns.size + (if takes_turn { 1 } else { 0 })
   claim every i in 0..old @stages.size { @stages[i] == (old @stages)[i] }
   claim every i in 0..old @turns.size { @turns[i] == (old @turns)[i] }
 
   // The noise in the new clue is the very noise that moved her.
-  claim if takes_turn {
+  claim if takes_turn and move != :lullaby {
     @stage() == next_stage(old @stage(), @latest().clue.noise, luck.stir)
   }
+
+  // A lullaby sinks her one stage if she can sink, and the clue tells of it just when it was sung.
+  claim if result and move == :lullaby { @stage().level == max(0, old @stage().level - 1) }
+  claim if takes_turn { @latest().clue.is_lullaby == (move == :lullaby) }
+
+  // A trick that's played is spent once, and no other move spends one.
+  spec sung = if result and move == :lullaby { 1 } else { 0 }
+  claim times_used(@turns, :lullaby) == times_used(old @turns, :lullaby) + sung
 
   // The die picks that noise from just those that the move's risk was averaged over.
   spec foreseen = old @possible_noises(move)
@@ -322,7 +347,7 @@ pub fn Raid.play(edit self, move: Move, luck: Luck) -> Bool {
   }
 
   // No other move touches the haul.
-  claim if move is :keep_still | :step { @finds == old @finds }
+  claim if move is :keep_still | :step | :lullaby { @finds == old @finds }
 
   // Once the escape has begun, neither the haul nor its number of turns can change.
   claim if old @steps_taken > 0 { @finds == old @finds }
@@ -339,6 +364,7 @@ pub fn Raid.play(edit self, move: Move, luck: Luck) -> Bool {
       @spend_turn(:drew(choices[luck.card % choices.size]), luck)
     }
     :keep_still => @spend_turn(:kept_still, luck)
+    :lullaby => @spend_turn(:sang, luck)
     :step => @spend_turn(:stepped, luck)
     :set_down(card) => @set_carried(card, false)
     :pick_up(card) => @set_carried(card, true)
@@ -351,7 +377,7 @@ fn Raid.noise_of(self, deed: Deed) -> Noise {
   match deed {
     :arrived => arrival_noise
     :drew(card) => @night.noise(card)
-    :kept_still => 0
+    :kept_still | :sang => 0
     :stepped => step_noise
   }
 }
@@ -360,7 +386,7 @@ fn Raid.noise_of(self, deed: Deed) -> Noise {
 pub fn Raid.possible_noises(self, move: Move) -> List<Noise> {
   claim match move {
     :draw(pile) => result == @cards_in(pile).map(card => @night.noise(card))
-    :keep_still => result == [0]
+    :keep_still | :lullaby => result == [0]
     :step => result == [1]
     else => result.is_empty()
   }
@@ -368,6 +394,7 @@ pub fn Raid.possible_noises(self, move: Move) -> List<Noise> {
   match move {
     :draw(pile) => @cards_in(pile).map(card => @noise_of(:drew(card)))
     :keep_still => [@noise_of(:kept_still)]
+    :lullaby => [@noise_of(:sang)]
     :step => [@noise_of(:stepped)]
     :set_down(_) | :pick_up(_) => []
   }
@@ -376,17 +403,19 @@ pub fn Raid.possible_noises(self, move: Move) -> List<Noise> {
 fn Raid.spend_turn(edit self, deed: Deed, luck: Luck) {
   proved require not @is_over()
   proved require if deed == :stepped { @spare_turns() >= 0 } else { @can_linger() }
+  proved require if trick_of(deed) is some(trick) { @held(trick) > 0 }
   proved require if deed is :drew(_) { not @is_leaving() }
   proved require if deed is :drew(card) {
     every find in @finds { find.card != card }
   }
 
   noise = @noise_of(deed)
-  stage = next_stage(@stage(), noise, luck.stir)
+  is_lullaby = deed == :sang
+  stage = if is_lullaby { lulled(@stage()) } else { next_stage(@stage(), noise, luck.stir) }
   if deed is :drew(card) { @finds.push(Find { card, is_carried: true }) }
   if deed == :stepped { @steps_taken += 1 }
   @stages.push(stage)
-  @turns.push(Turn { deed, clue: witness(@night, stage, noise, luck) })
+  @turns.push(Turn { deed, clue: Clue { noise, sign: witness(@night, stage, luck), is_lullaby } })
 }
 
 fn Raid.set_carried(edit self, card: Card, is_carried: Bool) {

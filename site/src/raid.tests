@@ -139,3 +139,21 @@ test "a card that isn't craved earns nothing" {
   for move in [Move.draw(:ferns), Move.draw(:carcass), Move.step] { expect raid.play(move, calm()) }
   expect raid.food_banked() == 4 and tricks_held(raid) == [0, 0]
 }
+
+const one_of_each = Tricks { lullabies: 1, snatches: 1 }
+
+test "a lullaby sinks her one stage whatever the dice, and is then gone" {
+  (rises, stages) = each(
+    (0, [Stage.deep, Stage.deep]),
+    (1, [Stage.dreaming, Stage.deep]),
+    (2, [Stage.nearly_awake, Stage.dreaming]),
+  )
+  var raid = Raid(:fog, calm(), tricks: one_of_each)
+  for _ in 0..rises { expect raid.play(:draw(:ferns), restless) }
+  luck = Luck { card: 0, stir: each(0, 50, 99), sign: 0, glimpse: each(49, 50) }
+  expect raid.play(:lullaby, luck)
+  expect raid.stages[rises..] == stages
+  expect raid.latest().clue.sign == (if luck.glimpse == 49 { none } else { some(Sign.snore) })
+  expect (raid.turns_left(), raid.steps_taken, tricks_held(raid)) == (17 - rises, 0, [0, 1])
+  expect raid.refusal(:lullaby) == :no_trick
+}

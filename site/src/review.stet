@@ -65,6 +65,7 @@ view DeedIcon(deed: Deed) {
     :arrived => <Icon name={icons.moon}/>
     :drew(card) => <ScrapIcon card={card}/>
     :kept_still => <Icon name={icons.ear}/>
+    :sang => <Icon name={icons.music}/>
     :stepped => <Icon name={icons.footprints}/>
   }
 }

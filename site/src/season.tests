@@ -74,8 +74,9 @@ test "a night's cravings tell nothing of each other, or of its dice" {
 }
 
 test "cravings change no draw, noise, sign or weight" (seed: Int, choices: List<Choice>) {
+  plain = choices.filter(choice => choice != :play(:lullaby))
   before = replay(:first, seed, choices).tonight
-  after = replay(:second, seed, choices).tonight
+  after = replay(:second, seed, plain).tonight
   expect (after.turns, after.finds, after.weight()) == (before.turns, before.finds, before.weight())
 }
 
@@ -98,7 +99,7 @@ test "every turn is played with its own dice" (edition: Edition, seed: Int, move
     var model = Raid(night, luck_for(seed, night, 0), cravings: cravings, tricks: tricks), turn = 1
     for move in moves + way_home {
       is_allowed = model.play(move, luck_for(seed, night, turn))
-      if is_allowed and move is :draw(_) | :keep_still | :step { turn += 1 }
+      if is_allowed and move is not :set_down(_) | :pick_up(_) { turn += 1 }
       expect season.choose(:play(move)) == is_allowed
     }
 

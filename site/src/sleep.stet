@@ -74,6 +74,13 @@ pub fn next_stage(stage: Stage, noise: Noise, roll: Roll) -> Stage {
   stage
 }
 
+// A lullaby leaves nothing to the dice.
+pub fn lulled(stage: Stage) -> Stage {
+  claim if stage != :awake { result.level == max(0, stage.level - 1) }
+
+  deeper(stage)
+}
+
 // With the same luck, being quieter never leaves her nearer to waking.
 pub proof fn quieter_is_never_worse(stage: Stage, quiet: Noise, loud: Noise, roll: Roll) {
   require quiet <= loud
@@ -125,4 +132,5 @@ pub fn sign_for(stage: Stage, roll: Roll) -> Sign? {
 }
 
 // All that the scavenger learns about the sleeper in a turn. The sign is none if it was missed.
-pub data Clue { noise: Noise, sign: Sign? }
+// On a lullaby's turn, it's the lullaby that moved her, and not the noise.
+pub data Clue { noise: Noise, sign: Sign?, is_lullaby: Bool = false }

@@ -19,7 +19,8 @@ pub fn tones_between(earlier: Raid, later: Raid) -> List<Tone> {
 }
 
 fn tones_for(clue: Clue, outcome: Outcome?) -> List<Tone> {
-  clatter(clue.noise) + match outcome {
+  sound = if clue.is_lullaby { tune() } else { clatter(clue.noise) }
+  sound + match outcome {
     some(:woke_her) => roar()
     some(:home) => chirps()
     none => if clue.sign is some(sign) { sound_of(sign) } else { [] }
@@ -33,6 +34,16 @@ fn clatter(noise: Size) -> List<Tone> {
     length: 0.08,
     from: 380.0 + 90.0 * F64(i),
     to: 140.0,
+  })
+}
+
+fn tune() -> List<Tone> {
+  [(0.0, 659.0), (0.2, 587.0), (0.4, 523.0)].map(((start, from)) => Tone {
+    start,
+    length: 0.35,
+    from,
+    to: from,
+    volume: 0.07,
   })
 }
 
@@ -76,6 +87,9 @@ test "keeping still on a turn with no sign is silent, and each point of noise is
   noise = each(0..=4)
   expect tones_for(Clue { noise, sign: none }, none).size == noise
 }
+
+expect tones_for(Clue { noise: 0, sign: :snore, is_lullaby: true }, none)
+  == tune() + sound_of(:snore)
 
 test "no two signs sound alike" (first: Sign, second: Sign) {
   expect (sound_of(first) == sound_of(second)) == (first == second)

@@ -28,6 +28,7 @@ pub fn deed_sentence(deed: Deed) -> Text {
     :arrived => "You slip into the clearing."
     :drew(card) => "You grab the {card.label.lower_ascii()}."
     :kept_still => "You hold your breath."
+    :sang => "You hum a lullaby."
     :stepped => "You creep toward home."
   }
 }
@@ -53,7 +54,8 @@ pub fn caption(tonight: Raid) -> Text {
 }
 
 pub fn clue_text(clue: Clue) -> Text {
-  "Noise {clue.noise}, {(clue.sign?.label else "No sign").lower_ascii()}"
+  sound = if clue.is_lullaby { "Lullaby" } else { "Noise {clue.noise}" }
+  "{sound}, {(clue.sign?.label else "No sign").lower_ascii()}"
 }
 
 // Tells a past turn, now that the truth is known.
@@ -79,6 +81,7 @@ pub table refusal_text(refusal: Refusal) -> Str {
   :empty_pile      => "Picked clean"
   :no_time         => "No time left"
   :too_heavy       => "Too heavy"
+  :no_trick        => "None held"
 }
 
 pub fn haul_advice(tonight: Raid) -> Text {

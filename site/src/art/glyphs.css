@@ -2,6 +2,10 @@
 .clue { display: grid; grid-template-columns: minmax(0, 1fr); justify-items: center; gap: 3px; width: 100% }
 .dots { display: flex; gap: 2px; height: 4px }
 i { width: 4px; border-radius: 2px; background: var(--faint) }
+
+/* This takes the room of the dots, so that the signs stay in line. */
+.tune { width: 11px; height: 11px; margin-block: -3px -4px; color: var(--trick); stroke-width: 3 }
+
 .craving-star { display: inline-block; width: 15px; vertical-align: -2px; fill: var(--craved); stroke: var(--ink); stroke-width: 1.5; stroke-linejoin: round }
 
 @media (max-width: 560px) {

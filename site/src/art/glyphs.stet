@@ -1,5 +1,6 @@
 // The marks that stand for a clue: a glyph for its sign, and a dot for each point of noise. A star
 // marks a craving.
+import icons { Icon }
 import ../sleep { Clue, Noise, Sign }
 import ../words { clue_text }
 
@@ -26,7 +27,11 @@ pub view NoiseDots(noise: Noise) {
 pub view ClueMark(clue: Clue) {
   <span class="clue" data-tip={clue_text(clue)}>
     <SignGlyph sign={clue.sign}/>
-    <NoiseDots noise={clue.noise}/>
+    if clue.is_lullaby {
+      <Icon name={icons.music} class="tune"/>
+    } else {
+      <NoiseDots noise={clue.noise}/>
+    }
     <span class="sr-only">{clue_text(clue)}</span>
   </span>
 }
