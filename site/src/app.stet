@@ -11,6 +11,7 @@ import ./meter { Meter }
 import ./moves { Moves }
 import ./review { Review }
 import ./scene { Scene }
+import ./snatch { SnatchChooser }
 import ./top_bar { TopBar }
 import ./trail { Trail }
 import ./trick_bar { TrickBar }
@@ -35,6 +36,7 @@ view Page() {
         <div class="tabletop"><Moves/><Haul/></div>
       }
     </main>
+    <SnatchChooser/>
     <dialog.ConfirmDialog/>
     <tooltips.Tooltips/>
   </div>

@@ -24,6 +24,10 @@ test "a lullaby moves every stage's share one deeper, and leaves no risk" {
   for noise in 1..=4 { expect risk_text(estimate.risk([noise])) == "0%" }
 }
 
+// These are the noises of the beetle, the liver and the great haunch.
+expect [1, 3, 4].map(noise => risk_text(Estimate { chances: [0.5, 0.3, 0.2, 0.0] }.risk([noise])))
+  == ["5%", "14%", "18%"]
+
 test "a tie goes to the deeper stage" {
   expect Estimate { chances: [0.2, 0.4, 0.4, 0.0] }.likeliest() == :dreaming
 }

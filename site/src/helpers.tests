@@ -41,6 +41,10 @@ pub const earn_both: List<Choice> = [
   :next_night,
 ]
 
+pub fn press_all(tab: BrowserTab, keys: Str) {
+  for key in keys.words() { tab.press(key) }
+}
+
 pub fn steal(tab: BrowserTab) {
   for pile in ["her jaws", "her jaws", "the carcass"] { tab.click("Draw from {pile}") }
 }

@@ -11,16 +11,24 @@ pub const arrival_noise = 2
 pub const step_noise = 1
 
 // Setting a card down and picking it up take no time. Every other move takes a turn.
-pub type Move = draw(Pile) | keep_still | step | set_down(Card) | pick_up(Card) | lullaby
+pub type Move =
+  | draw(Pile)
+  | keep_still
+  | step
+  | set_down(Card)
+  | pick_up(Card)
+  | lullaby
+  | snatch(Card)
+
 pub Move is Json
 
 // What a turn was spent on.
-pub type Deed = arrived | drew(Card) | kept_still | stepped | sang
+pub type Deed = arrived | drew(Card) | kept_still | stepped | sang | snatched(Card)
 
 pub data Turn { deed: Deed, clue: Clue }
 pub data Find { key card: Card, is_carried: Bool }
 pub type Outcome = home | woke_her
-pub type Refusal = over | already_leaving | empty_pile | no_time | too_heavy | no_trick
+pub type Refusal = over | already_leaving | empty_pile | no_time | too_heavy | no_trick | card_gone
 
 // The dice for one turn: which card is drawn, how she stirs, which sign she gives, and whether
 // that sign is noticed.
@@ -65,8 +73,9 @@ fn weight_of(finds: [Find]) -> Int {
 }
 
 pub table trick_of(deed: Deed) -> Trick? {
-  :sang => :lullaby
-  else  => none
+  :sang        => :lullaby
+  :snatched(_) => :snatch
+  else         => none
 }
 
 pub fn times_used(turns: [Turn], trick: Trick) -> Int {
@@ -247,8 +256,10 @@ pub fn Raid.refusal(self, move: Move) -> Refusal? {
   // A move is allowed just if the raid goes on, and there'd still be a way home by dawn.
   spec has_set_off = @steps_taken > 0
   spec can_wait = @turns_left() > (if has_set_off { @steps_left() } else { 1 })
+  spec can_take = not has_set_off and @turns_left() >= 2
   spec is_possible = match move {
-    :draw(pile) => not has_set_off and @cards_in(pile).size > 0 and @turns_left() >= 2
+    :draw(pile) => can_take and @cards_in(pile).size > 0
+    :snatch(card) => can_take and @cards_in(card.pile).has(card) and @held(:snatch) > 0
     :keep_still => can_wait
     :lullaby => can_wait and @held(:lullaby) > 0
     :step => @turns_left() >= @steps_left()
@@ -260,12 +271,22 @@ pub fn Raid.refusal(self, move: Move) -> Refusal? {
   if @is_over() { return :over }
   match move {
     :lullaby if @held(:lullaby) == 0 => :no_trick
-    :draw(_) | :set_down(_) | :pick_up(_) if @is_leaving() => :already_leaving
+    :snatch(_) if @held(:snatch) == 0 => :no_trick
+    :draw(_) | :snatch(_) | :set_down(_) | :pick_up(_) if @is_leaving() => :already_leaving
     :draw(pile) if @cards_in(pile).is_empty() => :empty_pile
-    :draw(_) | :keep_still | :lullaby if not @can_linger() => :no_time
+    :snatch(card) if not @cards_in(card.pile).has(card) => :card_gone
+    :draw(_) | :snatch(_) | :keep_still | :lullaby if not @can_linger() => :no_time
     :step if @spare_turns() < 0 => :too_heavy
     else => none
   }
+}
+
+// Says why no card at all can be snatched. One that's left can be, if any can.
+pub fn Raid.snatch_refusal(self) -> Refusal? {
+  claim (result is none) == any card: Card { @refusal(:snatch(card)) is none }
+
+  left = Card.all.first_where(card => @cards_in(card.pile).has(card)) else return :empty_pile
+  @refusal(:snatch(left))
 }
 
 // The haul's weight and food have both changed by this many of the card.
@@ -306,7 +327,9 @@ pub fn Raid.play(edit self, move: Move, luck: Luck) -> Bool {
 
   // A trick that's played is spent once, and no other move spends one.
   spec sung = if result and move == :lullaby { 1 } else { 0 }
+  spec snatched = if result and move is :snatch(_) { 1 } else { 0 }
   claim times_used(@turns, :lullaby) == times_used(old @turns, :lullaby) + sung
+  claim times_used(@turns, :snatch) == times_used(old @turns, :snatch) + snatched
 
   // The die picks that noise from just those that the move's risk was averaged over.
   spec foreseen = old @possible_noises(move)
@@ -335,6 +358,14 @@ pub fn Raid.play(edit self, move: Move, luck: Luck) -> Bool {
       and has_gained(old self, self, 1, card)
   }
 
+  // A snatch does the same with the card that was chosen.
+  claim if result and move is :snatch(card) {
+    @latest().deed == :snatched(card)
+      and @latest().clue.noise == @night.noise(card)
+      and @finds == old @finds + [Find { card, is_carried: true }]
+      and has_gained(old self, self, 1, card)
+  }
+
   // Setting a card down or picking it up changes that card alone, and only if it has been found.
   claim if result and move is :set_down(card) {
     @finds == with_carried(old @finds, card, false)
@@ -352,9 +383,9 @@ pub fn Raid.play(edit self, move: Move, luck: Luck) -> Bool {
   // Once the escape has begun, neither the haul nor its number of turns can change.
   claim if old @steps_taken > 0 { @finds == old @finds }
 
-  // Only a draw or a step can wake her, and only if she was nearly awake.
+  // Only a draw, a snatch or a step can wake her, and only if she was nearly awake.
   claim if result and @stage() == :awake {
-    old @stage() == :nearly_awake and move is :draw(_) | :step
+    old @stage() == :nearly_awake and move is :draw(_) | :snatch(_) | :step
   }
 
   if @refusal(move) is not none { return false }
@@ -363,6 +394,7 @@ pub fn Raid.play(edit self, move: Move, luck: Luck) -> Bool {
       choices = @cards_in(pile)
       @spend_turn(:drew(choices[luck.card % choices.size]), luck)
     }
+    :snatch(card) => @spend_turn(:snatched(card), luck)
     :keep_still => @spend_turn(:kept_still, luck)
     :lullaby => @spend_turn(:sang, luck)
     :step => @spend_turn(:stepped, luck)
@@ -376,7 +408,7 @@ pub fn Raid.play(edit self, move: Move, luck: Luck) -> Bool {
 fn Raid.noise_of(self, deed: Deed) -> Noise {
   match deed {
     :arrived => arrival_noise
-    :drew(card) => @night.noise(card)
+    :drew(card) | :snatched(card) => @night.noise(card)
     :kept_still | :sang => 0
     :stepped => step_noise
   }
@@ -386,6 +418,7 @@ fn Raid.noise_of(self, deed: Deed) -> Noise {
 pub fn Raid.possible_noises(self, move: Move) -> List<Noise> {
   claim match move {
     :draw(pile) => result == @cards_in(pile).map(card => @night.noise(card))
+    :snatch(card) => result == [@night.noise(card)]
     :keep_still | :lullaby => result == [0]
     :step => result == [1]
     else => result.is_empty()
@@ -393,6 +426,7 @@ pub fn Raid.possible_noises(self, move: Move) -> List<Noise> {
 
   match move {
     :draw(pile) => @cards_in(pile).map(card => @noise_of(:drew(card)))
+    :snatch(card) => [@noise_of(:snatched(card))]
     :keep_still => [@noise_of(:kept_still)]
     :lullaby => [@noise_of(:sang)]
     :step => [@noise_of(:stepped)]
@@ -404,15 +438,15 @@ fn Raid.spend_turn(edit self, deed: Deed, luck: Luck) {
   proved require not @is_over()
   proved require if deed == :stepped { @spare_turns() >= 0 } else { @can_linger() }
   proved require if trick_of(deed) is some(trick) { @held(trick) > 0 }
-  proved require if deed is :drew(_) { not @is_leaving() }
-  proved require if deed is :drew(card) {
+  proved require if deed is :drew(_) | :snatched(_) { not @is_leaving() }
+  proved require if deed is :drew(card) | :snatched(card) {
     every find in @finds { find.card != card }
   }
 
   noise = @noise_of(deed)
   is_lullaby = deed == :sang
   stage = if is_lullaby { lulled(@stage()) } else { next_stage(@stage(), noise, luck.stir) }
-  if deed is :drew(card) { @finds.push(Find { card, is_carried: true }) }
+  if deed is :drew(card) | :snatched(card) { @finds.push(Find { card, is_carried: true }) }
   if deed == :stepped { @steps_taken += 1 }
   @stages.push(stage)
   @turns.push(Turn { deed, clue: Clue { noise, sign: witness(@night, stage, luck), is_lullaby } })

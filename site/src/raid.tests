@@ -157,3 +157,41 @@ test "a lullaby sinks her one stage whatever the dice, and is then gone" {
   expect (raid.turns_left(), raid.steps_taken, tricks_held(raid)) == (17 - rises, 0, [0, 1])
   expect raid.refusal(:lullaby) == :no_trick
 }
+
+test "a snatch takes the chosen card whatever the dice, with tonight's noise, and is then gone" {
+  (night, noise) = each((Night.moon, 3), (Night.rain, 2), (Night.comet, 4))
+  var raid = Raid(night, calm(), tricks: one_of_each)
+  expect raid.play(:snatch(:liver), calm(card: each(0..6)))
+  expect raid.finds == [Find { card: :liver, is_carried: true }]
+  expect (raid.latest().clue.noise, raid.turns_left(), tricks_held(raid)) == (noise, 15, [1, 0])
+  expect raid.refusal(:snatch(:heart)) == :no_trick and raid.snatch_refusal() == :no_trick
+}
+
+test "a card that's been found can't be snatched, even if it's set down, and that costs nothing" {
+  var raid = Raid(:moon, calm(), tricks: one_of_each)
+  expect raid.play(:draw(:ferns), calm()) and raid.play(:set_down(:beetle), calm())
+  expect raid.refusal(:snatch(:beetle)) == :card_gone and raid.snatch_refusal() is none
+  expect not raid.play(:snatch(:beetle), calm()) and tricks_held(raid) == [1, 1]
+}
+
+test "a snatch can wake her, and is spent all the same" {
+  var raid = Raid(:moon, restless, tricks: one_of_each)
+  expect raid.play(:draw(:jaws), restless) and raid.play(:snatch(:beetle), restless)
+  expect raid.outcome() == :woke_her and tricks_held(raid) == [1, 0]
+}
+
+test "a trick that's held is allowed just when keeping still or a draw is" (
+  night: Night,
+  moves: List<(Move, u8)>,
+) {
+  var raid = Raid(night, calm(), tricks: Tricks { lullabies: 99, snatches: 99 })
+  for (move, die) in moves {
+    _ = raid.play(move, calm(card: die))
+    expect raid.refusal(:lullaby) == raid.refusal(:keep_still)
+    for pile in Pile.all {
+      for card in raid.cards_in(pile) {
+        expect raid.refusal(:snatch(card)) == raid.refusal(:draw(pile))
+      }
+    }
+  }
+}

@@ -63,7 +63,7 @@ view Column(recap: Recap, is_shown: Bool, on.choose) {
 view DeedIcon(deed: Deed) {
   match deed {
     :arrived => <Icon name={icons.moon}/>
-    :drew(card) => <ScrapIcon card={card}/>
+    :drew(card) | :snatched(card) => <ScrapIcon card={card}/>
     :kept_still => <Icon name={icons.ear}/>
     :sang => <Icon name={icons.music}/>
     :stepped => <Icon name={icons.footprints}/>

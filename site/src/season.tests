@@ -74,7 +74,7 @@ test "a night's cravings tell nothing of each other, or of its dice" {
 }
 
 test "cravings change no draw, noise, sign or weight" (seed: Int, choices: List<Choice>) {
-  plain = choices.filter(choice => choice != :play(:lullaby))
+  plain = choices.filter(choice => choice is not :play(:lullaby | :snatch(_)))
   before = replay(:first, seed, choices).tonight
   after = replay(:second, seed, plain).tonight
   expect (after.turns, after.finds, after.weight()) == (before.turns, before.finds, before.weight())

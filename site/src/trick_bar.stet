@@ -2,6 +2,7 @@
 import icons { Icon }
 import ./game
 import ./raid { Refusal }
+import ./snatch
 import ./tricks { Trick }
 import ./words
 
@@ -14,6 +15,14 @@ pub view TrickBar() {
       on.press={game.play(:lullaby)}
     >
       <Icon name={icons.music}/>
+    </TrickButton>
+    <TrickButton
+      trick={:snatch}
+      hint="Choose any card"
+      refusal={game.tonight.snatch_refusal()}
+      on.press={snatch.begin_choosing()}
+    >
+      <Icon name={icons.hand_grab}/>
     </TrickButton>
   </section>
 }

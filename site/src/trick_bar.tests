@@ -1,12 +1,10 @@
-import test_tabs { BrowserTab, css }
-import ./helpers { earn_both, next_night, open_season, open_with_cravings, text_of, tricks_seed }
+import test_tabs { css }
+import ./helpers {
+  earn_both, next_night, open_season, open_with_cravings, press_all, text_of, tricks_seed,
+}
 import ./season { Choice }
 
 with test_tabs
-
-fn press_all(tab: BrowserTab, keys: Str) {
-  for key in keys.words() { tab.press(key) }
-}
 
 test "a lullaby is spent, and the meter, the row of turns and the chart all reckon with it" {
   tab = open_with_cravings(tricks_seed, choices: earn_both)
@@ -42,20 +40,22 @@ test "a lullaby that's sung is gone, and cravings that are lost earn nothing" {
     == "31 food lost | You earned no tricks. You hold 1 lullaby and 0 snatches."
   next_night(tab)
   for _ in 0..2 {
-    expect text_of(tab, ".larder") == nest and text_of(tab, ".held") == "1 held."
+    expect text_of(tab, ".larder") == nest and text_of(tab, ".held") == "1 held. | 0 held."
     tab.reload()
   }
 }
 
-test "on the way home, a lullaby needs a turn to spare, and isn't a step" {
+test "on the way home, a lullaby needs a turn to spare, and a snatch is refused" {
   turns = each(2, 3)
   tab = open_with_cravings(tricks_seed, choices: earn_both)
   press_all(tab, "3 3 " + "s ".repeat(13 - turns) + "h")
   expect text_of(tab, ".clock b, .steps") == "Dawn in {turns} turns | 2 turns to go"
   expect tab.is_disabled("Lullaby") == (turns == 2)
+  tab.press("g")
+  expect tab.is_disabled("Snatch") and tab.count(css(".chooser")) == 0
   tab.press("l")
   expect text_of(tab, ".clock b, .steps") == "Dawn in 2 turns | 2 turns to go"
-  expect text_of(tab, ".held") == "{3 - turns} held."
+  expect text_of(tab, ".held") == "{3 - turns} held. | 1 held."
 }
 
 test "an older season has no tricks, though it brings the same cards home" {
@@ -63,6 +63,6 @@ test "an older season has no tricks, though it brings the same cards home" {
   press_all(tab, "1 2 h h")
   next_night(tab)
   before = tab.screen()
-  tab.press("l")
+  press_all(tab, "l g")
   expect tab.screen() == before and tab.count(css(".trick")) == 0
 }

@@ -27,6 +27,7 @@ pub fn deed_sentence(deed: Deed) -> Text {
   match deed {
     :arrived => "You slip into the clearing."
     :drew(card) => "You grab the {card.label.lower_ascii()}."
+    :snatched(card) => "You snatch the {card.label.lower_ascii()}."
     :kept_still => "You hold your breath."
     :sang => "You hum a lullaby."
     :stepped => "You creep toward home."
@@ -82,6 +83,7 @@ pub table refusal_text(refusal: Refusal) -> Str {
   :no_time         => "No time left"
   :too_heavy       => "Too heavy"
   :no_trick        => "None held"
+  :card_gone       => "Already taken"
 }
 
 pub fn haul_advice(tonight: Raid) -> Text {

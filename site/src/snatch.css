@@ -1,0 +1,39 @@
+.chooser { width: 42rem; max-width: calc(100vw - 20px) }
+header { display: flex; justify-content: space-between; align-items: center; gap: 12px }
+h2 { font-size: 1.6rem }
+h3 { margin: 12px 0 6px; font: 700 1.05rem var(--font-heading) }
+
+.offers { display: grid; grid-template-columns: repeat(6, minmax(0, 1fr)); gap: 8px }
+
+.offer {
+  position: relative;
+  display: grid;
+  grid-template-columns: minmax(0, 1fr);
+  justify-items: center;
+  gap: 0;
+  padding: 8px 4px 6px;
+  border-radius: 8px;
+  background: var(--bone);
+  color: var(--ink);
+  font-size: 0.75rem;
+  line-height: 1.3;
+  touch-action: manipulation;
+  transition: translate 0.12s;
+}
+
+.offer:hover { translate: 0 -3px }
+.offer :global(.scrap) { width: 36px; height: 36px }
+.food { position: absolute; top: 2px; left: 6px; color: #38600f; font-size: 1rem }
+.name { font-weight: 700; letter-spacing: -0.03em; white-space: nowrap }
+.about { display: grid; justify-self: stretch; text-align: center }
+.noise { --faint: var(--ink); display: flex; justify-content: center; align-items: center; gap: 5px }
+
+.craved { background: color-mix(in srgb, var(--craved) 55%, var(--bone)) }
+.craved :global(.craving-star) { position: absolute; top: -6px; right: -3px; width: 18px }
+
+@media (max-width: 660px) {
+  .chooser { padding: 12px }
+  h2 { font-size: 1.3rem }
+  .offers { grid-template-columns: repeat(3, minmax(0, 1fr)); gap: 6px }
+  .offer :global(.scrap) { width: 26px; height: 26px }
+}

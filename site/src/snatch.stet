@@ -1,0 +1,69 @@
+// Choosing the card to snatch. Nothing is spent or saved until one is picked.
+import widgets/dialog
+import ./art/glyphs { CravingStar, NoiseDots }
+import ./art/scraps { ScrapIcon }
+import ./cards { Card, Pile }
+import ./game
+import ./moves { Footnote }
+import ./words
+
+var is_choosing = false
+
+pub fn begin_choosing() { @is_choosing = game.tonight.snatch_refusal() is none }
+
+// The choice was offered on one turn of one season, so a move in another tab calls it off.
+task stop_choosing {
+  restart on game.current
+
+  @is_choosing = false
+}
+
+fn pick(card: Card) {
+  @is_choosing = false
+  game.play(:snatch(card))
+}
+
+pub view SnatchChooser() {
+  if @is_choosing {
+    <dialog.Dialog class="chooser" aria-label="Snatch a card" on.close={@is_choosing = false}>
+      <header>
+        <div>
+          <h2>"Snatch a card"</h2>
+          <p class="note">"It takes a turn, and its noise can wake her."</p>
+        </div>
+        <button autofocus on.click={@is_choosing = false}>"Cancel"</button>
+      </header>
+      for pile in Pile.all {
+        left = game.tonight.cards_in(pile)
+        <h3>{pile.label}</h3>
+        <div class="offers">
+          for card in left { <Offer card={card}/> }
+          if left.is_empty() { <p class="note">{words.refusal_text(:empty_pile)}</p> }
+        </div>
+      }
+    </dialog.Dialog>
+  }
+}
+
+view Offer(card: Card) {
+  live noise = game.tonight.night.noise(card)
+  live is_craved = game.tonight.craves(card)
+
+  <button
+    class="plain offer offer-{card.name}"
+    class.craved={@is_craved}
+    aria-label="Snatch {words.card_summary(game.tonight, card)}"
+    aria-describedby="about-{card.name}"
+    on.click={pick(card)}
+  >
+    <b class="food">"{game.tonight.food(card)}"</b>
+    if @is_craved { <CravingStar/> }
+    <ScrapIcon card={card}/>
+    <span class="name">{card.label}</span>
+    <span class="weight">"weight {card.weight}"</span>
+    <span class="about" id="about-{card.name}">
+      <span class="noise">"noise {@noise}" <NoiseDots noise={@noise}/></span>
+      <Footnote move={:snatch(card)}/>
+    </span>
+  </button>
+}

@@ -1,0 +1,92 @@
+import test_tabs { BrowserTab, css, open_tab }
+import ./helpers { earn_both, open_with_cravings, press_all, skip_night, text_of, tricks_seed }
+
+with test_tabs
+
+const liver = "Snatch Liver: 8 food, 2 weight"
+
+// Earns a snatch on the first night, and then draws the sinew and the figs at Midsummer. That
+// leaves her 20.2% nearly awake, by the clues.
+fn open_at_midsummer() -> BrowserTab {
+  tab = open_with_cravings(224, choices: [:play(:draw(:carcass)), :play(:step), :next_night])
+  for _ in 0..2 { skip_night(tab) }
+  press_all(tab, "2 1")
+  tab
+}
+
+fn offer(tab: BrowserTab, card: Str) -> Text {
+  text_of(tab, ".offer-{card} :is(.food, .name, .weight, .noise, .risk)")
+}
+
+test "choosing shows each card that's left, with its own risk, and backing out changes nothing" {
+  tab = open_at_midsummer()
+  expect text_of(tab, ".share.nearly_awake b") == "20%"
+  before = (tab.screen(), tab.stored(:local, "season"))
+  tab.click("Snatch")
+  expect tab.count(css(".offer")) == 16 and tab.count(css(".offer-sinew, .offer-figs")) == 0
+  expect offer(tab, "beetle") == "1 | Beetle | weight 1 | noise 1 | 5% risk"
+  expect offer(tab, "liver") == "8 | Liver | weight 2 | noise 3 | 14% risk"
+  expect offer(tab, "haunch") == "14 | Great haunch | weight 5 | noise 4 | 18% risk"
+  expect text_of(tab, ".offer:has(.craving-star) :is(.food, .name)")
+    == "15 | Lizard | 16 | Spare rib"
+
+  // No key plays a move behind it, and Enter starts on Cancel.
+  press_all(tab, "1 s h g")
+  tab.press(each("escape", "enter"))
+  expect (tab.screen(), tab.stored(:local, "season")) == before
+}
+
+test "taking the liver spends the snatch and a turn, and moves it to the haul" {
+  tab = open_at_midsummer()
+  tab.press("g")
+  tab.click(liver)
+  for _ in 0..2 {
+    expect text_of(tab, ".clock b, .held") == "Dawn in 9 turns | 0 held. | 0 held."
+    expect text_of(tab, ".find .name") == "Sinew | Wild figs | Liver"
+    expect tab.count(css(".pile-jaws .taken")) == 1
+    expect tab.texts(css(".past"))[3].starts_with("Noise 3")
+    expect tab.has_text(css(".caption"), "You snatch the liver.")
+    tab.press("g")
+    expect tab.count(css(".chooser")) == 0
+    tab.reload()
+  }
+}
+
+test "the choice goes by tonight's noises, and has no risks with the meter off" {
+  tab = open_with_cravings(tricks_seed, choices: earn_both)
+  press_all(tab, "m g")
+  expect offer(tab, "liver") == "8 | Liver | weight 2 | noise 2"
+  expect tab.count(css(".risk")) == 0
+}
+
+test "a card can be snatched with the keys alone, and they work afterward" {
+  tab = open_with_cravings(tricks_seed, choices: earn_both)
+  if each(false, true) { tab.press("g") } else { tab.press_in("Snatch", "enter") }
+  press_all(tab, "tab tab enter s")
+  expect text_of(tab, ".clock b, .find .name") == "Dawn in 14 turns | Fat grub"
+}
+
+test "two tabs that are both choosing can't use one snatch twice" {
+  first = open_with_cravings(tricks_seed, choices: earn_both)
+  second = open_tab("/")
+  for tab in [first, second] { tab.press("g") }
+  expect second.count(css(".chooser")) == 1
+  first.click(liver)
+  for tab in [first, second] {
+    expect tab.count(css(".chooser")) == 0 and text_of(tab, ".find .name") == "Liver"
+  }
+}
+
+test "a trick in a tab that's behind only catches it up" {
+  tab = open_with_cravings(tricks_seed, choices: earn_both)
+  newer = `{"edition":"second","seed":15,"choices":[{"play":"keep_still"}]}`
+  tab.store(:local, "season", newer, is_heard: false)
+  if each(false, true) {
+    tab.click("Lullaby")
+  } else {
+    for press in ["Snatch", liver] { tab.click(press) }
+  }
+
+  expect tab.stored(:local, "season") == newer and tab.count(css(".chooser")) == 0
+  expect text_of(tab, ".clock b, .held") == "Dawn in 15 turns | 0 held. | 0 held."
+}
