@@ -4,8 +4,10 @@ import extra/data_table
 import widgets/dialog
 import widgets/shortcuts
 
-import ./art/glyphs { ClueMark }
+import ./art/glyphs { ClueMark, CravingStar }
 import ./cards { weight_per_turn }
+import ./cravings { craving_bonus }
+import ./editions { latest_edition }
 import ./game
 import ./keyboard
 import ./raid { arrival_noise, step_noise }
@@ -31,6 +33,7 @@ pub view Help(on.close) {
         <shortcuts.Sheet commands={keyboard.commands}/>
       </div>
     </div>
+    <CravingsAndTricks/>
   </dialog.Dialog>
 }
 
@@ -62,16 +65,58 @@ view Rules() {
   </div>
 }
 
+view CravingsAndTricks() {
+  <section class="halves extras">
+    <div>
+      <h3>"Cravings and tricks"</h3>
+      if not game.current.edition.has_cravings {
+        <p class="older">
+          "This season began before there were cravings and tricks, and keeps its old rules. "
+          "Your next will have them, and each chick will need {latest_edition.food_per_chick} food."
+        </p>
+      }
+      <p>
+        <b>"Dig for cravings. "</b>
+        "Each night the chicks crave a card from the ferns and one from the carcass, and never the "
+        "same one twice. Each is worth {craving_bonus} extra food, which the comet doesn't double."
+      </p>
+      <p>
+        <b>"Earn tricks. "</b>
+        "Carry the ferns' craving home for a lullaby, and the carcass's for a snatch, on any night "
+        "but the last. Tricks add up, and last until you use them or the season ends."
+      </p>
+    </div>
+    <div>
+      <p>
+        <b>"Sing a lullaby "</b>
+        "whenever you could keep still. It takes a turn, and isn't a step. She sinks exactly one "
+        "stage, or stays in deep sleep, and the meter reckons with that."
+      </p>
+      <p>
+        <b>"Snatch "</b>
+        "the card of your choice from any pile that you could draw from. It takes a turn and makes "
+        "that card's noise, which can wake her. Backing out costs nothing."
+      </p>
+      <p>"A trick that you've used is gone, however the raid ends."</p>
+    </div>
+  </section>
+}
+
 // These marks have tooltips, but can't take the focus, so a keyboard needs this.
 view Legend() {
   live seen = Clue { noise: 2, sign: :claws }
   live missed = Clue { noise: 1, sign: none }
+  live sung = Clue { noise: 0, sign: :snore, is_lullaby: true }
 
   <dl class="legend note">
     <dt><ClueMark clue={@seen}/></dt>
     <dd>"{clue_text(@seen)}. Each dot under a sign or a card is a point of noise."</dd>
     <dt><ClueMark clue={@missed}/></dt>
     <dd>"{clue_text(@missed)}. Rain and fog can hide one."</dd>
+    <dt><ClueMark clue={@sung}/></dt>
+    <dd>"{clue_text(@sung)}. A note under a sign is a lullaby that you sang."</dd>
+    <dt><CravingStar/></dt>
+    <dd>"The chicks crave this card tonight."</dd>
     <dt>"Stripes"</dt>
     <dd>"You need this turn to get home."</dd>
     <dt>"Risk"</dt>

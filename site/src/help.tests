@@ -1,5 +1,5 @@
 import test_tabs { css }
-import ./helpers { lucky_seed, open_season, text_of }
+import ./helpers { lucky_seed, open_season, open_with_cravings, text_of }
 
 with test_tabs
 
@@ -38,4 +38,15 @@ test "the help explains each kind of tooltip that the keyboard can't reach" {
 
   tab.press_in("How to play", "enter")
   expect tips.filter(tip => not tab.texts(css(".legend dd")).any(text => text.contains(tip))) == []
+}
+
+test "the help explains cravings, tricks and their keys, and says if this season has none" {
+  is_older = each(false, true)
+  tab = if is_older { open_season(lucky_seed) } else { open_with_cravings(lucky_seed) }
+  tab.click("How to play")
+  expect tab.has_text(css(".help"), "each chick needs {if is_older { 40 } else { 50 }} food")
+  expect tab.has_text(css(".help"), "keeps its old rules") == is_older
+  expect tab.has_text(css(".extras"), "worth 12 extra food")
+  expect text_of(tab, ".extras b") == "Dig for cravings. | Earn tricks. | Sing a lullaby | Snatch"
+  expect text_of(tab, ".help kbd kbd") == "1 | 2 | 3 | S | H | L | G | M"
 }
