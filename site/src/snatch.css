@@ -4,6 +4,7 @@ h2 { font-size: 1.6rem }
 h3 { margin: 12px 0 6px; font: 700 1.05rem var(--font-heading) }
 
 .offers { display: grid; grid-template-columns: repeat(6, minmax(0, 1fr)); gap: 8px }
+.early { pointer-events: none }
 
 .offer {
   position: relative;

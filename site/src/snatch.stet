@@ -33,16 +33,27 @@ pub view SnatchChooser() {
         </div>
         <button autofocus on.click={@is_choosing = false}>"Cancel"</button>
       </header>
-      for pile in Pile.all {
-        left = game.tonight.cards_in(pile)
-        <h3>{pile.label}</h3>
-        <div class="offers">
-          for card in left { <Offer card={card}/> }
-          if left.is_empty() { <p class="note">{words.refusal_text(:empty_pile)}</p> }
-        </div>
-      }
+      for pile in Pile.all { <Offers pile={pile}/> }
     </dialog.Dialog>
   }
+}
+
+// On a phone, the cards appear under the finger that tapped Snatch. They wait a moment, so that a
+// tap too many can't take one.
+view Offers(pile: Pile) {
+  var is_ready = false
+  live left = game.tonight.cards_in(pile)
+
+  task get_ready {
+    await sleep(400ms)
+    @is_ready = true
+  }
+
+  <h3>{pile.label}</h3>
+  <div class="offers" class.early={not @is_ready}>
+    for card in @left { <Offer card={card}/> }
+    if @left.is_empty() { <p class="note">{words.refusal_text(:empty_pile)}</p> }
+  </div>
 }
 
 view Offer(card: Card) {

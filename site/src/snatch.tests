@@ -1,4 +1,4 @@
-import test_tabs { BrowserTab, css, open_tab }
+import test_tabs { BrowserTab, css, open_tab, wait }
 import ./helpers { earn_both, open_with_cravings, press_all, skip_night, text_of, tricks_seed }
 
 with test_tabs
@@ -39,6 +39,7 @@ test "choosing shows each card that's left, with its own risk, and backing out c
 test "taking the liver spends the snatch and a turn, and moves it to the haul" {
   tab = open_at_midsummer()
   tab.press("g")
+  wait(1s)
   tab.click(liver)
   for _ in 0..2 {
     expect text_of(tab, ".clock b, .held") == "Dawn in 9 turns | 0 held. | 0 held."
@@ -71,6 +72,7 @@ test "two tabs that are both choosing can't use one snatch twice" {
   second = open_tab("/")
   for tab in [first, second] { tab.press("g") }
   expect second.count(css(".chooser")) == 1
+  wait(1s)
   first.click(liver)
   for tab in [first, second] {
     expect tab.count(css(".chooser")) == 0 and text_of(tab, ".find .name") == "Liver"
@@ -84,9 +86,36 @@ test "a trick in a tab that's behind only catches it up" {
   if each(false, true) {
     tab.click("Lullaby")
   } else {
-    for press in ["Snatch", liver] { tab.click(press) }
+    tab.click("Snatch")
+    wait(1s)
+    tab.click(liver)
   }
 
   expect tab.stored(:local, "season") == newer and tab.count(css(".chooser")) == 0
   expect text_of(tab, ".clock b, .held") == "Dawn in 15 turns | 0 held. | 0 held."
+}
+
+test "on a phone, the last card can be reached and tapped" {
+  tab = open_with_cravings(tricks_seed, choices: earn_both, by_touch: true)
+  tab.resize(320, 640)
+  tab.tap("Snatch")
+  frame = tab.bounding_box(css(".chooser"))
+  expect frame.x >= 0.0 and frame.x + frame.width <= 320.0 and frame.y + frame.height <= 640.0
+  expect not tab.overflows_horizontally(css(".chooser"))
+  wait(1s)
+  tab.tap("Snatch Great haunch: 14 food, 5 weight")
+  tab.tap("Lullaby")
+  expect text_of(tab, ".held, .find .name") == "0 held. | 0 held. | Great haunch"
+}
+
+test "a double click on Snatch doesn't take the card that appears under the pointer" {
+  tab = open_with_cravings(tricks_seed, choices: earn_both)
+  tab.resize(390, 800)
+  tab.point_at("Snatch", 100.0, 10.0)
+  for (pause, found) in [(0ms, 0), (150ms, 0), (1s, 1)] {
+    wait(pause)
+    tab.pointer_down()
+    tab.pointer_up()
+    expect tab.count(css(".find")) == found
+  }
 }
