@@ -16,8 +16,11 @@ main:has(> :global(.tricks)) > :global(.trail) { grid-column: auto }
   aside { order: 1; grid-template: none / repeat(auto-fit, minmax(min(300px, 100%), 1fr)) }
 }
 
+@media (min-width: 961px) and (max-height: 820px) {
+  .game { padding-bottom: 2px }
+}
+
 @media (min-width: 961px) and (max-height: 770px) {
-  .game { padding-bottom: 4px }
   main, aside { gap: 8px }
 }
 

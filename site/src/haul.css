@@ -61,6 +61,8 @@ header, footer { display: flex; justify-content: space-between; align-items: cen
 
 @media (max-width: 560px) {
   footer { flex-direction: column-reverse; align-items: stretch }
+  .escape { gap: 8px; padding-inline: 6px }
+  .steps { line-height: 1.15; white-space: normal }
   .finds { order: 1; flex-wrap: wrap }
   .find { flex-basis: calc(25% - 3px) }
 }

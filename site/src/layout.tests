@@ -1,5 +1,5 @@
 import test_tabs { BrowserTab, css }
-import ./helpers { lucky_seed, open_season }
+import ./helpers { earn_both, lucky_seed, open_season, open_with_cravings, press_all, tricks_seed }
 
 with test_tabs
 
@@ -15,6 +15,41 @@ test "with a big haul, the way home is in view and nothing sticks out" {
   expect not tab.overflows_horizontally(css("html"))
   for _ in 0..7 { tab.press("h") }
   expect tab.is_visible("How she really slept") and not tab.overflows_horizontally(css("html"))
+}
+
+test "with cravings and tricks, a laptop needs no scrolling, and a phone shows the way home" {
+  set_time_limit(120s)
+  (width, height) = each((390, 800), (1366, 660), (1280, 800))
+  tab = open_with_cravings(tricks_seed, choices: earn_both)
+  tab.resize(width, height)
+  for keys in ["3 3 l", "g tab enter", "h", "h h"] {
+    button = tab.bounding_box("Creep home")
+    expect button.y + button.height <= F64(height)
+    expect width == 390 or tab.bounding_box(css(".game")).height <= F64(height)
+    press_all(tab, keys)
+    expect not tab.overflows_horizontally(css("html"))
+  }
+
+  expect tab.is_visible("How she really slept")
+  expect width != 1280 or tab.bounding_box(css(".game")).height <= 800.0
+}
+
+test "on the narrowest phone, both risks fit in Creep home" {
+  tab = open_with_cravings(tricks_seed, choices: earn_both)
+  tab.resize(320, 640)
+  press_all(tab, "3 3 h")
+  expect tab.count(css(".escape .risk")) == 2 and not tab.overflows_horizontally(css(".escape"))
+  expect not tab.overflows_horizontally(css("html"))
+}
+
+test "the cravings' names don't cover her snores" {
+  set_time_limit(120s)
+  tab = open_with_cravings(tricks_seed, choices: earn_both)
+  for width in [561, 700, 961, 1280] {
+    tab.resize(width, 700)
+    names = tab.bounding_box(css(".scene .cravings"))
+    expect names.x + names.width <= tab.bounding_box(css(".marks")).x
+  }
 }
 
 fn is_in_picture(tab: BrowserTab, selector: Str) -> Bool {

@@ -17,7 +17,16 @@
 
 hgroup { position: absolute; z-index: 1; display: block; padding: 12px 16px; text-shadow: 0 1px 6px var(--zenith), 0 0 3px var(--zenith) }
 hgroup p { max-width: 17rem; color: #d3e0e8; font-size: 0.85rem; line-height: 1.35 }
-hgroup .cravings { margin-top: 4px; color: var(--craved); font-weight: 600 }
+
+/* This keeps clear of her signs, and can be read when the moon is behind it. */
+hgroup .cravings {
+  max-width: min(17rem, 33cqw);
+  margin: 4px 0 0 -6px;
+  padding: 2px 6px;
+  border-radius: 8px;
+  background: color-mix(in srgb, var(--zenith) 75%, transparent);
+  color: var(--craved);
+}
 
 /* A short window crops the sky, so that the cards stay in view. A narrow one crops her back, but
    any taller than 53% of its width, the picture would lose her claws and her tail too. */
@@ -37,6 +46,6 @@ hgroup .cravings { margin-top: 4px; color: var(--craved); font-weight: 600 }
   hgroup { position: static; padding: 8px 12px 2px; background: var(--zenith) }
   hgroup h2 { font-size: 1rem }
   hgroup p { max-width: none; font-size: 0.75rem }
-  hgroup .cravings { margin-top: 1px; font-weight: 400 }
+  hgroup .cravings { max-width: none; margin: 1px 0 0; padding: 0 }
   .caption { display: grid; place-content: center; min-height: 3.4rem; font-size: 0.92rem; padding-block: 4px }
 }

@@ -1,5 +1,5 @@
-.verdict { display: flex; flex-direction: column; justify-content: space-between; gap: 12px; padding: 20px }
-.result, footer { display: grid; gap: 10px }
+.verdict { display: flex; flex-direction: column; justify-content: space-between; gap: 10px; padding: 16px 20px }
+.result, footer { display: grid; gap: 8px }
 footer b { color: var(--bone) }
 .cravings { color: var(--craved) }
 h2 { font-size: 1.7rem }
@@ -14,8 +14,10 @@ h2 { font-size: 1.7rem }
 @keyframes pop { from { transform: scale(0.4) } }
 
 @media (min-width: 961px) and (max-height: 770px) {
-  .verdict { padding-block: 10px }
-  .result, footer { gap: 6px }
+  .verdict { gap: 6px; padding-block: 10px; font-size: 0.82rem }
+  .result, footer { gap: 4px }
+  h2 { font-size: 1.4rem }
+  .gain, .loss { font-size: 1.8rem }
 }
 
 /* On a phone, this has to leave room for the chart to show below it. */
