@@ -1,5 +1,8 @@
-import test_tabs { css, open_blank_tab, open_tab }
+import json
+import test_tabs { BrowserTab, css, open_blank_tab, open_tab, wait }
 import ./helpers { lucky_seed, open_season, skip_night, text_of }
+import ./raid { Move }
+import ./season { Choice }
 
 with test_tabs
 
@@ -33,4 +36,70 @@ test "a first visit has the new rules, and so does one with a damaged save" {
   tab.visit("/")
   expect text_of(tab, ".larder") == "0 of 250 food"
   expect text_of(open_tab("/"), ".larder") == "0 of 250 food"
+}
+
+table move_for(key: Char) -> Move {
+  '1'  => :draw(:ferns)
+  '2'  => :draw(:carcass)
+  '3'  => :draw(:jaws)
+  's'  => :keep_still
+  else => :step
+}
+
+// Opens a season that's over. `nights` has the keys that were pressed, with a space between nights.
+fn open_finale(fields: Str, nights: Str) -> BrowserTab {
+  var choices = List<Choice>()
+  for key in nights.chars {
+    choices.push(if key == ' ' { :next_night } else { :play(move_for(key)) })
+  }
+
+  tab = open_blank_tab()
+  tab.store(:local, "season", "\{{fields},\"choices\":{json.encode(choices)}}")
+  tab.visit("/")
+  wait(1s)
+  tab.click("See your season")
+  tab
+}
+
+test "an older season's 210 food still feeds five chicks, and stays the best under the new rules" {
+  nights = "332113s22hhhhhh 32313212hhhhhhh 11313s12s3hhhhhh 3133shhhh 32ss3s3s3hhhhh"
+  tab = open_finale(`"seed":358,"earlier_best":180`, nights)
+  expect text_of(tab, ".larder, .finale h2") == "210 of 200 food | The whole nest is fed!"
+  expect tab.count(css(".progress .fed")) == 5 and tab.count(css(".finale .fed")) == 5
+
+  tab.click("Play again")
+  expect text_of(tab, ".larder, .held") == "0 of 250 food | 0 held. | 0 held."
+  expect tab.count(css(".pile .craved")) == 2
+  for _ in 0..4 { skip_night(tab) }
+  tab.click("Creep home")
+  wait(1s)
+  tab.click("See your season")
+  expect text_of(tab, ".score") == "You brought home 0 food. Your best is 210."
+}
+
+test "under the new rules, 249 food feeds four chicks, and 250 feeds five" {
+  (seed, nights, food, fed, headline) = each(
+    (
+      393,
+      "2133s3s122hhhhhh 3232333hhhhhhh 2233332s2hhhhhhh 332s12hhhh 33133sssshhhhhh",
+      249,
+      4,
+      "Four chicks are well fed",
+    ),
+    (
+      216,
+      "31323323hhhhhhh 3333332hhhhhhh 3333s123s2hhhhhhh 3s31 2231ss311hhhhhh",
+      250,
+      5,
+      "The whole nest is fed!",
+    ),
+  )
+  tab = open_finale("\"edition\":\"second\",\"seed\":{seed},\"earlier_best\":210", nights)
+  expect text_of(tab, ".finale h2, .score")
+    == "{headline} | You brought home {food} food. That beats your best of 210!"
+  expect tab.count(css(".progress .fed")) == fed and tab.count(css(".finale .fed")) == fed
+
+  // Tricks that are left over end with their season.
+  tab.click("Play again")
+  expect text_of(tab, ".held") == "0 held. | 0 held."
 }

@@ -1,4 +1,5 @@
 import ./cards { Pile }
+import ./danger
 import ./estimate
 import ./sleep { Clue }
 
@@ -216,4 +217,62 @@ fn fingerprint(seed: Int) -> Int {
 test "seasons of the first edition play just as they did before there was a second" {
   // The last version that had no editions gave this sum.
   expect List.filled_by(300, fingerprint).sum() == 147_057_041
+}
+
+// Digs for the cravings, and tries a trick at random, whether or not it's held.
+fn tricky_move(tonight: Raid, edit dice: random.Rng) -> Move {
+  if dice.below(12) == 0 { return :lullaby }
+  if dice.below(12) == 0 { return :snatch(Card.all[dice.below(18)]) }
+  if tonight.spare_turns() < 0 { return :set_down(Card.all[dice.below(18)]) }
+  guess = estimate.from_clues(tonight.clues())
+  if guess.chance(:nearly_awake) > 0.4 and tonight.spare_turns() > 0 { return :keep_still }
+  if tonight.is_leaving() or tonight.spare_turns() <= 3 { return :step }
+  :draw(Pile.all[dice.below(3)])
+}
+
+test "over many seasons, the food and the tricks agree with a tally that's kept beside them" {
+  var used = [0, 0]
+  for seed in 0..300 {
+    var season = Season(:second, seed), dice = random.new(seed), held = [0, 0], food = 0
+    for night in Night.all {
+      while not season.tonight.is_over() {
+        move = tricky_move(season.tonight, edit dice)
+        if season.choose(:play(move)) and move is :lullaby | :snatch(_) {
+          kind = if move == :lullaby { 0 } else { 1 }
+          expect held[kind] > 0
+          held[kind] -= 1
+          used[kind] += 1
+        }
+      }
+
+      for find in season.tonight.finds {
+        if season.tonight.outcome() != :home or not find.is_carried { continue }
+        food += find.card.food * (if night == :comet { 2 } else { 1 })
+        kind = cravings_for(:second, seed, night).find(find.card) else continue
+        food += 12
+        if night != :comet { held[kind] += 1 }
+      }
+
+      _ = season.choose(:next_night)
+      expect season.food() == food
+      expect Trick.all.map(trick => season.tonight.held(trick)) == held
+    }
+  }
+
+  expect used.all(count => count > 100)
+}
+
+test "over many escapes, she wakes about as often as the whole way's risk says" {
+  var predicted = 0.0, actual = 0.0
+  for seed in 0..8000 {
+    var season = skip_to(seed, :rain)
+    for pile in [Pile.jaws, Pile.jaws, Pile.carcass] { _ = season.choose(:play(:draw(pile))) }
+    if season.tonight.is_over() { continue }
+    predicted += danger.escape_risk(season.tonight)
+    while not season.tonight.is_over() { expect season.choose(:play(:step)) }
+    if season.tonight.outcome() == :woke_her { actual += 1.0 }
+  }
+
+  // The margin is about four standard deviations.
+  expect predicted > 700.0 and (predicted - actual).abs() < 110.0
 }

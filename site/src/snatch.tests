@@ -119,3 +119,10 @@ test "a double click on Snatch doesn't take the card that appears under the poin
     expect tab.count(css(".find")) == found
   }
 }
+
+test "clicking at random with tricks in hand never breaks the page" {
+  set_time_limit(120s)
+  tab = open_with_cravings(tricks_seed, choices: earn_both)
+  tab.press("g")
+  tab.run_random_steps(40)
+}
