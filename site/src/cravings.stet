@@ -9,6 +9,11 @@ pub const craving_bonus = 12
 // A pile is shuffled once for the season, and each night takes the next card, so none comes twice.
 // The turns' dice use the seed's streams from 100 up, and these are below them.
 fn craving_order(seed: Int, pile: Pile) -> List<Card> {
+  claim result.size == 6 and every card in result { card.pile == pile }
+  claim every later in 0..result.size {
+    every earlier in 0..later { result[earlier] != result[later] }
+  }
+
   var cards = Card.all.filter(card => card.pile == pile)
   var dice = random.stream(seed, Int(pile))
   dice.shuffle(edit cards)

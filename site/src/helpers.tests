@@ -21,7 +21,11 @@ pub fn open_season(seed: Int) -> BrowserTab {
   tab
 }
 
-pub fn open_with_cravings(seed: Int, choices: List<Choice> = [], by_touch: Bool = false) -> BrowserTab {
+pub fn open_with_cravings(
+  seed: Int,
+  choices: List<Choice> = [],
+  by_touch: Bool = false,
+) -> BrowserTab {
   tab = open_blank_tab()
   if by_touch { tab.add_touch_screen() }
   saved = "\{\"edition\":\"second\",\"seed\":{seed},\"choices\":{json.encode(choices)}}"

@@ -232,6 +232,9 @@ pub fn Raid.earns(self, trick: Trick) -> Bool {
 
 // How many of a trick are held now, which takes in one that this raid has earned.
 pub fn Raid.held(self, trick: Trick) -> Int {
+  spec unused = @tricks_at_dusk.count(trick) - times_used(@turns, trick)
+  claim result >= 0 and result == (if @earns(trick) { unused + 1 } else { unused })
+
   @tricks_at_dusk.count(trick) - times_used(@turns, trick) + (if @earns(trick) { 1 } else { 0 })
 }
 

@@ -6,7 +6,7 @@ import ./cards { Card }
 import ./cravings { cravings_for }
 import ./editions { Edition }
 import ./nights { Night }
-import ./raid { Luck, Move, Raid }
+import ./raid { Luck, Move, Raid, times_used }
 import ./tricks { Trick, Tricks }
 
 pub type Choice = play(Move) | next_night
@@ -25,6 +25,16 @@ pub type Season {
   // Each night's cravings follow from the seed, whatever has been played.
   claim @tonight.cravings == cravings_for(@edition, @seed, @tonight.night)
 
+  // Tonight began with just the tricks that earlier nights earned and didn't use.
+  claim every trick: Trick {
+    @tonight.tricks_at_dusk.count(trick)
+      == @earlier.count(past => past.earns(trick))
+        - @earlier.sum(past => times_used(past.turns, trick))
+  }
+
+  // A season from before there were cravings never has a trick.
+  claim if @edition == :first { @tonight.tricks_at_dusk == Tricks {} }
+
 // Each turn has dice of its own, so a free move or a refused one doesn't change what comes next.
 fn luck_for(seed: Int, night: Night, turn: Size) -> Luck {
   var dice = random.stream(seed, night.number() * 100 + turn)
@@ -40,6 +50,13 @@ pub fn Season.new(edition: Edition, seed: Int) -> Season {
   cravings = cravings_for(edition, seed, :moon)
   tonight = Raid(:moon, luck_for(seed, :moon, 0), cravings: cravings)
   Season { edition, seed, earlier: [], tonight }
+}
+
+// This holds at every point of a season, so each trick was earned before the night that it was
+// used.
+pub proof fn no_trick_is_unearned(season: Season, trick: Trick) {
+  spec used = (season.earlier + [season.tonight]).sum(played => times_used(played.turns, trick))
+  claim used <= season.earlier.count(past => past.earns(trick))
 }
 
 // Only proofs call this, but they don't go through if it's a spec function.
