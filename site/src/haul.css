@@ -45,6 +45,7 @@ header, footer { display: flex; justify-content: space-between; align-items: cen
 /* A big haul is squeezed into one row, so that the buttons never move. */
 @media (min-width: 561px) {
   .crowded .name { display: none }
+  .crowded .craved :global(.craving-star) { top: -10px; right: calc(50% - 7px); width: 14px }
   .crowded .find { height: 90px; font-size: 0.6rem; text-align: center; white-space: normal }
 }
 
