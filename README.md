@@ -47,18 +47,20 @@ These are **proved**, for every move and every roll of the dice.
 Her sleep:
 
 - She moves at most one stage per turn, and earlier stages and clues are never rewritten.
-- Only a draw or a step can wake her, and only if she was nearly awake.
+- Only a draw, a snatch or a step can wake her, and only if she was nearly awake.
 - With the same luck, a quieter turn never leaves her nearer to waking.
 - The noise that's recorded for a turn is the noise that moved her. She rises and sinks on just as
-  many rolls as the tables of odds say.
+  many rolls as the tables of odds say. A lullaby instead sinks her exactly one stage, or leaves her
+  in deep sleep, and a clue tells of a lullaby just when one was sung.
 - A sign that's seen is the one rolled for the stage that she's in, and each comes on just as many
   rolls as the field guide's table says. While she sleeps, whether it's missed depends only on the
   weather and the dice, so a missed sign doesn't give her stage away.
 
 The meter and the chart:
 
-- The meter uses only the signs and noises that you've witnessed. Two raids with the same clues get
-  the same estimate, whatever her stages. With the same night and cards, they get the same risks.
+- The meter uses only the signs, noises and lullabies that you've witnessed. Two raids with the same
+  clues get the same estimate, whatever her stages. With the same night and cards, they get the same
+  risks. The whole way's risk goes by the clues and the turns to go, and nothing else.
 - The estimate takes in every clue, in order, however long the night.
 - A move's risk goes by just the noises that it could make tonight, from the cards that are left.
 - While she sleeps, her stage makes no difference to which moves are allowed.
@@ -69,41 +71,56 @@ The meter and the chart:
 The haul and the escape:
 
 - A haul's food and weight are the sums over the cards that are carried, and no card counts twice.
-- A draw adds one card that was left in its pile. Setting a card down or picking it up changes that
-  card alone, and no other move changes the haul. Once you set off, nothing does.
-- The comet doubles food and makes cards 1 louder, up to 4. Rain makes them 1 quieter, down to 1.
+- A draw adds one card that was left in its pile, and a snatch adds the one that was chosen. Setting a
+  card down or picking it up changes that card alone, and no other move changes the haul. Once you
+  set off, nothing does.
+- The comet doubles food and makes cards 1 louder, up to 4. Rain makes them 1 quieter, down to 1. A
+  craving adds 12 food after any doubling.
 - An escape takes a turn for every 3 weight, rounded up, and at least one, so a heavier haul is
   never quicker. Each step takes one off the turns to go.
 - The nest's food changes only on the step that brings those turns to zero with her still asleep,
   and then by what's carried.
 - A raid never runs past dawn, and an escape can always go on unless she wakes.
 - A move is refused only if the raid is over, its pile is empty, it would leave no way home by dawn,
-  or it handles a card after you've set off. The five nights come in order, and the next can begin
-  just when a raid is over.
+  it handles a card after you've set off, it's a trick that isn't held, or it snatches a card that's
+  gone. The five nights come in order, and the next can begin just when a raid is over.
+
+Cravings and tricks:
+
+- Each night has one craving from the ferns and one from the carcass. They follow from the seed,
+  whatever is played, and none comes twice in a season.
+- A raid earns a trick just if that pile's craving is carried all the way home, and it isn't the last
+  night. Each night begins with just the tricks that earlier nights earned and didn't use.
+- Each trick that's used was earned on an earlier night of the season, and none is used twice. Playing
+  one spends one, and a refused move changes nothing.
+- No choice changes a season's edition of the rules, and the first edition has no cravings or tricks.
 
 The season:
 
 - A season plays the move that was chosen, once, with the dice for that seed, night and turn. Each
-  night begins afresh. A replay makes each saved choice once, in order.
-- Making a choice, replaying a season, and working out the meter's estimate, a move's risk or the
-  chart's turns can't panic.
+  night begins afresh, but for its tricks. A replay makes each saved choice once, in order.
+- Making a choice, replaying a season, and working out the meter's estimate, a move's risk, the whole
+  way's risk or the chart's turns can't panic.
 
 The proofs stop at the rules' functions. They take the tables of cards, nights, odds and signs as
 given, and wouldn't stop a view from peeking by playing a copy of the season ahead. These are
 **only tested**:
 
 - The estimate is the best one possible. Its arithmetic, and that of the risks, is compared with a
-  list of every way that she could have slept, for up to five clues. The estimate is also compared
-  with what really happened in 1,500 raids on each night, and on their missed signs alone.
-- The dice are fair, each turn has its own, and none tells of another.
+  list of every way that she could have slept, for up to five clues, lullabies among them, and up to
+  five steps home. The estimate is also compared with what really happened in 1,500 raids on each
+  night, and on their missed signs alone. So is the whole way's risk, in 8,000 raids in the rain.
+- The dice are fair, each turn has its own, and none tells of another. The cravings favor no card.
+- A save from before cravings opens as the first edition, and 300 such seasons play just as they did
+  in the last version. The goals are 200 and 250, and the best score is kept from one to the other.
 - The percentages add up to 100, and a likelier stage of sleep never gets a smaller one. A stage or
   a risk is only called 0% if it can't happen.
-- All that the page shows, such as the meter, the escape turns, the risks and the chart. On each
-  night, two raids that differ only in her stages are compared on four turns, by the page's text,
-  its controls and the meter's ring.
+- All that the page shows, such as the meter, the escape turns, the risks, the cravings, the tricks
+  and the chart. On each night of the first edition, two raids that differ only in her stages are
+  compared on four turns, by the page's text, its controls and the meter's ring.
 - The piles show every noise that their risks go by, and the help explains each tooltip that the
   keyboard can't reach.
-- Saving, reloading, two tabs, and the keys. The layout is tried at three window sizes, and that her
+- Saving, reloading, two tabs, the keys, and using the tricks by touch. The layout is tried at three window sizes, and that her
   signs are in the picture at fifty.
 
 It's **checked at run time** that a risk is only asked for a move that has a noise to make. So are
@@ -120,6 +137,12 @@ The sounds play without an error, but nobody has listened to them yet.
 - Weather changes the cards and hides some signs, but never how she sleeps.
 - A pile's risk is the meter's, averaged over the cards that are left in it. The dots under
   each card are its noise tonight.
+- A lullaby makes no noise, and shows as a note where a turn's noise dots would be.
+- A card that's been set down is in the haul and not in its pile, so it can't be snatched.
+- The cards to snatch ignore the pointer for their first 0.4 seconds, so that a double tap can't take
+  one. A move in another tab calls the choice off.
+- An older season shows no buttons for tricks, and its help says that the next season will have them.
+  Best scores are compared by food alone, whichever rules they were made under.
 - The chart's estimate for a turn uses no later clues. On the turn that she wakes, it's the estimate
   from after the noise and before the roar.
 - A season follows from a seed and your choices, so a reload can't reroll a turn. If the browser's
@@ -135,12 +158,17 @@ The sounds play without an error, but nobody has listened to them yet.
 
 It's all in site/src.
 
-- **The rules** have no vars or views: `sleep`, `cards`, `nights`, `raid`, `season`, `estimate`,
-  `danger` and `hindsight`. `words` and `tones` say how a turn reads and sounds.
-- **The saved state** is in `game` and `preferences`.
+- **The rules** have no vars or views: `sleep`, `cards`, `nights`, `cravings`, `tricks`, `raid`,
+  `editions`, `season`, `estimate`, `danger` and `hindsight`. `words` and `tones` say how a turn reads
+  and sounds.
+- **The saved state** is in `game` and `preferences`. A save names its edition of the rules. The
+  editions share the tables of cards, nights and odds, so to retune one, add an edition and have the
+  table go by it. A version of the page from before editions can't be trusted with a newer save: it
+  plays it by the old rules, or can't read it once a trick has been used.
 - **The views** start at `app`, and the drawings are in art/.
 
 The page uses Stet's look, icons, dialogs, tooltips, shortcuts and data tables. It leaves out toasts,
 since the caption under the picture tells each turn, and tabs, since a raid needs everything in view
 at once. The chart is drawn by hand, as there's no part for charts. So are the cards and the signs,
-to match the picture.
+to match the picture. The cards to snatch are buttons in a dialog, and not a menu or a data table, so
+that they look like the haul's and can be compared side by side.
