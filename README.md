@@ -120,8 +120,8 @@ given, and wouldn't stop a view from peeking by playing a copy of the season ahe
   compared on four turns, by the page's text, its controls and the meter's ring.
 - The piles show every noise that their risks go by, and the help explains each tooltip that the
   keyboard can't reach.
-- Saving, reloading, two tabs, the keys, and using the tricks by touch. The layout is tried at three window sizes, and that her
-  signs are in the picture at fifty.
+- Saving, reloading, two tabs, the keys, and using the tricks by touch. The layout is tried at three
+  window sizes, and that her signs are in the picture at fifty.
 
 It's **checked at run time** that a risk is only asked for a move that has a noise to make. So are
 the season's total, the rounding of the percentages, and the sums in the views.
