@@ -22,6 +22,13 @@ It's written in Stet, whose pages are experimental. It has only been tried in Ch
     stet prove --thorough
     stet test --thorough --scripts
 
+## Open question
+
+- **May a hummed step sink her two stages?** If she's nearly awake, its lullaby leaves her dreaming,
+  and a noise of 1 sinks a dreamer one time in five. But SPEC.md says that she moves at most one
+  stage per turn, so that rule is kept: she ends up dreaming 85% of the time, and nearly awake 15%.
+  The meter goes by the same odds. To allow it would take a change to SPEC.md, and a new edition.
+
 ## Cravings and tricks
 
 - Each night the chicks **crave** one card from the ferns and one from the carcass. These follow from
@@ -30,15 +37,20 @@ It's written in Stet, whose pages are experimental. It has only been tried in Ch
 - Carrying the ferns' craving home earns a lullaby, and the carcass's earns a snatch, on any night
   but the last. Tricks add up, and last until they're used or the season ends. A used one is gone,
   however the raid ends, and a refused one isn't spent.
-- A **lullaby** takes a turn, and is allowed just when keeping still is. She sinks exactly one stage,
-  or stays in deep sleep. The meter and the chart reckon with it, and it's never a step.
+- Before you set off, a **lullaby** takes a turn, and is allowed just when keeping still is. She sinks
+  exactly one stage, or stays in deep sleep. It makes no noise, and doesn't start the escape.
+- Once you've set off, a lullaby is a **hummed step**: in one turn, it spends a lullaby and takes one
+  step home. It's allowed whenever you hold one, even with no turns to spare, and can be the last
+  step. The lullaby works first, so that step never wakes her. Its noise of 1 may then stir her a
+  stage lighter, but never sinks her further. The meter and the chart reckon with both.
 - A **snatch** takes the card of your choice, and is allowed just when a draw from its pile is. It
   takes a turn, makes that card's noise, and can wake her. Backing out of the choice costs nothing.
 - Whenever Creep home gives the step's risk, it also gives the risk of **the whole way**: the chance
-  that she wakes before you're home, if you step on every turn from now.
+  that she wakes before you're home, if you take a plain step on every turn from now.
 - **A season keeps the rules that it began with.** One saved before there were cravings plays to its
   end with the same dice, no cravings, no tricks and a goal of 200, but shows the whole way's risk.
-  The next season has the new rules, and the best score is kept.
+  In one saved before there were hummed steps, a lullaby is never a step, and always needs a turn to
+  spare. The next season has the newest rules, and the best score is kept.
 
 ## Its rules
 
