@@ -20,6 +20,25 @@ test "a raid that was saved before cravings opens as it was, and shows the whole
   expect text_of(tab, ".steps") == "2 turns" and tab.count(css(".risk")) == 0
 }
 
+test "in a season that was saved before hummed steps, a lullaby on the way home isn't a step" {
+  first_night = `{"play":{"draw":"ferns"}},{"play":{"draw":"carcass"}},`
+    + `{"play":"step"},{"play":"step"},"next_night"`
+  second_night =
+    `{"play":{"draw":"jaws"}},{"play":{"draw":"jaws"}},{"play":"keep_still"},{"play":"step"}`
+  has_sung = each(false, true)
+  choices = "{first_night},{second_night}" + (if has_sung { `,{"play":"lullaby"}` } else { "" })
+  tab = open_blank_tab()
+  tab.store(:local, "season", "\{\"edition\":\"second\",\"seed\":10282,\"choices\":[{choices}]}")
+  tab.visit("/")
+  if not has_sung { tab.press("l") }
+  for _ in 0..2 {
+    expect text_of(tab, ".totals b, .steps") == "23 food | 2 turns to go"
+    expect text_of(tab, ".clock b, .held") == "Dawn in 11 turns | 0 held. | 1 held."
+    expect text_of(tab, ".share b") == "90% | 10% | 0%"
+    tab.reload()
+  }
+}
+
 test "an older season keeps its goal through a save and a reload, and the next has the new one" {
   tab = open_season(lucky_seed)
   skip_night(tab)

@@ -192,15 +192,21 @@ test "on the turns whose sign is missed, she's in each stage about as often as t
   for count in surplus { expect count.abs() / turns < 0.02 }
 }
 
-// Plays a season at random, and boils its stages, clues and food down to a number.
+// Plays a season at random.
 fn fingerprint(seed: Int) -> Int {
-  var season = Season(:first, seed), dice = random.new(seed), sum = 0
+  var season = Season(:first, seed), dice = random.new(seed)
   while not season.is_over() {
     card = cards.Card.all[dice.below(18)]
     moves: List<Move> = [:draw(card.pile), :draw(card.pile), :keep_still, :step, :set_down(card)]
     _ = season.choose(:play(moves[dice.below(5)])) or season.choose(:next_night)
   }
 
+  digest(season)
+}
+
+// Boils a finished season's stages, clues and food down to a number.
+fn digest(season: Season) -> Int {
+  var sum = 0
   for played in season.raids() {
     for i, stage in played.true_stages() else panic("the raid is over") {
       clue = played.turns[i].clue
@@ -228,6 +234,27 @@ fn tricky_move(tonight: Raid, edit dice: random.Rng) -> Move {
   if guess.chance(:nearly_awake) > 0.4 and tonight.spare_turns() > 0 { return :keep_still }
   if tonight.is_leaving() or tonight.spare_turns() <= 3 { return :step }
   :draw(Pile.all[dice.below(3)])
+}
+
+// Plays a season with tricks, and boils down which moves were allowed and all that came of them.
+fn fingerprint_with_tricks(seed: Int) -> Int {
+  var season = Season(:second, seed), dice = random.new(seed), sum = 0
+  while not season.is_over() {
+    is_humming = season.tonight.is_leaving() and dice.below(3) == 0
+    move = if is_humming { Move.lullaby } else { tricky_move(season.tonight, edit dice) }
+    is_allowed = season.choose(:play(move))
+    guess = danger.reading(season.tonight)
+    seen = [if is_allowed { 1 } else { 0 }, season.tonight.steps_left(), guess.percent(:dreaming)]
+    for number in seen { sum = (sum * 31 + number) % 1_000_003 }
+    _ = season.choose(:next_night)
+  }
+
+  sum + digest(season)
+}
+
+test "seasons of the second edition play just as they did before there was a third" {
+  // The last version that had no hummed steps gave this sum.
+  expect List.filled_by(300, fingerprint_with_tricks).sum() == 298_000_087
 }
 
 test "over many seasons, the food and the tricks agree with a tally that's kept beside them" {
