@@ -29,10 +29,27 @@ fn Estimate.after_lullaby(self) -> Estimate {
   Estimate { chances }
 }
 
-// Where she may be after a turn's noise or lullaby, leaving out its sign.
-pub fn Estimate.after_sound(self, clue: Clue) -> Estimate {
-  claim identical(result, if clue.is_lullaby { @after_lullaby() } else { @after_noise(clue.noise) })
+// The noise comes after the lullaby, and can only stir her.
+fn Estimate.after_humming(self, noise: Noise) -> Estimate {
+  calmed = @after_lullaby()
+  var chances = [0.0; 4]
+  for stage in Stage.all {
+    rise = F64(rise_chance(stage, noise)) / 100.0
+    chances[lighter(stage).level] += calmed.chance(stage) * rise
+    chances[stage.level] += calmed.chance(stage) * (1.0 - rise)
+  }
 
+  Estimate { chances }
+}
+
+// Where she may be after a turn's noise, its lullaby or both, leaving out its sign.
+pub fn Estimate.after_sound(self, clue: Clue) -> Estimate {
+  claim if not clue.is_lullaby { identical(result, @after_noise(clue.noise)) }
+  claim if clue.is_lullaby {
+    identical(result, if clue.noise == 0 { @after_lullaby() } else { @after_humming(clue.noise) })
+  }
+
+  if clue.is_hummed() { return @after_humming(clue.noise) }
   if clue.is_lullaby { @after_lullaby() } else { @after_noise(clue.noise) }
 }
 

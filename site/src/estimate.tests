@@ -24,6 +24,24 @@ test "a lullaby moves every stage's share one deeper, and leaves no risk" {
   for noise in 1..=4 { expect risk_text(estimate.risk([noise])) == "0%" }
 }
 
+fn after_hummed_step(chances: [F64; 4], sign: Sign?) -> Estimate {
+  Estimate { chances }.after_sound(Clue { noise: 1, sign, is_lullaby: true }).after_sign(sign)
+}
+
+test "a hummed step's lullaby comes first, and then its noise" {
+  // The lullaby leaves her in deep sleep, noise 1 makes that 85 to 15, and a twitch weighs those by
+  // 10 and 35.
+  (sign, shown, whole_way) = each((some(Sign.tail), "62% 38% 0%", "1%"), (none, "85% 15% 0%", "1%"))
+  estimate = after_hummed_step([0.6, 0.4, 0.0, 0.0], sign)
+  expect sleep.sleeping_stages.map(stage => estimate.percent_text(stage)).join(" ") == shown
+  expect (risk_text(estimate.risk([1])), risk_text(estimate.risk_over(2, 1))) == ("0%", whole_way)
+}
+
+test "if she was nearly awake, a hummed step leaves her neither awake nor in deep sleep" {
+  estimate = after_hummed_step([0.0, 0.0, 1.0, 0.0], none)
+  expect Stage.all.map(stage => estimate.percent_text(stage)) == ["0%", "85%", "15%", "0%"]
+}
+
 // These are the noises of the beetle, the liver and the great haunch.
 expect [1, 3, 4].map(noise => risk_text(Estimate { chances: [0.5, 0.3, 0.2, 0.0] }.risk([noise])))
   == ["5%", "14%", "18%"]
@@ -44,21 +62,21 @@ fn share_of_rolls(is_counted: fn(sleep.Roll) -> Bool) -> F64 {
   count / 100.0
 }
 
+// A lullaby sinks her first. Any noise then acts as usual, unless she'd have moved two stages.
+fn stage_after(from: Stage, clue: Clue, roll: sleep.Roll) -> Stage {
+  if not clue.is_lullaby { return sleep.next_stage(from, clue.noise, roll) }
+  sunk = if from == :nearly_awake { Stage.dreaming } else { Stage.deep }
+  if clue.noise == 0 { return sunk }
+  stirred = sleep.next_stage(sunk, clue.noise, roll)
+  if from.level - stirred.level == 2 { sunk } else { stirred }
+}
+
 // Adds up every night's sleep that starts at `from`, gives these clues and ends at `to`.
 fn chance_of_paths(from: Stage, clues: [Clue], to: Stage) -> F64 {
   clue = clues.first() else return if from == to { 1.0 } else { 0.0 }
   var total = 0.0
   for next in sleep.sleeping_stages {
-    moves = if clue.is_lullaby {
-      if next == (if from == :nearly_awake { Stage.dreaming } else { Stage.deep }) {
-        1.0
-      } else {
-        0.0
-      }
-    } else {
-      share_of_rolls(roll => sleep.next_stage(from, clue.noise, roll) == next)
-    }
-
+    moves = share_of_rolls(roll => stage_after(from, clue, roll) == next)
     shows = share_of_rolls(roll => clue.sign is none or sleep.sign_for(next, roll) == clue.sign)
     if moves > 0.0 {
       total += moves * shows * chance_of_paths(next, clues[1..], to)

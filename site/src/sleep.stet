@@ -81,6 +81,23 @@ pub fn lulled(stage: Stage) -> Stage {
   deeper(stage)
 }
 
+// A lullaby that's hummed over a noise works first, and the noise may then stir her. It can't sink
+// her as well, or she'd go from nearly awake to deep sleep in one turn.
+pub fn hummed_over(stage: Stage, noise: Noise, roll: Roll) -> Stage {
+  claim -1 <= result.level - stage.level <= 1
+  claim if stage != :awake { result != :awake }
+
+  // It stirs her on as many rolls as the table says for the stage that the lullaby left her in.
+  spec rise = if roll < rise_chance(lulled(stage), noise) { 1 } else { 0 }
+  claim if stage != :awake { result.level == max(0, stage.level - 1) + rise }
+
+  // With the same luck, the lullaby never leaves her nearer to waking than the noise alone would.
+  claim result.level <= next_stage(stage, noise, roll).level
+
+  calmed = lulled(stage)
+  if roll < rise_chance(calmed, noise) { lighter(calmed) } else { calmed }
+}
+
 // With the same luck, being quieter never leaves her nearer to waking.
 pub proof fn quieter_is_never_worse(stage: Stage, quiet: Noise, loud: Noise, roll: Roll) {
   require quiet <= loud
@@ -132,5 +149,7 @@ pub fn sign_for(stage: Stage, roll: Roll) -> Sign? {
 }
 
 // All that the scavenger learns about the sleeper in a turn. The sign is none if it was missed.
-// On a lullaby's turn, it's the lullaby that moved her, and not the noise.
+// A lullaby's turn has no noise, unless it's a hummed step.
 pub data Clue { noise: Noise, sign: Sign?, is_lullaby: Bool = false }
+
+pub fn Clue.is_hummed(self) -> Bool { @is_lullaby and @noise > 0 }

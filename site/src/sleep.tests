@@ -23,6 +23,15 @@ test "asleep, she always gives a sign, and each as often as the table says" {
   }
 }
 
+test "a hummed step stirs her on 15 rolls in 100, and never wakes her or sinks her twice" {
+  (from, counts) = each(
+    (Stage.deep, [85, 15, 0, 0]),
+    (Stage.dreaming, [85, 15, 0, 0]),
+    (Stage.nearly_awake, [0, 85, 15, 0]),
+  )
+  expect Stage.all.map(to => count_rolls(roll => hummed_over(from, 1, roll) == to)) == counts
+}
+
 test "once awake, she stays awake" (noise: Noise, roll: Roll) {
   expect next_stage(:awake, noise, roll) == :awake
   expect sign_for(:awake, roll) is none
