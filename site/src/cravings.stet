@@ -49,7 +49,7 @@ test "on each night, every card of the two piles is craved as often as the next"
 }
 
 test "a season has ten different cravings, or none if it's from before there were any" (seed: Int) {
-  for (edition, count) in [(Edition.first, 0), (Edition.second, 10)] {
+  for (edition, count) in [(Edition.first, 0), (Edition.second, 10), (Edition.third, 10)] {
     expect Set.of(Night.all.flat_map(night => cravings_for(edition, seed, night))).size == count
   }
 }

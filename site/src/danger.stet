@@ -13,12 +13,18 @@ pub fn reading(tonight: Raid) -> Estimate {
 pub fn risk(tonight: Raid, move: Move) -> F64 {
   require not tonight.possible_noises(move).is_empty()
   claim never panics
-  claim identical(result, reading(tonight).risk(tonight.possible_noises(move)))
+  claim if move == :lullaby {
+    result == 0.0
+  } else {
+    identical(result, reading(tonight).risk(tonight.possible_noises(move)))
+  }
 
+  // A hummed step makes a noise, but only once she's too deeply asleep for it to wake her.
+  if move == :lullaby { return 0.0 }
   reading(tonight).risk(tonight.possible_noises(move))
 }
 
-// The chance that she wakes before the scavenger is home, if it steps on every turn from now.
+// The chance that she wakes before the scavenger is home, if it takes only plain steps from now.
 pub fn escape_risk(tonight: Raid) -> F64 {
   claim never panics
   claim identical(result, reading(tonight).risk_over(tonight.steps_left(), step_noise))
@@ -53,6 +59,7 @@ pub proof fn escape_risk_uses_only_what_is_seen(first: Raid, second: Raid) {
 pub proof fn moves_give_nothing_away(first: Raid, second: Raid, move: Move) {
   require first.night == second.night, first.finds == second.finds, first.turns == second.turns
   require first.tricks_at_dusk == second.tricks_at_dusk
+  require first.has_hummed_steps == second.has_hummed_steps
   require first.outcome() != :woke_her, second.outcome() != :woke_her
   claim first.refusal(move) == second.refusal(move) and first.outcome() == second.outcome()
   claim first.steps_left() == second.steps_left() and first.spare_turns() == second.spare_turns()

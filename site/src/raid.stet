@@ -4,7 +4,7 @@ import json { Json }
 import ./cards { Card, Pile, escape_turns }
 import ./cravings { craving_bonus }
 import ./nights { Night }
-import ./sleep { Clue, Noise, Roll, Sign, Stage, lulled, next_stage, sign_for }
+import ./sleep { Clue, Noise, Roll, Sign, Stage, hummed_over, lulled, next_stage, sign_for }
 import ./tricks { Trick, Tricks }
 
 pub const arrival_noise = 2
@@ -22,8 +22,8 @@ pub type Move =
 
 pub Move is Json
 
-// What a turn was spent on.
-pub type Deed = arrived | drew(Card) | kept_still | stepped | sang | snatched(Card)
+// What a turn was spent on. `hummed` is a lullaby and a step in one.
+pub type Deed = arrived | drew(Card) | kept_still | stepped | sang | hummed | snatched(Card)
 
 pub data Turn { deed: Deed, clue: Clue }
 pub data Find { key card: Card, is_carried: Bool }
@@ -38,6 +38,7 @@ pub type Raid {
   pub readonly night: Night,
   pub readonly cravings: List<Card>,
   pub readonly tricks_at_dusk: Tricks,
+  pub readonly has_hummed_steps: Bool,
   pub readonly finds: List<Find>,
   pub readonly steps_taken: Size,
 
@@ -56,8 +57,11 @@ pub type Raid {
   }
 
   // Each step of the escape took a turn of its own.
-  claim @steps_taken == @turns.count(turn => turn.deed == :stepped)
+  claim @steps_taken == steps_in(@turns)
   claim @steps_taken <= escape_turns(weight_of(@finds))
+
+  // Under the older rules, no lullaby is ever a step.
+  claim @has_hummed_steps or every turn in @turns { turn.deed != :hummed }
 
   // No trick is used that wasn't brought, so none is used twice.
   claim every trick: Trick { times_used(@turns, trick) <= @tricks_at_dusk.count(trick) }
@@ -72,10 +76,12 @@ fn weight_of(finds: [Find]) -> Int {
   finds.sum(find => if find.is_carried { Int(find.card.weight) } else { 0 })
 }
 
+spec fn steps_in(turns: [Turn]) -> Int { turns.count(turn => turn.deed is :stepped | :hummed) }
+
 pub table trick_of(deed: Deed) -> Trick? {
-  :sang        => :lullaby
-  :snatched(_) => :snatch
-  else         => none
+  :sang or :hummed => :lullaby
+  :snatched(_)     => :snatch
+  else             => none
 }
 
 pub fn times_used(turns: [Turn], trick: Trick) -> Int {
@@ -98,9 +104,11 @@ pub fn Raid.new(
   luck: Luck,
   cravings: List<Card> = [],
   tricks: Tricks = Tricks {},
+  has_hummed_steps: Bool = false,
 ) -> Raid {
   claim result.night == night and result.finds.is_empty() and result.outcome() is none
   claim result.cravings == cravings and result.tricks_at_dusk == tricks
+  claim result.has_hummed_steps == has_hummed_steps
 
   // The arrival's clue is as honest as any other turn's.
   claim result.turns.size == 1 and result.latest().clue.noise == arrival_noise
@@ -115,6 +123,7 @@ pub fn Raid.new(
     night,
     cravings,
     tricks_at_dusk: tricks,
+    has_hummed_steps,
     finds: [],
     steps_taken: 0,
     turns: [arrival],
@@ -167,7 +176,7 @@ pub fn Raid.steps_needed(self) -> Int { escape_turns(@weight()) }
 
 // This is the number of escape turns that the page shows.
 pub fn Raid.steps_left(self) -> Int {
-  claim result == escape_turns(@weight()) - @turns.count(turn => turn.deed == :stepped)
+  claim result == escape_turns(@weight()) - steps_in(@turns)
 
   @steps_needed() - @steps_taken
 }
@@ -208,7 +217,7 @@ pub fn Raid.outcome(self) -> Outcome? {
 pub fn Raid.is_over(self) -> Bool { @outcome() is not none }
 
 pub fn Raid.food_banked(self) -> Int {
-  spec steps = @turns.count(turn => turn.deed == :stepped)
+  spec steps = steps_in(@turns)
   spec is_home = steps == escape_turns(@weight()) and @stage() != :awake
   claim result == (if is_home { @food_carried() } else { 0 })
 
@@ -219,7 +228,7 @@ pub fn Raid.food_banked(self) -> Int {
 }
 
 pub fn Raid.earns(self, trick: Trick) -> Bool {
-  spec steps = @turns.count(turn => turn.deed == :stepped)
+  spec steps = steps_in(@turns)
   spec is_home = steps == escape_turns(@weight()) and @stage() != :awake
   spec pile = if trick == :lullaby { Pile.ferns } else { Pile.carcass }
   spec has_craving = any card in @cravings { card.pile == pile and @has_find(card, true) }
@@ -247,6 +256,12 @@ pub fn Raid.true_stages(self) -> List<Stage>? {
 
 pub fn Raid.is_leaving(self) -> Bool { @steps_taken > 0 }
 
+pub fn Raid.is_lullaby_a_step(self) -> Bool {
+  claim result == (@has_hummed_steps and steps_in(@turns) > 0)
+
+  @has_hummed_steps and @is_leaving()
+}
+
 // Until the escape begins, the haul can still be lightened to a single turn's load.
 fn Raid.can_linger(self) -> Bool {
   if @is_leaving() { @spare_turns() > 0 } else { @turns_left() > 1 }
@@ -264,7 +279,7 @@ pub fn Raid.refusal(self, move: Move) -> Refusal? {
     :draw(pile) => can_take and @cards_in(pile).size > 0
     :snatch(card) => can_take and @cards_in(card.pile).has(card) and @held(:snatch) > 0
     :keep_still => can_wait
-    :lullaby => can_wait and @held(:lullaby) > 0
+    :lullaby => (can_wait or (has_set_off and @has_hummed_steps)) and @held(:lullaby) > 0
     :step => @turns_left() >= @steps_left()
     :set_down(_) | :pick_up(_) => not has_set_off
   }
@@ -274,6 +289,7 @@ pub fn Raid.refusal(self, move: Move) -> Refusal? {
   if @is_over() { return :over }
   match move {
     :lullaby if @held(:lullaby) == 0 => :no_trick
+    :lullaby if @is_lullaby_a_step() => none
     :snatch(_) if @held(:snatch) == 0 => :no_trick
     :draw(_) | :snatch(_) | :set_down(_) | :pick_up(_) if @is_leaving() => :already_leaving
     :draw(pile) if @cards_in(pile).is_empty() => :empty_pile
@@ -311,7 +327,7 @@ pub fn Raid.play(edit self, move: Move, luck: Luck) -> Bool {
   claim result == (old @refusal(move) is none)
   claim if not result { identical(self, old self) }
   claim @night == old @night and @cravings == old @cravings
-  claim @tricks_at_dusk == old @tricks_at_dusk
+  claim @tricks_at_dusk == old @tricks_at_dusk and @has_hummed_steps == old @has_hummed_steps
 
   // A move adds a turn, or none if it's free, and never rewrites an earlier stage or clue.
   spec takes_turn = result and move is not :set_down(_) | :pick_up(_)
@@ -325,8 +341,18 @@ pub fn Raid.play(edit self, move: Move, luck: Luck) -> Bool {
   }
 
   // A lullaby sinks her one stage if she can sink, and the clue tells of it just when it was sung.
-  claim if result and move == :lullaby { @stage().level == max(0, old @stage().level - 1) }
+  spec is_hummed = result and move == :lullaby and old @has_hummed_steps and old @steps_taken > 0
+  claim if result and move == :lullaby and not is_hummed {
+    @stage().level == max(0, old @stage().level - 1) and @latest().clue.noise == 0
+  }
+
   claim if takes_turn { @latest().clue.is_lullaby == (move == :lullaby) }
+
+  // On a hummed step, a noise of 1 follows the lullaby, and may stir her.
+  claim if takes_turn { (@latest().deed == :hummed) == is_hummed }
+  claim if is_hummed {
+    @stage() == hummed_over(old @stage(), 1, luck.stir) and @latest().clue.noise == 1
+  }
 
   // A trick that's played is spent once, and no other move spends one.
   spec sung = if result and move == :lullaby { 1 } else { 0 }
@@ -349,8 +375,9 @@ pub fn Raid.play(edit self, move: Move, luck: Luck) -> Bool {
   }
 
   // Every step counts toward the escape, and nothing else does.
-  claim @steps_taken == old @steps_taken + (if result and move == :step { 1 } else { 0 })
-  claim if result and move == :step { @steps_left() == old @steps_left() - 1 }
+  spec is_step = is_hummed or (result and move == :step)
+  claim @steps_taken == old @steps_taken + (if is_step { 1 } else { 0 })
+  claim if is_step { @steps_left() == old @steps_left() - 1 }
 
   // A draw adds a card that was left in its pile, and makes that card's noise.
   claim if result and move is :draw(pile) {
@@ -386,7 +413,7 @@ pub fn Raid.play(edit self, move: Move, luck: Luck) -> Bool {
   // Once the escape has begun, neither the haul nor its number of turns can change.
   claim if old @steps_taken > 0 { @finds == old @finds }
 
-  // Only a draw, a snatch or a step can wake her, and only if she was nearly awake.
+  // Only a draw, a snatch or a plain step can wake her, and only if she was nearly awake.
   claim if result and @stage() == :awake {
     old @stage() == :nearly_awake and move is :draw(_) | :snatch(_) | :step
   }
@@ -399,7 +426,7 @@ pub fn Raid.play(edit self, move: Move, luck: Luck) -> Bool {
     }
     :snatch(card) => @spend_turn(:snatched(card), luck)
     :keep_still => @spend_turn(:kept_still, luck)
-    :lullaby => @spend_turn(:sang, luck)
+    :lullaby => @spend_turn(@lullaby_deed(), luck)
     :step => @spend_turn(:stepped, luck)
     :set_down(card) => @set_carried(card, false)
     :pick_up(card) => @set_carried(card, true)
@@ -408,12 +435,16 @@ pub fn Raid.play(edit self, move: Move, luck: Luck) -> Bool {
   true
 }
 
+fn Raid.lullaby_deed(self) -> Deed {
+  if @is_lullaby_a_step() { :hummed } else { :sang }
+}
+
 fn Raid.noise_of(self, deed: Deed) -> Noise {
   match deed {
     :arrived => arrival_noise
     :drew(card) | :snatched(card) => @night.noise(card)
     :kept_still | :sang => 0
-    :stepped => step_noise
+    :stepped | :hummed => step_noise
   }
 }
 
@@ -422,7 +453,8 @@ pub fn Raid.possible_noises(self, move: Move) -> List<Noise> {
   claim match move {
     :draw(pile) => result == @cards_in(pile).map(card => @night.noise(card))
     :snatch(card) => result == [@night.noise(card)]
-    :keep_still | :lullaby => result == [0]
+    :keep_still => result == [0]
+    :lullaby => result == [if @is_lullaby_a_step() { 1 } else { 0 }]
     :step => result == [1]
     else => result.is_empty()
   }
@@ -431,7 +463,7 @@ pub fn Raid.possible_noises(self, move: Move) -> List<Noise> {
     :draw(pile) => @cards_in(pile).map(card => @noise_of(:drew(card)))
     :snatch(card) => [@noise_of(:snatched(card))]
     :keep_still => [@noise_of(:kept_still)]
-    :lullaby => [@noise_of(:sang)]
+    :lullaby => [@noise_of(@lullaby_deed())]
     :step => [@noise_of(:stepped)]
     :set_down(_) | :pick_up(_) => []
   }
@@ -439,7 +471,8 @@ pub fn Raid.possible_noises(self, move: Move) -> List<Noise> {
 
 fn Raid.spend_turn(edit self, deed: Deed, luck: Luck) {
   proved require not @is_over()
-  proved require if deed == :stepped { @spare_turns() >= 0 } else { @can_linger() }
+  proved require if deed is :stepped | :hummed { @spare_turns() >= 0 } else { @can_linger() }
+  proved require if deed == :hummed { @has_hummed_steps }
   proved require if trick_of(deed) is some(trick) { @held(trick) > 0 }
   proved require if deed is :drew(_) | :snatched(_) { not @is_leaving() }
   proved require if deed is :drew(card) | :snatched(card) {
@@ -447,10 +480,15 @@ fn Raid.spend_turn(edit self, deed: Deed, luck: Luck) {
   }
 
   noise = @noise_of(deed)
-  is_lullaby = deed == :sang
-  stage = if is_lullaby { lulled(@stage()) } else { next_stage(@stage(), noise, luck.stir) }
+  is_lullaby = deed is :sang | :hummed
+  stage = match deed {
+    :sang => lulled(@stage())
+    :hummed => hummed_over(@stage(), noise, luck.stir)
+    else => next_stage(@stage(), noise, luck.stir)
+  }
+
   if deed is :drew(card) | :snatched(card) { @finds.push(Find { card, is_carried: true }) }
-  if deed == :stepped { @steps_taken += 1 }
+  if deed is :stepped | :hummed { @steps_taken += 1 }
   @stages.push(stage)
   @turns.push(Turn { deed, clue: Clue { noise, sign: witness(@night, stage, luck), is_lullaby } })
 }

@@ -103,8 +103,13 @@ test "each night hides the same share of signs in every stage of sleep" {
   expect missed == share
 }
 
-test "whatever has been played, there's a way home" (night: Night, moves: List<(Move, u8)>) {
-  var raid = Raid(night, calm())
+test "whatever has been played, there's a way home" (
+  night: Night,
+  tricks: Tricks,
+  has_hummed_steps: Bool,
+  moves: List<(Move, u8)>,
+) {
+  var raid = Raid(night, calm(), tricks: tricks, has_hummed_steps: has_hummed_steps)
   for (move, card) in moves { _ = raid.play(move, calm(card: card)) }
   for card in Card.all { _ = raid.play(:set_down(card), calm()) }
   while not raid.is_over() { expect raid.play(:step, calm()) }
@@ -142,13 +147,13 @@ test "a card that isn't craved earns nothing" {
 
 const one_of_each = Tricks { lullabies: 1, snatches: 1 }
 
-test "a lullaby sinks her one stage whatever the dice, and is then gone" {
+test "before you set off, a lullaby sinks her one stage whatever the dice, and is then gone" {
   (rises, stages) = each(
     (0, [Stage.deep, Stage.deep]),
     (1, [Stage.dreaming, Stage.deep]),
     (2, [Stage.nearly_awake, Stage.dreaming]),
   )
-  var raid = Raid(:fog, calm(), tricks: one_of_each)
+  var raid = Raid(:fog, calm(), tricks: one_of_each, has_hummed_steps: each(false, true))
   for _ in 0..rises { expect raid.play(:draw(:ferns), restless) }
   luck = Luck { card: 0, stir: each(0, 50, 99), sign: 0, glimpse: each(49, 50) }
   expect raid.play(:lullaby, luck)
@@ -156,6 +161,38 @@ test "a lullaby sinks her one stage whatever the dice, and is then gone" {
   expect raid.latest().clue.sign == (if luck.glimpse == 49 { none } else { some(Sign.snore) })
   expect (raid.turns_left(), raid.steps_taken, tricks_held(raid)) == (17 - rises, 0, [0, 1])
   expect raid.refusal(:lullaby) == :no_trick
+}
+
+test "a hummed step is one lullaby, one turn and one step, and its noise can only stir her" {
+  (rises, stir, stages) = each(
+    (0, 14, [Stage.deep, Stage.dreaming]),
+    (0, 15, [Stage.deep, Stage.deep]),
+    (1, 14, [Stage.dreaming, Stage.dreaming]),
+    (1, 99, [Stage.dreaming, Stage.deep]),
+    (2, 0, [Stage.nearly_awake, Stage.nearly_awake]),
+    (2, 15, [Stage.nearly_awake, Stage.dreaming]),
+    (2, 99, [Stage.nearly_awake, Stage.dreaming]),
+  )
+  var raid = Raid(:fog, calm(), tricks: Tricks { lullabies: 2 }, has_hummed_steps: true)
+  for _ in 0..2 { expect raid.play(:draw(:jaws), calm(card: 4)) }
+  expect raid.play(:keep_still, if rises == 2 { restless } else { calm() })
+  expect raid.play(:step, if rises > 0 { restless } else { calm() })
+  expect (raid.turns_left(), raid.steps_left()) == (14, 2)
+
+  glimpse = each(49, 50)
+  expect raid.play(:lullaby, Luck { card: 0, stir, sign: 0, glimpse })
+  expect raid.stages[4..] == stages
+  sign = if glimpse == 49 { none } else { some(Sign.snore) }
+  expect raid.latest() == Turn { deed: :hummed, clue: Clue { noise: 1, sign, is_lullaby: true } }
+  expect (raid.turns_left(), raid.steps_left(), tricks_held(raid)) == (13, 1, [1, 0])
+}
+
+test "the lullaby that a hummed last step earns comes too late to pay for it" {
+  var raid = Raid(:rain, calm(), cravings: [:egg, :marrow], has_hummed_steps: true)
+  expect raid.play(:draw(:ferns), calm(card: 5)) and raid.play(:draw(:jaws), calm(card: 2))
+  expect raid.play(:step, calm()) and raid.refusal(:lullaby) == :no_trick
+  expect raid.play(:step, calm()) and tricks_held(raid) == [1, 0]
+  expect raid.refusal(:lullaby) == :over
 }
 
 test "a snatch takes the chosen card whatever the dice, with tonight's noise, and is then gone" {
@@ -180,14 +217,21 @@ test "a snatch can wake her, and is spent all the same" {
   expect raid.outcome() == :woke_her and tricks_held(raid) == [1, 0]
 }
 
-test "a trick that's held is allowed just when keeping still or a draw is" (
+test "a trick that's held is allowed just when keeping still, a step or a draw is" (
   night: Night,
+  has_hummed_steps: Bool,
   moves: List<(Move, u8)>,
 ) {
-  var raid = Raid(night, calm(), tricks: Tricks { lullabies: 99, snatches: 99 })
+  var raid = Raid(
+    night,
+    calm(),
+    tricks: Tricks { lullabies: 99, snatches: 99 },
+    has_hummed_steps: has_hummed_steps,
+  )
   for (move, die) in moves {
     _ = raid.play(move, calm(card: die))
-    expect raid.refusal(:lullaby) == raid.refusal(:keep_still)
+    like = if has_hummed_steps and raid.is_leaving() { Move.step } else { Move.keep_still }
+    expect raid.refusal(:lullaby) == raid.refusal(like)
     for pile in Pile.all {
       for card in raid.cards_in(pile) {
         expect raid.refusal(:snatch(card)) == raid.refusal(:draw(pile))

@@ -66,7 +66,7 @@ view DeedIcon(deed: Deed) {
     :drew(card) | :snatched(card) => <ScrapIcon card={card}/>
     :kept_still => <Icon name={icons.ear}/>
     :sang => <Icon name={icons.music}/>
-    :stepped => <Icon name={icons.footprints}/>
+    :stepped | :hummed => <Icon name={icons.footprints}/>
   }
 }
 

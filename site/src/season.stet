@@ -32,6 +32,9 @@ pub type Season {
         - @earlier.sum(past => times_used(past.turns, trick))
   }
 
+  // Every night is played by the season's own rule for a lullaby on the way home.
+  claim @tonight.has_hummed_steps == (@edition is not :first | :second)
+
   // A season from before there were cravings never has a trick.
   claim if @edition == :first { @tonight.tricks_at_dusk == Tricks {} }
 
@@ -48,7 +51,12 @@ pub fn Season.new(edition: Edition, seed: Int) -> Season {
   claim result.edition == edition and result.food() == 0
 
   cravings = cravings_for(edition, seed, :moon)
-  tonight = Raid(:moon, luck_for(seed, :moon, 0), cravings: cravings)
+  tonight = Raid(
+    :moon,
+    luck_for(seed, :moon, 0),
+    cravings: cravings,
+    has_hummed_steps: edition.has_hummed_steps,
+  )
   Season { edition, seed, earlier: [], tonight }
 }
 
@@ -119,6 +127,7 @@ pub fn Season.choose(edit self, choice: Choice) -> Bool {
           luck_for(@seed, @tonight.night, 0),
           cravings: @tonight.cravings,
           tricks: @tonight.tricks_at_dusk,
+          has_hummed_steps: old @tonight.has_hummed_steps,
         ),
       )
   }
@@ -128,7 +137,9 @@ pub fn Season.choose(edit self, choice: Choice) -> Bool {
   }
 
   // The nest's food only changes on the step that finishes an escape, and then by what's carried.
-  claim if result and choice == :play(:step) and @tonight.outcome() == :home {
+  spec is_step =
+    choice == :play(:step) or (choice == :play(:lullaby) and old @tonight.is_lullaby_a_step())
+  claim if result and is_step and @tonight.outcome() == :home {
     @food() == old @food() + @tonight.food_carried()
   } else {
     @food() == old @food()
@@ -140,7 +151,13 @@ pub fn Season.choose(edit self, choice: Choice) -> Bool {
       night = @next_night() else return false
       if not @tonight.is_over() { return false }
       tricks = Tricks { lullabies: @tonight.held(:lullaby), snatches: @tonight.held(:snatch) }
-      next = Raid(night, luck_for(@seed, night, 0), cravings: @cravings_on(night), tricks: tricks)
+      next = Raid(
+        night,
+        luck_for(@seed, night, 0),
+        cravings: @cravings_on(night),
+        tricks: tricks,
+        has_hummed_steps: @edition.has_hummed_steps,
+      )
       @earlier.push(@tonight)
       @tonight = next
       true

@@ -1,7 +1,7 @@
 import ./cards { Pile }
 import ./danger
 import ./estimate
-import ./sleep { Clue }
+import ./sleep { Clue, Stage }
 
 test "a night can't be skipped, and there are five of them" (edition: Edition, seed: Int) {
   var season = Season(edition, seed)
@@ -77,7 +77,7 @@ test "a night's cravings tell nothing of each other, or of its dice" {
 test "cravings change no draw, noise, sign or weight" (seed: Int, choices: List<Choice>) {
   plain = choices.filter(choice => choice is not :play(:lullaby | :snatch(_)))
   before = replay(:first, seed, choices).tonight
-  after = replay(:second, seed, plain).tonight
+  after = replay(each(Edition.second, Edition.third), seed, plain).tonight
   expect (after.turns, after.finds, after.weight()) == (before.turns, before.finds, before.weight())
 }
 
@@ -97,7 +97,10 @@ test "every turn is played with its own dice" (edition: Edition, seed: Int, move
   for night in Night.all {
     cravings = cravings_for(edition, seed, night)
     tricks = season.tonight.tricks_at_dusk
-    var model = Raid(night, luck_for(seed, night, 0), cravings: cravings, tricks: tricks), turn = 1
+    luck = luck_for(seed, night, 0)
+    hums = edition == :third
+    var model = Raid(night, luck, cravings: cravings, tricks: tricks, has_hummed_steps: hums)
+    var turn = 1
     for move in moves + way_home {
       is_allowed = model.play(move, luck_for(seed, night, turn))
       if is_allowed and move is not :set_down(_) | :pick_up(_) { turn += 1 }
@@ -258,9 +261,10 @@ test "seasons of the second edition play just as they did before there was a thi
 }
 
 test "over many seasons, the food and the tricks agree with a tally that's kept beside them" {
+  edition = each(Edition.second, Edition.third)
   var used = [0, 0]
   for seed in 0..300 {
-    var season = Season(:second, seed), dice = random.new(seed), held = [0, 0], food = 0
+    var season = Season(edition, seed), dice = random.new(seed), held = [0, 0], food = 0
     for night in Night.all {
       while not season.tonight.is_over() {
         move = tricky_move(season.tonight, edit dice)
@@ -275,7 +279,7 @@ test "over many seasons, the food and the tricks agree with a tally that's kept 
       for find in season.tonight.finds {
         if season.tonight.outcome() != :home or not find.is_carried { continue }
         food += find.card.food * (if night == :comet { 2 } else { 1 })
-        kind = cravings_for(:second, seed, night).find(find.card) else continue
+        kind = cravings_for(edition, seed, night).find(find.card) else continue
         food += 12
         if night != :comet { held[kind] += 1 }
       }
@@ -302,4 +306,27 @@ test "over many escapes, she wakes about as often as the whole way's risk says" 
 
   // The margin is about four standard deviations.
   expect predicted > 700.0 and (predicted - actual).abs() < 110.0
+}
+
+test "over many hummed steps, she's in each stage about as often as the meter says" {
+  var hums = 0.0, surplus = [0.0; 4]
+  for seed in 0..8000 {
+    luck = luck_for(seed, :rain, 0)
+    var played = Raid(:rain, luck, tricks: Tricks { lullabies: 1 }, has_hummed_steps: true)
+    for move in [Move.draw(:jaws), Move.draw(:jaws), Move.draw(:carcass), Move.step, Move.lullaby] {
+      if move == :lullaby { expect danger.risk(played, move) == 0.0 }
+      _ = played.play(move, luck_for(seed, :rain, played.turns.size))
+    }
+
+    if played.latest().deed != :hummed { continue }
+    guess = danger.reading(played)
+    while played.play(:step, luck) {}
+    hums += 1.0
+    surplus[(played.true_stages() else panic("the raid is over"))[5].level] += 1.0
+    for stage in Stage.all { surplus[stage.level] -= guess.chance(stage) }
+  }
+
+  // The margin is about four standard deviations.
+  expect hums > 6000.0 and surplus[Stage.awake.level] == 0.0
+  for count in surplus { expect count.abs() < 120.0 }
 }

@@ -30,6 +30,7 @@ pub fn deed_sentence(deed: Deed) -> Text {
     :snatched(card) => "You snatch the {card.label.lower_ascii()}."
     :kept_still => "You hold your breath."
     :sang => "You hum a lullaby."
+    :hummed => "You hum a lullaby as you creep toward home."
     :stepped => "You creep toward home."
   }
 }
