@@ -12,7 +12,7 @@ pub table Edition | food_per_chick: Int | has_cravings: Bool | has_hummed_steps:
 
 pub Edition is Json
 
-pub const latest_edition = Edition.second
+pub const latest_edition = Edition.third
 
 pub fn Edition.food_goal(self) -> Int { chicks * @food_per_chick }
 

@@ -1,6 +1,8 @@
 import json
 import test_tabs { BrowserTab, css, open_blank_tab, open_tab, wait }
-import ./helpers { lucky_seed, open_season, skip_night, text_of }
+import ./helpers {
+  earn_both, lucky_seed, open_season, open_with_cravings, skip_night, text_of, tricks_seed,
+}
 import ./raid { Move }
 import ./season { Choice }
 
@@ -39,6 +41,11 @@ test "in a season that was saved before hummed steps, a lullaby on the way home 
   }
 }
 
+fn saved_edition(tab: BrowserTab) -> Edition {
+  text = tab.stored(:local, "season") else panic("a season is saved")
+  (json.try_decode<SavedSeason>(text) else panic("it can be read")).edition
+}
+
 test "an older season keeps its goal through a save and a reload, and the next has the new one" {
   tab = open_season(lucky_seed)
   skip_night(tab)
@@ -49,12 +56,21 @@ test "an older season keeps its goal through a save and a reload, and the next h
   expect text_of(tab, ".larder") == "0 of 250 food"
 }
 
+test "a season from before hummed steps keeps its edition, and the next has them" {
+  tab = open_with_cravings(tricks_seed, choices: earn_both, edition: :second)
+  skip_night(tab)
+  expect saved_edition(tab) == :second
+  for press in ["New season", "Start over"] { tab.click(press) }
+  expect saved_edition(tab).has_hummed_steps
+}
+
 test "a first visit has the new rules, and so does one with a damaged save" {
   tab = open_blank_tab()
   if each(false, true) { tab.store(:local, "season", "scribbles") }
   tab.visit("/")
   expect text_of(tab, ".larder") == "0 of 250 food"
   expect text_of(open_tab("/"), ".larder") == "0 of 250 food"
+  expect saved_edition(tab).has_hummed_steps
 }
 
 table move_for(key: Char) -> Move {

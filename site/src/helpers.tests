@@ -1,5 +1,6 @@
 import json
 import test_tabs { BrowserTab, css, open_blank_tab, wait }
+import ./editions { Edition, latest_edition }
 import ./season { Choice }
 
 // With `steal`, this seed gives the drumstick, the liver and the hide: 21 food and 9 weight. If
@@ -21,14 +22,16 @@ pub fn open_season(seed: Int) -> BrowserTab {
   tab
 }
 
+// This season has the rules that a new player gets, unless another edition is named.
 pub fn open_with_cravings(
   seed: Int,
   choices: List<Choice> = [],
   by_touch: Bool = false,
+  edition: Edition = latest_edition,
 ) -> BrowserTab {
   tab = open_blank_tab()
   if by_touch { tab.add_touch_screen() }
-  saved = "\{\"edition\":\"second\",\"seed\":{seed},\"choices\":{json.encode(choices)}}"
+  saved = "\{\"edition\":\"{edition.name}\",\"seed\":{seed},\"choices\":{json.encode(choices)}}"
   tab.store(:local, "season", saved)
   tab.visit("/")
   tab
@@ -45,6 +48,9 @@ pub const earn_both: List<Choice> = [
   :play(:step),
   :next_night,
 ]
+
+// With many seeds, these choices earn a lullaby and begin the next night.
+pub const earn_lullaby: List<Choice> = [:play(:draw(:ferns)), :play(:step), :next_night]
 
 pub fn press_all(tab: BrowserTab, keys: Str) {
   for key in keys.words() { tab.press(key) }

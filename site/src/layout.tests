@@ -1,5 +1,7 @@
 import test_tabs { BrowserTab, css }
-import ./helpers { earn_both, lucky_seed, open_season, open_with_cravings, press_all, tricks_seed }
+import ./helpers {
+  earn_both, earn_lullaby, lucky_seed, open_season, open_with_cravings, press_all, tricks_seed,
+}
 
 with test_tabs
 
@@ -40,6 +42,31 @@ test "on the narrowest phone, both risks fit in Creep home" {
   press_all(tab, "3 3 h")
   expect tab.count(css(".escape .risk")) == 2 and not tab.overflows_horizontally(css(".escape"))
   expect not tab.overflows_horizontally(css("html"))
+}
+
+fn is_within(tab: BrowserTab, selector: Str, around: Str) -> Bool {
+  part = tab.bounding_box(css("{around} {selector}"))
+  frame = tab.bounding_box(css(around))
+  frame.x <= part.x and part.x + part.width <= frame.x + frame.width
+}
+
+test "a hummed step's marks stay in its turn, and its sentences move nothing" {
+  set_time_limit(120s)
+  (width, height) = each((320, 640), (390, 800), (1201, 800), (1280, 800))
+  tab = open_with_cravings(5204, choices: earn_lullaby + earn_lullaby)
+  tab.resize(width, height)
+  press_all(tab, "3 s 3 s 3 " + "s ".repeat(7) + "h")
+  top = tab.bounding_box("Lullaby").y
+  tab.press("l")
+  expect tab.bounding_box("Lullaby").y == top
+  for mark in [".tune", ".dots i"] { expect is_within(tab, mark, ".past:has(.tune)") }
+
+  tab.press("h")
+  for mark in [".tune", ".dots i"] { expect is_within(tab, mark, ".turn:has(.tune)") }
+  panel = tab.bounding_box(css(".review")).height
+  tab.hover(css(".turn:has(.tune)"))
+  expect tab.has_text(css(".detail"), "humming")
+    and tab.bounding_box(css(".review")).height == panel
 }
 
 test "the cravings' names don't cover her snores" {

@@ -19,7 +19,7 @@ pub fn tones_between(earlier: Raid, later: Raid) -> List<Tone> {
 }
 
 fn tones_for(clue: Clue, outcome: Outcome?) -> List<Tone> {
-  sound = if clue.is_lullaby { tune() } else { clatter(clue.noise) }
+  sound = (if clue.is_lullaby { tune() } else { [] }) + clatter(clue.noise)
   sound + match outcome {
     some(:woke_her) => roar()
     some(:home) => chirps()
@@ -90,6 +90,8 @@ test "keeping still on a turn with no sign is silent, and each point of noise is
 
 expect tones_for(Clue { noise: 0, sign: :snore, is_lullaby: true }, none)
   == tune() + sound_of(:snore)
+
+expect tones_for(Clue { noise: 1, sign: none, is_lullaby: true }, none) == tune() + clatter(1)
 
 test "no two signs sound alike" (first: Sign, second: Sign) {
   expect (sound_of(first) == sound_of(second)) == (first == second)

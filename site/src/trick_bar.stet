@@ -10,7 +10,7 @@ pub view TrickBar() {
   <section class="tricks" aria-label="Tricks">
     <TrickButton
       trick={:lullaby}
-      hint="She sinks a stage"
+      hint={if game.tonight.is_lullaby_a_step() { "Also a step home" } else { "She sinks a stage" }}
       refusal={game.tonight.refusal(:lullaby)}
       on.press={game.play(:lullaby)}
     >

@@ -1,8 +1,8 @@
 import test_tabs { css }
 import ./helpers {
-  earn_both, next_night, open_season, open_with_cravings, press_all, text_of, tricks_seed,
+  earn_both, earn_lullaby, next_night, open_season, open_with_cravings, press_all, text_of,
+  tricks_seed,
 }
-import ./season { Choice }
 
 with test_tabs
 
@@ -29,7 +29,6 @@ test "a lullaby is spent, and the meter, the row of turns and the chart all reck
 }
 
 test "a lullaby that's sung is gone, and cravings that are lost earn nothing" {
-  earn_lullaby: List<Choice> = [:play(:draw(:ferns)), :play(:step), :next_night]
   tab = open_with_cravings(45599, choices: earn_lullaby + earn_lullaby)
   nest = text_of(tab, ".larder")
   expect text_of(tab, ".trick-lullaby .held") == "2 held."
@@ -45,17 +44,94 @@ test "a lullaby that's sung is gone, and cravings that are lost earn nothing" {
   }
 }
 
-test "on the way home, a lullaby needs a turn to spare, and a snatch is refused" {
+test "before hummed steps, a lullaby on the way home needs a turn to spare, and a snatch is refused" {
   turns = each(2, 3)
-  tab = open_with_cravings(tricks_seed, choices: earn_both)
+  tab = open_with_cravings(tricks_seed, choices: earn_both, edition: :second)
   press_all(tab, "3 3 " + "s ".repeat(13 - turns) + "h")
   expect text_of(tab, ".clock b, .steps") == "Dawn in {turns} turns | 2 turns to go"
   expect tab.is_disabled("Lullaby") == (turns == 2)
+  expect text_of(tab, ".trick-lullaby .hint")
+    == (if turns == 2 { "No time left" } else { "She sinks a stage" })
   tab.press("g")
   expect tab.is_disabled("Snatch") and tab.count(css(".chooser")) == 0
   tab.press("l")
   expect text_of(tab, ".clock b, .steps") == "Dawn in 2 turns | 2 turns to go"
   expect text_of(tab, ".held") == "{3 - turns} held. | 1 held."
+}
+
+test "with no turns to spare, a lullaby can be hummed on a step, though a snatch is refused" {
+  tab = open_with_cravings(tricks_seed, choices: earn_both)
+  press_all(tab, "3 3 " + "s ".repeat(11) + "h g")
+  expect text_of(tab, ".clock b, .steps") == "Dawn in 2 turns | 2 turns to go"
+  expect text_of(tab, "#about-lullaby > *") == "1 held. | Also a step home"
+  expect tab.is_disabled("Keep still")
+    and tab.is_disabled("Snatch")
+    and tab.count(css(".chooser")) == 0
+  if each(false, true) { tab.click("Lullaby") } else { tab.press("l") }
+  expect text_of(tab, ".clock b, .steps") == "Dawn in 1 turn | 1 turn to go"
+  expect text_of(tab, ".held") == "0 held. | 1 held."
+
+  before = (tab.screen(), tab.stored(:local, "season"))
+  tab.press("l")
+  expect (tab.screen(), tab.stored(:local, "season")) == before
+  tab.press("h")
+  expect text_of(tab, ".gain") == "+23 food"
+  expect tab.count(css(".turn:nth-last-child(3) .truth.deep")) == 1
+}
+
+test "the meter, the caption and the row of turns have a hummed step's lullaby and its noise" {
+  // Two lullabies and a step leave no chance that she's nearly awake, so the third leaves her in
+  // deep sleep. Noise 1 makes that 85 to 15, and a twitch weighs those by 10 and 35.
+  tab = open_with_cravings(5204, choices: earn_lullaby + earn_lullaby + earn_lullaby)
+  press_all(tab, "3 3 3 l l h")
+  expect text_of(tab, ".share b, .steps") == "97% | 3% | 0% | 3 turns to go"
+  tab.press("l")
+  expect text_of(tab, ".share b") == "62% | 38% | 0%"
+  expect text_of(tab, ".steps, .escape .risk")
+    == "2 turns to go | 0% risk this step | 1% the whole way"
+  expect text_of(tab, ".caption")
+    == "You creep on, humming a lullaby. The tip of her tail twitches."
+  expect text_of(tab, ".past:has(.tune):has(.dots i)") == "Lullaby and noise 1, tail twitch"
+  expect (tab.count(css(".past .tune")), tab.count(css(".past:has(.tune) .dots i"))) == (3, 1)
+}
+
+test "a hummed last step brings home the food and earns tricks, and the chart shows it" {
+  (seed, sign, truth) = each((4644, "snore", "deep sleep"), (22075, "tail twitch", "dreaming"))
+  tab = open_with_cravings(seed, choices: earn_lullaby)
+  press_all(tab, "1 3 h")
+  expect text_of(tab, ".find .name, .steps") == "Turtle egg | Liver | 1 turn to go"
+  expect text_of(tab, ".larder, .trick-lullaby .held") == "14 of 250 food | 1 held."
+  tab.press("l")
+  for _ in 0..2 {
+    expect text_of(tab, ".larder, .gain") == "38 of 250 food | +24 food"
+    expect text_of(tab, ".earnings") == "You earned a lullaby. You hold 1 lullaby and 0 snatches."
+    expect text_of(tab, ".caption")
+      == "You tumble into the burrow, humming a lullaby. She sleeps on."
+    expect tab.count(css(".turn:nth-last-child(2) .truth.dreaming")) == 1
+    expect tab.count(css(".turn:last-child :is(.tune, .dots i)")) == 2
+    retold = text_of(tab, ".detail")
+    expect retold.starts_with("You creep on, humming a lullaby. Lullaby and noise 1, {sign}.")
+    expect retold.ends_with("Truth: {truth}.")
+    tab.reload()
+  }
+}
+
+test "before you set off, a lullaby is silent, needs a turn to spare, and doesn't start the escape" {
+  turns = each(5, 1)
+  tab = open_with_cravings(tricks_seed, choices: earn_both + [:play(:snatch(:liver))])
+  press_all(tab, "s ".repeat(15 - turns))
+  expect text_of(tab, ".clock b, .find .name")
+    == "Dawn in {turns.with_noun("turn", "turns")} | Liver"
+  before = (tab.screen(), tab.stored(:local, "season"))
+  tab.press("l")
+  if turns == 1 {
+    expect (tab.screen(), tab.stored(:local, "season")) == before
+  } else {
+    expect text_of(tab, ".clock b, .held, .steps") == "Dawn in 4 turns | 0 held. | 0 held. | 1 turn"
+    expect (tab.count(css(".past .tune")), tab.count(css(".past:has(.tune) .dots i"))) == (1, 0)
+    tab.click("Draw from the ferns")
+    expect tab.count(css(".find")) == 2
+  }
 }
 
 test "an older season has no tricks, though it brings the same cards home" {

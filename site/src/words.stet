@@ -30,7 +30,7 @@ pub fn deed_sentence(deed: Deed) -> Text {
     :snatched(card) => "You snatch the {card.label.lower_ascii()}."
     :kept_still => "You hold your breath."
     :sang => "You hum a lullaby."
-    :hummed => "You hum a lullaby as you creep toward home."
+    :hummed => "You creep on, humming a lullaby."
     :stepped => "You creep toward home."
   }
 }
@@ -49,6 +49,7 @@ pub table sign_sentence(sign: Sign?) -> Str {
 pub fn caption(tonight: Raid) -> Text {
   turn = tonight.latest()
   match tonight.outcome() {
+    some(:home) if turn.deed == :hummed => "You tumble into the burrow, humming a lullaby. She sleeps on."
     some(:home) => "You tumble into the burrow. She sleeps on."
     some(:woke_her) => "{deed_sentence(turn.deed)} She wakes!"
     none => "{deed_sentence(turn.deed)} {sign_sentence(turn.clue.sign)}"
@@ -56,7 +57,12 @@ pub fn caption(tonight: Raid) -> Text {
 }
 
 pub fn clue_text(clue: Clue) -> Text {
-  sound = if clue.is_lullaby { "Lullaby" } else { "Noise {clue.noise}" }
+  sound = match (clue.is_lullaby, clue.noise) {
+    (true, 0) => "Lullaby"
+    (true, noise) => "Lullaby and noise {noise}"
+    (false, noise) => "Noise {noise}"
+  }
+
   "{sound}, {(clue.sign?.label else "No sign").lower_ascii()}"
 }
 

@@ -1,5 +1,5 @@
-// The marks that stand for a clue: a glyph for its sign, and a dot for each point of noise. A star
-// marks a craving.
+// The marks that stand for a clue: a glyph for its sign, a note for a lullaby, and a dot for each
+// point of noise. A star marks a craving.
 import icons { Icon }
 import ../sleep { Clue, Noise, Sign }
 import ../words { clue_text }
@@ -27,11 +27,10 @@ pub view NoiseDots(noise: Noise) {
 pub view ClueMark(clue: Clue) {
   <span class="clue" data-tip={clue_text(clue)}>
     <SignGlyph sign={clue.sign}/>
-    if clue.is_lullaby {
-      <Icon name={icons.music} class="tune"/>
-    } else {
-      <NoiseDots noise={clue.noise}/>
-    }
+    <span class="sounds">
+      if clue.is_lullaby { <Icon name={icons.music} class="tune"/> }
+      if clue.noise > 0 { <NoiseDots noise={clue.noise}/> }
+    </span>
     <span class="sr-only">{clue_text(clue)}</span>
   </span>
 }
