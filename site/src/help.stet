@@ -85,19 +85,35 @@ view CravingsAndTricks() {
         "Carry the ferns' craving home for a lullaby, and the carcass's for a snatch, on any night "
         "but the last. Tricks add up, and last until you use them or the season ends."
       </p>
+      <p>"A trick that you've used is gone, however the raid ends."</p>
     </div>
     <div>
       <p>
         <b>"Sing a lullaby "</b>
-        "whenever you could keep still. It takes a turn, and isn't a step. She sinks exactly one "
-        "stage, or stays in deep sleep, and the meter reckons with that."
+        "before you set off, whenever you could keep still. It takes a turn, and isn't a step. She "
+        "sinks exactly one stage, or stays in deep sleep, and the meter reckons with that."
+      </p>
+      if not game.current.edition.has_hummed_steps {
+        <p class="older">
+          "This season began before there were hummed steps, so its lullabies are never steps. "
+          if game.current.edition.has_cravings {
+            "On the way home, one works just as it does before you set off, and needs a turn to spare. "
+          }
+          "Your next season will have hummed steps."
+        </p>
+      }
+      <p>
+        <b>"Hum on the way home. "</b>
+        "Once you've set off, a lullaby is also a step, even the last, and needs no turn to spare. "
+        "It sinks her first, so that step can never wake her. The step's noise of {step_noise} may "
+        "then stir her a stage lighter, as the table says, but never sinks her further. The meter "
+        "reckons with both."
       </p>
       <p>
         <b>"Snatch "</b>
         "the card of your choice from any pile that you could draw from. It takes a turn and makes "
         "that card's noise, which can wake her. Backing out costs nothing."
       </p>
-      <p>"A trick that you've used is gone, however the raid ends."</p>
     </div>
   </section>
 }
@@ -107,6 +123,7 @@ view Legend() {
   live seen = Clue { noise: 2, sign: :claws }
   live missed = Clue { noise: 1, sign: none }
   live sung = Clue { noise: 0, sign: :snore, is_lullaby: true }
+  live hummed = Clue { noise: step_noise, sign: :drool, is_lullaby: true }
 
   <dl class="legend note">
     <dt><ClueMark clue={@seen}/></dt>
@@ -115,6 +132,8 @@ view Legend() {
     <dd>"{clue_text(@missed)}. Rain and fog can hide one."</dd>
     <dt><ClueMark clue={@sung}/></dt>
     <dd>"{clue_text(@sung)}. A note under a sign is a lullaby that you sang."</dd>
+    <dt><ClueMark clue={@hummed}/></dt>
+    <dd>"{clue_text(@hummed)}. A note with a dot is a hummed step."</dd>
     <dt><CravingStar/></dt>
     <dd>"The chicks crave this card tonight."</dd>
     <dt>"Stripes"</dt>
@@ -122,7 +141,9 @@ view Legend() {
     <dt>"Risk"</dt>
     <dd>"The chance that this turn wakes her, going by the meter."</dd>
     <dt>"Whole way"</dt>
-    <dd>"The chance that she wakes before you're home, if you step on every turn from now."</dd>
+    <dd>
+      "The chance that she wakes before you're home, if you take a plain step on every turn from now."
+    </dd>
   </dl>
 }
 

@@ -1,4 +1,5 @@
 import test_tabs { css }
+import ./editions { Edition }
 import ./helpers { lucky_seed, open_season, open_with_cravings, text_of }
 
 with test_tabs
@@ -47,6 +48,23 @@ test "the help explains cravings, tricks and their keys, and says if this season
   expect tab.has_text(css(".help"), "each chick needs {if is_older { 40 } else { 50 }} food")
   expect tab.has_text(css(".help"), "keeps its old rules") == is_older
   expect tab.has_text(css(".extras"), "worth 12 extra food")
-  expect text_of(tab, ".extras b") == "Dig for cravings. | Earn tricks. | Sing a lullaby | Snatch"
+  expect text_of(tab, ".extras b")
+    == "Dig for cravings. | Earn tricks. | Sing a lullaby | Hum on the way home. | Snatch"
   expect text_of(tab, ".help kbd kbd") == "1 | 2 | 3 | S | H | L | G | M"
+}
+
+test "the help explains hummed steps, and says if this season's lullabies are never steps" {
+  edition = each(Edition.first, Edition.second, Edition.third)
+  tab = open_with_cravings(lucky_seed, edition: edition)
+  tab.click("How to play")
+  expect tab.has_text(css(".extras"), "Once you've set off, a lullaby is also a step")
+  expect tab.has_text(
+    css(".legend"),
+    "Lullaby and noise 1, drool. A note with a dot is a hummed step.",
+  )
+  for text in ["its lullabies are never steps", "Your next season will have hummed steps"] {
+    expect tab.has_text(css(".extras"), text) == (edition != :third)
+  }
+
+  expect tab.has_text(css(".extras"), "needs a turn to spare") == (edition == :second)
 }
