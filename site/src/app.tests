@@ -1,5 +1,9 @@
 import test_tabs { css, open_blank_tab, open_tab, wait }
-import ./helpers { get_home, lucky_seed, open_season, skip_night, steal, text_of, unlucky_seed }
+import ./editions { Edition }
+import ./helpers {
+  each_edition, earn_both, get_home, lucky_seed, open_season, open_with_cravings, save_text,
+  set_off_with_tricks, skip_night, steal, text_of, tricks_seed, unlucky_seed,
+}
 
 with test_tabs
 
@@ -62,11 +66,32 @@ test "as dawn nears, the page warns, and then asks for a lighter haul" {
   expect text_of(tab, ".larder") == "8 of 200 food"
 }
 
+// What the nest holds once the lucky seed's first haul is home. None of it is craved.
+fn lucky_larder(edition: Edition) -> Text {
+  "21 of {if edition == :first { 200 } else { 250 }} food"
+}
+
 test "a reload keeps the raid, and doesn't undo a disaster" {
-  tab = open_season(unlucky_seed)
+  tab = open_season(unlucky_seed, edition: each_edition())
   steal(tab)
   tab.reload()
   expect text_of(tab, ".caption") == "You grab the sinew. She wakes!"
+}
+
+test "under the newest rules, a reload and a second tab show just the same after every move" {
+  set_time_limit(120s)
+  tab = open_with_cravings(tricks_seed, choices: earn_both + [:play(:snatch(:haunch))])
+  second = open_tab("/")
+  for key in ["3", "s", "h", "l", "h"] {
+    tab.press(key)
+    wait(1s)
+    shown = tab.screen()
+    tab.reload()
+    wait(1s)
+    expect tab.screen() == shown and second.screen() == shown
+  }
+
+  expect tab.is_visible("Safe home") and tab.count(css(".turn:has(.tune) .dots i")) == 1
 }
 
 test "before the first move, neither a reload nor a second tab rerolls the arrival" {
@@ -86,25 +111,51 @@ test "before the first move, neither a reload nor a second tab rerolls the arriv
 }
 
 test "two tabs play the same raid, and its food counts once" {
-  first = open_season(lucky_seed)
+  edition = each_edition()
+  first = open_season(lucky_seed, edition: edition)
   second = open_tab("/")
   steal(first)
   second.click("Keep still")
   for tab in [first, second, first] { tab.click("Creep home") }
-  for tab in [first, second] { expect text_of(tab, ".larder") == "21 of 200 food" }
+  for tab in [first, second] { expect text_of(tab, ".larder") == lucky_larder(edition) }
+}
+
+test "two tabs can't hum one lullaby twice" {
+  first = open_with_cravings(tricks_seed, choices: set_off_with_tricks)
+  second = open_tab("/")
+  for tab in [first, second] { tab.press("l") }
+  for tab in [first, second] {
+    expect text_of(tab, ".clock b, .held, .steps")
+      == "Dawn in 11 turns | 0 held. | 1 held. | 1 turn to go"
+  }
+}
+
+test "a tab that hasn't heard of a hummed step only catches up with it" {
+  ahead = open_with_cravings(tricks_seed, choices: set_off_with_tricks)
+  ahead.press("l")
+  (newer, shown) = (ahead.stored(:local, "season"), ahead.screen())
+  ahead.close()
+
+  behind = open_with_cravings(tricks_seed, choices: set_off_with_tricks)
+  behind.store(:local, "season", newer, is_heard: false)
+  expect text_of(behind, ".steps") == "2 turns to go"
+  behind.press(each("l", "h"))
+  expect behind.stored(:local, "season") == newer and behind.screen() == shown
 }
 
 test "a tab that's behind doesn't spend a night of the other tab's season" {
-  tab = open_season(lucky_seed)
+  edition = each_edition()
+  tab = open_season(lucky_seed, edition: edition)
   steal(tab)
-  tab.store(:local, "season", `{"seed":15,"choices":[]}`, is_heard: false)
+  tab.store(:local, "season", save_text(edition, `"seed":15,"choices":[]`), is_heard: false)
   tab.click("Creep home")
-  expect tab.stored(:local, "season") == `{"seed":15,"choices":[]}`
+  expect tab.stored(:local, "season") == save_text(edition, `"seed":15,"choices":[]`)
 }
 
 test "a tab that's behind doesn't erase the other tab's record" {
-  tab = open_season(lucky_seed)
-  tab.store(:local, "season", `{"seed":15,"earlier_best":180}`, is_heard: false)
+  edition = each_edition()
+  tab = open_season(lucky_seed, edition: edition)
+  tab.store(:local, "season", save_text(edition, `"seed":15,"earlier_best":180`), is_heard: false)
   tab.click("New season")
   tab.click("Start over")
   expect (tab.stored(:local, "season") else "").contains(`"earlier_best":180`)
@@ -112,7 +163,8 @@ test "a tab that's behind doesn't erase the other tab's record" {
 
 test "whatever is pressed in a tab that's behind, it only catches up" {
   set_time_limit(120s)
-  tab = open_season(lucky_seed)
+  edition = each_edition()
+  tab = open_season(lucky_seed, edition: edition)
   (nights_over, earlier_presses, press) = each(
     (0, List<Text>(), "Draw from the ferns"),
     (0, List<Text>(), "Keep still"),
@@ -129,7 +181,10 @@ test "whatever is pressed in a tab that's behind, it only catches up" {
     wait(1s)
   }
 
-  newer = `{"seed":15,"choices":[{"play":"keep_still"},{"play":"keep_still"}],"earlier_best":180}`
+  newer = save_text(
+    edition,
+    `"seed":15,"choices":[{"play":"keep_still"},{"play":"keep_still"}],"earlier_best":180`,
+  )
   tab.store(:local, "season", newer, is_heard: false)
   tab.click(press)
   expect tab.stored(:local, "season") == newer
@@ -137,15 +192,16 @@ test "whatever is pressed in a tab that's behind, it only catches up" {
 }
 
 test "the game goes on when it can't be saved" {
-  tab = open_season(lucky_seed)
+  edition = each_edition()
+  tab = open_season(lucky_seed, edition: edition)
   tab.set_storage_full(true)
   steal(tab)
   get_home(tab)
-  expect text_of(tab, ".larder") == "21 of 200 food"
+  expect text_of(tab, ".larder") == lucky_larder(edition)
 }
 
 test "a new season can begin when it can't be saved, and is saved once there's room" {
-  tab = open_season(lucky_seed)
+  tab = open_season(lucky_seed, edition: each_edition())
   tab.set_storage_full(true)
   steal(tab)
   for press in ["New season", "Start over", "Draw from the ferns"] { tab.click(press) }
@@ -156,7 +212,7 @@ test "a new season can begin when it can't be saved, and is saved once there's r
 }
 
 test "a raid can go on if the save is erased or damaged while the page is open" {
-  tab = open_season(lucky_seed)
+  tab = open_season(lucky_seed, edition: each_edition())
   steal(tab)
 
   // An open page keeps its season over damaged text, but starts afresh if the save is erased.
@@ -177,7 +233,7 @@ test "a first season can be played, though not even its seed can be saved" {
 }
 
 test "a damaged save gives way to a new season" {
-  tab = open_season(lucky_seed)
+  tab = open_season(lucky_seed, edition: each_edition())
   tab.store(:local, "season", "scribbles")
   tab.reload()
   tab.click("Draw from the ferns")
@@ -198,4 +254,13 @@ test "a raid plays out the same with the sound on" {
 test "clicking at random never breaks the page" {
   set_time_limit(120s)
   open_tab("/").run_random_steps(150)
+}
+
+test "under each edition, clicking at random on the way home never breaks the page" {
+  set_time_limit(120s)
+  edition = each_edition()
+  tab = open_with_cravings(tricks_seed, choices: set_off_with_tricks, edition: edition)
+  expect text_of(tab, ".steps") == "2 turns to go"
+  if each(false, true) { tab.press("l") }
+  tab.run_random_steps(25)
 }

@@ -14,10 +14,17 @@ pub const unlucky_seed = 2
 // one from her jaws give the egg and the liver, and she sleeps through the escape.
 pub const egg_seed = 173
 
-// This save is as they were before cravings, so its season has the first edition's rules.
-pub fn open_season(seed: Int) -> BrowserTab {
+// A test that calls this runs once for each edition, so a new one is covered as soon as it's added.
+pub fn each_edition() -> Edition { Edition.all[each(0..Edition.all.size)] }
+
+// A save of the first edition is as they were before cravings, and doesn't name it.
+pub fn save_text(edition: Edition, fields: Str) -> Text {
+  if edition == :first { "\{{fields}}" } else { "\{\"edition\":\"{edition.name}\",{fields}}" }
+}
+
+pub fn open_season(seed: Int, edition: Edition = :first) -> BrowserTab {
   tab = open_blank_tab()
-  tab.store(:local, "season", "\{\"seed\": {seed}}")
+  tab.store(:local, "season", save_text(edition, "\"seed\": {seed}"))
   tab.visit("/")
   tab
 }
@@ -31,7 +38,7 @@ pub fn open_with_cravings(
 ) -> BrowserTab {
   tab = open_blank_tab()
   if by_touch { tab.add_touch_screen() }
-  saved = "\{\"edition\":\"{edition.name}\",\"seed\":{seed},\"choices\":{json.encode(choices)}}"
+  saved = save_text(edition, "\"seed\":{seed},\"choices\":{json.encode(choices)}")
   tab.store(:local, "season", saved)
   tab.visit("/")
   tab
@@ -48,6 +55,10 @@ pub const earn_both: List<Choice> = [
   :play(:step),
   :next_night,
 ]
+
+// With `tricks_seed`, these go on to the first of three steps home, with both tricks still held.
+pub const set_off_with_tricks: List<Choice> =
+  earn_both + [:play(:draw(:jaws)), :play(:draw(:jaws)), :play(:keep_still), :play(:step)]
 
 // With many seeds, these choices earn a lullaby and begin the next night.
 pub const earn_lullaby: List<Choice> = [:play(:draw(:ferns)), :play(:step), :next_night]

@@ -1,5 +1,8 @@
-import test_tabs { css }
-import ./helpers { lucky_seed, open_season, skip_night, steal, text_of, unlucky_seed }
+import test_tabs { BrowserTab, css }
+import ./helpers {
+  each_edition, earn_lullaby, lucky_seed, open_season, open_with_cravings, skip_night, steal,
+  text_of, unlucky_seed,
+}
 import ./nights { Night }
 import ./season
 
@@ -123,7 +126,7 @@ test "a haul that's too heavy to get home has neither risk" {
 }
 
 test "turning the meter off hides the risks too, and is remembered" {
-  tab = open_season(lucky_seed)
+  tab = open_season(lucky_seed, edition: each_edition())
   expect tab.count(css(".share, .arc, .risk")) == 12
   tab.click("Show the danger meter")
   tab.reload()
@@ -137,12 +140,11 @@ test "two raids with the same clues look the same, though she's in different sta
   expect open_season(10).screen() == dreaming
 }
 
-// Gives what the page showed on each of a raid's first four turns, and then her stage on each.
-fn watch_raid(seed: Int, night: Night) -> (List<Text>, List<Text>) {
-  tab = open_season(seed)
-  for _ in 1..night.number() { skip_night(tab) }
+// Plays a raid to its end. Gives what the page showed before each move, and then her stage each
+// time.
+fn watch(tab: BrowserTab, moves: List<Text>) -> (List<Text>, List<Text>) {
   var screens = List<Text>()
-  for move in ["Draw from her jaws", "Keep still", "Creep home", "Creep home"] {
+  for move in moves {
     arcs = sleeping_stages.map(
       stage => tab.attribute(css(".arc.{stage.name}"), "stroke-dasharray")
         else panic("the dial is drawn")
@@ -152,12 +154,19 @@ fn watch_raid(seed: Int, night: Night) -> (List<Text>, List<Text>) {
   }
 
   // The chart's first child is its line.
-  stages = [2, 3, 4, 5].map(
-    child => tab.attribute(css(".turn:nth-child({child}) .truth"), "class")
-      else panic("the raid is over")
+  stages = List.filled_by(
+    moves.size,
+    turn => tab.attribute(css(".turn:nth-child({turn + 2}) .truth"), "class")
+      else panic("the raid is over"),
   )
   tab.close()
   (screens, stages)
+}
+
+fn watch_raid(seed: Int, night: Night) -> (List<Text>, List<Text>) {
+  tab = open_season(seed)
+  for _ in 1..night.number() { skip_night(tab) }
+  watch(tab, ["Draw from her jaws", "Keep still", "Creep home", "Creep home"])
 }
 
 test "on each night, two raids with the same clues look the same until they end" {
@@ -176,6 +185,36 @@ test "on each night, two raids with the same clues look the same until they end"
   (calm_screens, calm_stages) = watch_raid(calm_seed, night)
   expect (restless_stages[1], calm_stages[1]) == ("truth nearly_awake", "truth deep")
   for turn in 0..4 {
+    expect restless_stages[turn] != calm_stages[turn]
+    expect restless_screens[turn] == calm_screens[turn]
+  }
+}
+
+// The second of three steps is hummed, but on the first night, when no lullaby can be held.
+fn watch_newest_raid(seed: Int, night: Night) -> (List<Text>, List<Text>) {
+  tab = open_with_cravings(seed, choices: if night == :moon { [] } else { earn_lullaby })
+  for _ in 2..night.number() { skip_night(tab) }
+  second_step = if night == :moon { "Creep home" } else { "Lullaby" }
+  watch(tab, ["Draw from her jaws", "Draw from her jaws", "Creep home", second_step, "Creep home"])
+}
+
+test "under the newest rules too, two raids with the same clues look the same until they end" {
+  set_time_limit(120s)
+
+  // A search found these seeds, whose cravings are the same too. After the first step, she's nearly
+  // awake with the first and in deep sleep with the second. In the fog, the next sign is missed.
+  (night, restless_seed, calm_seed) = each(
+    (Night.moon, 215_226, 3727),
+    (Night.rain, 1_211_699, 357_937),
+    (Night.fog, 164_305, 112_560),
+    (Night.midsummer, 2_424_333, 1_359_853),
+    (Night.comet, 182_007, 1_434_278),
+  )
+  (restless_screens, restless_stages) = watch_newest_raid(restless_seed, night)
+  (calm_screens, calm_stages) = watch_newest_raid(calm_seed, night)
+  expect (restless_stages[3], calm_stages[3]) == ("truth nearly_awake", "truth deep")
+  expect calm_screens[4].contains("humming a lullaby") == (night != :moon)
+  for turn in 0..5 {
     expect restless_stages[turn] != calm_stages[turn]
     expect restless_screens[turn] == calm_screens[turn]
   }

@@ -1,5 +1,8 @@
 import test_tabs { BrowserTab, css, open_tab, wait }
-import ./helpers { earn_both, open_with_cravings, press_all, skip_night, text_of, tricks_seed }
+import ./editions { latest_edition }
+import ./helpers {
+  earn_both, open_with_cravings, press_all, save_text, skip_night, text_of, tricks_seed,
+}
 
 with test_tabs
 
@@ -81,7 +84,7 @@ test "two tabs that are both choosing can't use one snatch twice" {
 
 test "a trick in a tab that's behind only catches it up" {
   tab = open_with_cravings(tricks_seed, choices: earn_both)
-  newer = `{"edition":"second","seed":15,"choices":[{"play":"keep_still"}]}`
+  newer = save_text(latest_edition, `"seed":15,"choices":[{"play":"keep_still"}]`)
   tab.store(:local, "season", newer, is_heard: false)
   if each(false, true) {
     tab.click("Lullaby")
