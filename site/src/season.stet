@@ -6,7 +6,7 @@ import ./cards { Card }
 import ./cravings { cravings_for }
 import ./editions { Edition }
 import ./nights { Night }
-import ./raid { Luck, Move, Raid, times_used }
+import ./raid { Luck, Move, Outcome, Raid, times_used }
 import ./tricks { Trick, Tricks }
 
 pub type Choice = play(Move) | next_night
@@ -98,6 +98,34 @@ spec fn after_move(tonight: Raid, move: Move, luck: Luck) -> Raid {
   var later = tonight
   _ = later.play(move, luck)
   later
+}
+
+// Whoever has set off with a lullaby can hum it, and it costs them neither the haul nor any time.
+pub proof fn a_hummed_step_does_no_harm(season: Season, luck: Luck) {
+  spec before = season.tonight
+
+  require season.edition == :third,
+    before.is_leaving(),
+    not before.is_over(),
+    before.held(:lullaby) > 0
+
+  spec after = after_move(before, :lullaby, luck)
+  claim after.outcome() == (if before.steps_left() == 1 { some(Outcome.home) } else { none })
+  claim after.turns_left() == before.turns_left() - 1
+  claim after.steps_left() == before.steps_left() - 1
+  claim after.food_carried() == before.food_carried()
+
+  // A last step may earn tricks, as any last step does.
+  claim every trick: Trick {
+    spent = if trick == :lullaby { 1 } else { 0 }
+    after.held(trick) == before.held(trick) - spent + (if after.earns(trick) { 1 } else { 0 })
+  }
+}
+
+// A season from before hummed steps never has one, on any of its nights.
+pub proof fn older_lullabies_are_never_steps(season: Season, luck: Luck) {
+  require season.edition is :first | :second
+  claim after_move(season.tonight, :lullaby, luck).steps_left() == season.tonight.steps_left()
 }
 
 // Returns false if the choice is refused.

@@ -49,7 +49,8 @@ pub table sign_sentence(sign: Sign?) -> Str {
 pub fn caption(tonight: Raid) -> Text {
   turn = tonight.latest()
   match tonight.outcome() {
-    some(:home) if turn.deed == :hummed => "You tumble into the burrow, humming a lullaby. She sleeps on."
+    some(:home) if turn.deed == :hummed =>
+      "You tumble into the burrow, humming a lullaby. She sleeps on."
     some(:home) => "You tumble into the burrow. She sleeps on."
     some(:woke_her) => "{deed_sentence(turn.deed)} She wakes!"
     none => "{deed_sentence(turn.deed)} {sign_sentence(turn.clue.sign)}"
