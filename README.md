@@ -9,7 +9,8 @@ On each turn, you do one of these:
 - **Draw a card** from the ferns, the carcass or her jaws (keys 1, 2 and 3). Richer piles are louder.
 - **Keep still** (S), and hope that she settles.
 - **Creep home** (H). That takes a turn for every 3 weight, and each step makes a little noise.
-- **Use a trick**, if you've earned one: a lullaby (L) or a snatch (G).
+- **Use a trick**, if you've earned one: a lullaby (L) or a snatch (G). On the way home, a lullaby
+  is also a step.
 
 If she wakes, the night's haul is lost. The danger meter (M) does the reasoning for you, or you can
 switch it off and go by instinct. After each raid, a chart shows her true stages beneath the best
@@ -59,11 +60,13 @@ These are **proved**, for every move and every roll of the dice.
 Her sleep:
 
 - She moves at most one stage per turn, and earlier stages and clues are never rewritten.
-- Only a draw, a snatch or a step can wake her, and only if she was nearly awake.
-- With the same luck, a quieter turn never leaves her nearer to waking.
+- Only a draw, a snatch or a plain step can wake her, and only if she was nearly awake.
+- With the same luck, a quieter turn never leaves her nearer to waking, lullabies aside. Nor does a
+  hummed step leave her nearer than a plain one.
 - The noise that's recorded for a turn is the noise that moved her. She rises and sinks on just as
   many rolls as the tables of odds say. A lullaby instead sinks her exactly one stage, or leaves her
-  in deep sleep, and a clue tells of a lullaby just when one was sung.
+  in deep sleep. On a hummed step, she then rises on as many rolls as the table says for noise 1, and
+  otherwise stays. A clue tells of a lullaby just when one was sung.
 - A sign that's seen is the one rolled for the stage that she's in, and each comes on just as many
   rolls as the field guide's table says. While she sleeps, whether it's missed depends only on the
   weather and the dice, so a missed sign doesn't give her stage away.
@@ -75,6 +78,7 @@ The meter and the chart:
   risks. The whole way's risk goes by the clues and the turns to go, and nothing else.
 - The estimate takes in every clue, in order, however long the night.
 - A move's risk goes by just the noises that it could make tonight, from the cards that are left.
+  A lullaby has none.
 - While she sleeps, her stage makes no difference to which moves are allowed.
 - A raid's `true_stages` gives nothing until it's over, and the chart is given exactly those stages.
   Its estimate for a turn is the meter's, from the clues up to that turn. On the turn that she
@@ -89,7 +93,7 @@ The haul and the escape:
 - The comet doubles food and makes cards 1 louder, up to 4. Rain makes them 1 quieter, down to 1. A
   craving adds 12 food after any doubling.
 - An escape takes a turn for every 3 weight, rounded up, and at least one, so a heavier haul is
-  never quicker. Each step takes one off the turns to go.
+  never quicker. Each step, plain or hummed, takes one off the turns to go.
 - The nest's food changes only on the step that brings those turns to zero with her still asleep,
   and then by what's carried.
 - A raid never runs past dawn, and an escape can always go on unless she wakes.
@@ -105,7 +109,11 @@ Cravings and tricks:
   night. Each night begins with just the tricks that earlier nights earned and didn't use.
 - Each trick that's used was earned on an earlier night of the season, and none is used twice. Playing
   one spends one, and a refused move changes nothing.
-- No choice changes a season's edition of the rules, and the first edition has no cravings or tricks.
+- Under the newest rules, whoever has set off with a lullaby can hum it. That spends exactly one
+  lullaby, takes exactly one turn, counts as exactly one step, and never wakes her. Before you set
+  off, a lullaby is silent and isn't a step.
+- No choice changes a season's edition of the rules. The first edition has no cravings or tricks, and
+  in the second, a lullaby is never a step.
 
 The season:
 
@@ -119,21 +127,25 @@ given, and wouldn't stop a view from peeking by playing a copy of the season ahe
 **only tested**:
 
 - The estimate is the best one possible. Its arithmetic, and that of the risks, is compared with a
-  list of every way that she could have slept, for up to five clues, lullabies among them, and up to
-  five steps home. The estimate is also compared with what really happened in 1,500 raids on each
-  night, and on their missed signs alone. So is the whole way's risk, in 8,000 raids in the rain.
+  list of every way that she could have slept, for up to five clues, lullabies and hummed steps among
+  them, and up to five steps home. The estimate is also compared with what really happened in 1,500
+  raids on each night, on their missed signs alone, and after more than 6,000 hummed steps. So is the
+  whole way's risk, in 8,000 raids in the rain.
 - The dice are fair, each turn has its own, and none tells of another. The cravings favor no card.
-- A save from before cravings opens as the first edition, and 300 such seasons play just as they did
-  in the last version. The goals are 200 and 250, and the best score is kept from one to the other.
+- A save from before cravings opens as the first edition, one from before hummed steps as the second,
+  and a new season has the third. 300 seasons of each older edition play just as they did when it was
+  the newest. The goals are 200 and 250, and the best score is kept from one to the other.
 - The percentages add up to 100, and a likelier stage of sleep never gets a smaller one. A stage or
   a risk is only called 0% if it can't happen.
 - All that the page shows, such as the meter, the escape turns, the risks, the cravings, the tricks
-  and the chart. On each night of the first edition, two raids that differ only in her stages are
-  compared on four turns, by the page's text, its controls and the meter's ring.
+  and the chart. On each night, two raids that differ only in her stages are compared by the page's
+  text, its controls and the meter's ring. That's on four turns under the oldest rules, and on five
+  under the newest, with a hummed step on each night but the first.
 - The piles show every noise that their risks go by, and the help explains each tooltip that the
   keyboard can't reach.
-- Saving, reloading, two tabs, the keys, and using the tricks by touch. The layout is tried at three
-  window sizes, and that her signs are in the picture at fifty.
+- Saving, reloading, two tabs and clicking at random, under every edition.
+- The keys, and using the tricks by touch. The layout is tried at three window sizes, a hummed step's
+  marks at four, and that her signs are in the picture at fifty.
 
 It's **checked at run time** that a risk is only asked for a move that has a noise to make. So are
 the season's total, the rounding of the percentages, and the sums in the views.
@@ -149,12 +161,15 @@ The sounds play without an error, but nobody has listened to them yet.
 - Weather changes the cards and hides some signs, but never how she sleeps.
 - A pile's risk is the meter's, averaged over the cards that are left in it. The dots under
   each card are its noise tonight.
-- A lullaby makes no noise, and shows as a note where a turn's noise dots would be.
+- A lullaby shows as a note where a turn's noise dots would be. A hummed step has the note and a dot,
+  under footprints in the chart, and sounds as the tune and a knock.
+- You've set off once you've taken a step, so the first step home is never hummed. With no lullaby
+  left, its button says "None held" and not "Also a step home".
 - A card that's been set down is in the haul and not in its pile, so it can't be snatched.
 - The cards to snatch ignore the pointer for their first 0.4 seconds, so that a double tap can't take
   one. A move in another tab calls the choice off.
-- An older season shows no buttons for tricks, and its help says that the next season will have them.
-  Best scores are compared by food alone, whichever rules they were made under.
+- A season from before cravings shows no buttons for tricks, and its help says that the next season
+  will have them. Best scores are compared by food alone, whichever rules they were made under.
 - The chart's estimate for a turn uses no later clues. On the turn that she wakes, it's the estimate
   from after the noise and before the roar.
 - A season follows from a seed and your choices, so a reload can't reroll a turn. If the browser's
@@ -176,7 +191,8 @@ It's all in site/src.
 - **The saved state** is in `game` and `preferences`. A save names its edition of the rules. The
   editions share the tables of cards, nights and odds, so to retune one, add an edition and have the
   table go by it. A version of the page from before editions can't be trusted with a newer save: it
-  plays it by the old rules, or can't read it once a trick has been used.
+  plays it by the old rules, or can't read it once a trick has been used. One from before hummed
+  steps can't read a save of the third edition, and replaces it with a new season as it opens.
 - **The views** start at `app`, and the drawings are in art/.
 
 The page uses Stet's look, icons, dialogs, tooltips, shortcuts and data tables. It leaves out toasts,
