@@ -78,7 +78,7 @@ The meter and the chart:
   risks. The whole way's risk goes by the clues and the turns to go, and nothing else.
 - The estimate takes in every clue, in order, however long the night.
 - A move's risk goes by just the noises that it could make tonight, from the cards that are left.
-  A lullaby has none.
+  A lullaby has no risk, even when it makes a noise.
 - While she sleeps, her stage makes no difference to which moves are allowed.
 - A raid's `true_stages` gives nothing until it's over, and the chart is given exactly those stages.
   Its estimate for a turn is the meter's, from the clues up to that turn. On the turn that she
