@@ -55,34 +55,37 @@ It's written in Stet, whose pages are experimental. It has only been tried in Ch
 
 ## Its rules
 
-These are **proved**, for every move and every roll of the dice.
+These are **proved**, for every move and every roll of the dice. A turn's *clue* is what you witness:
+its noise, any lullaby, and her sign, unless you missed it. An *edition* is a version of the rules:
+the second added cravings and tricks, and the third hummed steps.
 
 Her sleep:
 
 - She moves at most one stage per turn, and earlier stages and clues are never rewritten.
-- Only a draw, a snatch or a plain step can wake her, and only if she was nearly awake.
-- With the same luck, a quieter turn never leaves her nearer to waking, lullabies aside. Nor does a
+- Only a draw, a snatch or a plain step can wake her, and only if she was nearly awake. So a lullaby
+  has no risk, even when it makes a noise.
+- With the same roll, a quieter turn never leaves her nearer to waking, lullabies aside. Nor does a
   hummed step leave her nearer than a plain one.
-- The noise that's recorded for a turn is the noise that moved her. She rises and sinks on just as
-  many rolls as the tables of odds say. A lullaby instead sinks her exactly one stage, or leaves her
-  in deep sleep. On a hummed step, she then rises on as many rolls as the table says for noise 1, and
-  otherwise stays. A clue tells of a lullaby just when one was sung.
-- A sign that's seen is the one rolled for the stage that she's in, and each comes on just as many
-  rolls as the field guide's table says. While she sleeps, whether it's missed depends only on the
-  weather and the dice, so a missed sign doesn't give her stage away.
+- A clue gives the noise that really moved her, and tells of a lullaby just when one was sung.
+- Given fair dice, noise stirs her or sinks her with the odds in the help's table.
+- A lullaby instead sinks her exactly one stage, or leaves her in deep sleep. A hummed step's noise
+  of 1 may then stir her, with the table's odds, but never sinks her further.
+- A sign that you see comes from the stage that she's in, with the field guide's odds, given fair
+  dice. While she sleeps, the weather and one roll decide whether you miss it. That this roll tells
+  nothing of her stage is only tested.
 
-The meter and the chart:
+The meter and the chart. What goes into their figures is proved, but that the figures come out right
+is only tested.
 
-- The meter uses only the signs, noises and lullabies that you've witnessed. Two raids with the same
-  clues get the same estimate, whatever her stages. With the same night and cards, they get the same
-  risks. The whole way's risk goes by the clues and the turns to go, and nothing else.
-- The estimate takes in every clue, in order, however long the night.
-- A move's risk goes by just the noises that it could make tonight, from the cards that are left.
-  A lullaby has no risk, even when it makes a noise.
+- The meter uses only your clues. Two raids with the same clues get the same estimate, whatever her
+  stages.
+- The meter is given every clue, in order, however long the night.
+- A move's risk is worked out from just the estimate and the noises that the move could make tonight,
+  from the cards that are left. The whole way's risk uses just the estimate and the turns to go.
 - While she sleeps, her stage makes no difference to which moves are allowed.
-- A raid's `true_stages` gives nothing until it's over, and the chart is given exactly those stages.
-  Its estimate for a turn is the meter's, from the clues up to that turn. On the turn that she
-  wakes, it's from the earlier clues and that turn's noise.
+- The chart gets her true stages, and only once the raid is over.
+- The chart's estimate for a turn is the meter's, from the clues up to that turn. On the turn that
+  she wakes, it's from the earlier clues and that turn's noise.
 
 The haul and the escape:
 
@@ -99,7 +102,7 @@ The haul and the escape:
 - A raid never runs past dawn, and an escape can always go on unless she wakes.
 - A move is refused only if the raid is over, its pile is empty, it would leave no way home by dawn,
   it handles a card after you've set off, it's a trick that isn't held, or it snatches a card that's
-  gone. The five nights come in order, and the next can begin just when a raid is over.
+  gone.
 
 Cravings and tricks:
 
@@ -112,19 +115,21 @@ Cravings and tricks:
 - Under the newest rules, whoever has set off with a lullaby can hum it. That spends exactly one
   lullaby, takes exactly one turn, counts as exactly one step, and never wakes her. Before you set
   off, a lullaby is silent and isn't a step.
-- No choice changes a season's edition of the rules. The first edition has no cravings or tricks, and
-  in the second, a lullaby is never a step.
 
 The season:
 
-- A season plays the move that was chosen, once, with the dice for that seed, night and turn. Each
-  night begins afresh, but for its tricks. A replay makes each saved choice once, in order.
-- Making a choice, replaying a season, and working out the meter's estimate, a move's risk, the whole
-  way's risk or the chart's turns can't panic.
+- A season keeps its edition, whatever is played. The first edition has no cravings or tricks, and
+  in the second, a lullaby is never a step.
+- The five nights come in order, and the next can begin just when a raid is over. Only your tricks
+  carry over into the next raid.
+- The move that you choose is played once, and its dice depend only on the seed, the night and the
+  turn. A season that's rebuilt from its saved choices makes each of them once, in order.
+- The rules can't crash while playing a move, rebuilding a season, or working out the estimate, a
+  risk or the chart.
 
-The proofs stop at the rules' functions. They take the tables of cards, nights, odds and signs as
-given, and wouldn't stop a view from peeking by playing a copy of the season ahead. These are
-**only tested**:
+The proofs cover the rules, and not the page that shows and saves them. They take the tables of
+cards, nights, odds and signs as given, and wouldn't stop the page from peeking by playing a copy of
+the season ahead. These are **only tested**:
 
 - The estimate is the best one possible. Its arithmetic, and that of the risks, is compared with a
   list of every way that she could have slept, for up to five clues, lullabies and hummed steps among
@@ -147,8 +152,9 @@ given, and wouldn't stop a view from peeking by playing a copy of the season ahe
 - The keys, and using the tricks by touch. The layout is tried at three window sizes, a hummed step's
   marks at four, and that her signs are in the picture at fifty.
 
-It's **checked at run time** that a risk is only asked for a move that has a noise to make. So are
-the season's total, the rounding of the percentages, and the sums in the views.
+A few crashes aren't ruled out by proof, and are **checked at run time**: asking for the risk of a
+move that takes no turn, or a number going out of range in the season's total, the percentages or the
+page's own sums. These checks don't show that a figure is right.
 
 The sounds play without an error, but nobody has listened to them yet.
 
