@@ -1,14 +1,7 @@
-import test_tabs { BrowserTab, css, wait }
-import ./helpers { get_home, lucky_seed, next_night, open_season, skip_night, steal, text_of }
+import test_tabs { BrowserTab, css }
+import ./helpers { get_home, lucky_seed, next_night, open_season, skip_to_finale, steal, text_of }
 
 with test_tabs
-
-fn skip_to_finale(tab: BrowserTab) {
-  while not tab.has_text(css(".scene h2"), "Night 5") { skip_night(tab) }
-  tab.click("Creep home")
-  wait(1s)
-  tab.click("See your season")
-}
 
 // Brings home 21 food on the first night, and then wakes her on the second.
 fn play_short_season() -> BrowserTab {

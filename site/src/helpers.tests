@@ -22,11 +22,15 @@ pub fn save_text(edition: Edition, fields: Str) -> Text {
   if edition == :first { "\{{fields}}" } else { "\{\"edition\":\"{edition.name}\",{fields}}" }
 }
 
-pub fn open_season(seed: Int, edition: Edition = :first) -> BrowserTab {
+pub fn open_save(text: Str?) -> BrowserTab {
   tab = open_blank_tab()
-  tab.store(:local, "season", save_text(edition, "\"seed\": {seed}"))
+  tab.store(:local, "season", text)
   tab.visit("/")
   tab
+}
+
+pub fn open_season(seed: Int, edition: Edition = :first) -> BrowserTab {
+  open_save(save_text(edition, "\"seed\": {seed}"))
 }
 
 // This season has the rules that a new player gets, unless another edition is named.
@@ -84,6 +88,13 @@ pub fn next_night(tab: BrowserTab) {
 pub fn skip_night(tab: BrowserTab) {
   tab.click("Creep home")
   next_night(tab)
+}
+
+pub fn skip_to_finale(tab: BrowserTab) {
+  while not tab.has_text(css(".scene h2"), "Night 5") { skip_night(tab) }
+  tab.click("Creep home")
+  wait(1s)
+  tab.click("See your season")
 }
 
 pub fn text_of(tab: BrowserTab, selector: Str) -> Text { tab.texts(css(selector)).join(" | ") }
