@@ -1,10 +1,9 @@
 import json
 import test_tabs { BrowserTab, css, open_blank_tab, open_tab, wait }
 import ./helpers {
-  earn_both, lucky_seed, open_season, open_with_cravings, skip_night, text_of, tricks_seed,
+  earn_both, lucky_seed, open_save, open_season, open_with_cravings, played_save, skip_night,
+  text_of, tricks_seed,
 }
-import ./raid { Move }
-import ./season { Choice }
 
 with test_tabs
 
@@ -73,24 +72,9 @@ test "a first visit has the new rules, and so does one with a damaged save" {
   expect saved_edition(tab).has_hummed_steps
 }
 
-table move_for(key: Char) -> Move {
-  '1'  => :draw(:ferns)
-  '2'  => :draw(:carcass)
-  '3'  => :draw(:jaws)
-  's'  => :keep_still
-  else => :step
-}
-
-// Opens a season that's over. `nights` has the keys that were pressed, with a space between nights.
+// Opens a season that's over.
 fn open_finale(fields: Str, nights: Str) -> BrowserTab {
-  var choices = List<Choice>()
-  for key in nights.chars {
-    choices.push(if key == ' ' { :next_night } else { :play(move_for(key)) })
-  }
-
-  tab = open_blank_tab()
-  tab.store(:local, "season", "\{{fields},\"choices\":{json.encode(choices)}}")
-  tab.visit("/")
+  tab = open_save(played_save(fields, nights))
   wait(1s)
   tab.click("See your season")
   tab

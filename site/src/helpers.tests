@@ -1,6 +1,7 @@
 import json
 import test_tabs { BrowserTab, css, open_blank_tab, wait }
 import ./editions { Edition, latest_edition }
+import ./raid { Move }
 import ./season { Choice }
 
 // With `steal`, this seed gives the drumstick, the liver and the hide: 21 food and 9 weight. If
@@ -20,6 +21,24 @@ pub fn each_edition() -> Edition { Edition.all[each(0..Edition.all.size)] }
 // A save of the first edition is as they were before cravings, and doesn't name it.
 pub fn save_text(edition: Edition, fields: Str) -> Text {
   if edition == :first { "\{{fields}}" } else { "\{\"edition\":\"{edition.name}\",{fields}}" }
+}
+
+table move_for(key: Char) -> Move {
+  '1'  => :draw(:ferns)
+  '2'  => :draw(:carcass)
+  '3'  => :draw(:jaws)
+  's'  => :keep_still
+  else => :step
+}
+
+// `nights` has the keys that were pressed, with a space between nights.
+pub fn played_save(fields: Str, nights: Str) -> Text {
+  var choices = List<Choice>()
+  for key in nights.chars {
+    choices.push(if key == ' ' { :next_night } else { :play(move_for(key)) })
+  }
+
+  "\{{fields},\"choices\":{json.encode(choices)}}"
 }
 
 pub fn open_save(text: Str?) -> BrowserTab {

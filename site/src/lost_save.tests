@@ -1,5 +1,5 @@
-import test_tabs { BrowserTab, css }
-import ./helpers { open_save, skip_to_finale, text_of }
+import test_tabs { BrowserTab, open_tab, wait }
+import ./helpers { open_save, played_save, skip_to_finale, text_of }
 
 with test_tabs
 
@@ -54,4 +54,86 @@ test "text that was already damaged is told of and kept, and no best is guessed 
   expect notice(tab) == begun_anew and tab.stored(:local, "season.unread") == text
   skip_to_finale(tab)
   expect text_of(tab, ".score") == "You brought home 0 food."
+}
+
+type Step =
+  | move
+  | start_over
+  | reload
+  | dismiss
+  | change_tabs
+  | erase
+  | spoil(Damage, is_heard: Bool)
+
+type Steps = List<Step> where it.size <= 10
+
+// One more step home ends this season, with 250 food.
+fn nearly_over(earlier_best: Int) -> Text {
+  nights = "31323323hhhhhhh 3333332hhhhhhh 3333s123s2hhhhhhh 3s31 2231ss311hhhhh"
+  played_save("\"edition\":\"second\",\"seed\":216,\"earlier_best\":{earlier_best}", nights)
+}
+
+// Takes the steps in two tabs, beside what the player would remember: their best, and whether they
+// have lost a save that they haven't yet dismissed the news of.
+fn expect_nothing_lost_in_silence(earlier_best: Int, steps: [Step]) {
+  tabs = [open_save(nearly_over(earlier_best)), open_tab("/")]
+  var best = earlier_best, has_news = false, front = 0
+  var unread: Text? = none
+  for step in steps {
+    tab = tabs[front]
+    match step {
+      :move => tab.press("h")
+      :start_over => {
+        tab.click("New season")
+        if tab.is_visible("Start over") { tab.click("Start over") }
+      }
+      :reload => tab.reload()
+      :dismiss => if has_news {
+        tab.click("Dismiss")
+        has_news = false
+      }
+      :change_tabs => front = 1 - front
+      :erase => {
+        tab.store(:local, "season", none)
+        (unread, has_news) = (none, false)
+      }
+      :spoil(kind, is_heard) => if unread is none and tab.stored(:local, "season") is not none {
+        unread = damage(tab, kind, is_heard: is_heard)
+      }
+    }
+
+    if unread is some(text) and tab.stored(:local, "season") != text {
+      kept = tab.stored_keys(:local).filter(key => key.starts_with("season.unread"))
+      expect kept.any(key => tab.stored(:local, key) == text)
+      (unread, has_news) = (none, true)
+    }
+
+    if text_of(tab, ".larder") == "250 of 250 food" { best = max(best, 250) }
+    for open in tabs { expect notice(open).contains("couldn't be read") == has_news }
+  }
+
+  // This save knows of no best, so the page has to have kept it somewhere else.
+  tabs[0].store(:local, "season", played_save(`"edition":"third","seed":4`, "h h h h h"))
+  tabs[0].reload()
+  wait(1s)
+  tabs[0].click("See your season")
+  expect text_of(tabs[0], ".score") == "You brought home 0 food. Your best is {best}."
+}
+
+test "whatever befalls a save, the player is told and keeps their best" (
+  steps: Steps,
+  is_beaten: Bool,
+) {
+  set_time_limit(120s)
+  expect_nothing_lost_in_silence(if is_beaten { 180 } else { 300 }, steps)
+}
+
+test "a season that has just set a record keeps it, and an open page tells of a save it replaces" {
+  set_time_limit(120s)
+  steps: List<Step> = each(
+    [:move, :spoil(:cut_short, true), :reload, :start_over, :change_tabs, :dismiss],
+    [:spoil(:later_edition, false), :move, :reload, :spoil(:cut_short, true), :dismiss, :dismiss],
+    [:move, :erase, :move, :spoil(:later_edition, true), :change_tabs, :start_over],
+  )
+  expect_nothing_lost_in_silence(180, steps)
 }
