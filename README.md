@@ -53,6 +53,18 @@ It's written in Stet, whose pages are experimental. It has only been tried in Ch
   In one saved before there were hummed steps, a lullaby is never a step, and always needs a turn to
   spare. The next season has the newest rules, and the best score is kept.
 
+## A lost save, and the best score
+
+- **A saved season is never replaced unless you ask or are told.** One that can't be read gives way
+  to a new season as the page opens, and a page that's already open saves its own season over it.
+  Either way the page says so, in every tab and after a reload, until you dismiss that. The unread
+  text is kept in the browser's storage, under `season.unread`. An erased save is like a first visit,
+  so it gets no message.
+- **Your best score outlives a season.** It's kept apart as soon as the page reads it in a save, or a
+  season ends. It's never guessed from text that can't be read, so a best is lost if its save was
+  damaged before this version first opened it. It's also lost if the storage is cleared, or has been
+  too full to keep it.
+
 ## Its rules
 
 These are **proved**, for every move and every roll of the dice. A turn's *clue* is what you witness:
@@ -126,6 +138,8 @@ The season:
   turn. A season that's rebuilt from its saved choices makes each of them once, in order.
 - The rules can't crash while playing a move, rebuilding a season, or working out the estimate, a
   risk or the chart.
+- Noting a save in the record of your best score never lowers it, and leaves it the highest of what
+  it was and the save's scores. That every save is noted, and the record is stored, is only tested.
 
 The proofs cover the rules, and not the page that shows and saves them. They take the tables of
 cards, nights, odds and signs as given, and wouldn't stop the page from peeking by playing a copy of
@@ -149,6 +163,8 @@ the season ahead. These are **only tested**:
 - The piles show every noise that their risks go by, and the help explains each tooltip that the
   keyboard can't reach.
 - Saving, reloading, two tabs and clicking at random, under every edition.
+- That a lost save is told of and the best score kept, as two tabs play, restart and reload over
+  saves that are cut short, erased or from later rules.
 - The keys, and using the tricks by touch. The layout is tried at three window sizes, a hummed step's
   marks at four, and that her signs are in the picture at fifty.
 
@@ -184,16 +200,14 @@ The sounds play without an error, but nobody has listened to them yet.
   ahead in another browser.
 - A move or a restart in a tab that hasn't yet heard of another tab's save only brings it up to date.
   Browsers don't lock their storage, so of two saves within a few milliseconds, one may be lost.
-- A save that can't be read gives way to a new season as the page opens, without asking, and its best
-  score goes with it. Its text is kept in the browser's storage, under `season.unread`.
 
 ## The code
 
 It's all in site/src.
 
 - **The rules** have no vars or views: `sleep`, `cards`, `nights`, `cravings`, `tricks`, `raid`,
-  `editions`, `season`, `estimate`, `danger` and `hindsight`. `words` and `tones` say how a turn reads
-  and sounds.
+  `editions`, `season`, `record`, `estimate`, `danger` and `hindsight`. `words` and `tones` say how a
+  turn reads and sounds.
 - **The saved state** is in `game` and `preferences`. A save names its edition of the rules. The
   editions share the tables of cards, nights and odds, so to retune one, add an edition and have the
   table go by it. A version of the page from before editions can't be trusted with a newer save: it
@@ -202,7 +216,8 @@ It's all in site/src.
 - **The views** start at `app`, and the drawings are in art/.
 
 The page uses Stet's look, icons, dialogs, tooltips, shortcuts and data tables. It leaves out toasts,
-since the caption under the picture tells each turn, and tabs, since a raid needs everything in view
-at once. The chart is drawn by hand, as there's no part for charts. So are the cards and the signs,
-to match the picture. The cards to snatch are buttons in a dialog, and not a menu or a data table, so
-that they look like the haul's and can be compared side by side.
+since the caption under the picture tells each turn, and one about a lost save would lie over the
+moves until it was dismissed. It leaves out tabs, since a raid needs everything in view at once. The
+chart is drawn by hand, as there's no part for charts. So are the cards and the signs, to match the
+picture. The cards to snatch are buttons in a dialog, and not a menu or a data table, so that they
+look like the haul's and can be compared side by side.

@@ -1,4 +1,5 @@
-import test_tabs { BrowserTab, open_tab, wait }
+import random
+import test_tabs { BrowserTab, css, open_tab, wait }
 import ./helpers { open_save, played_save, skip_to_finale, text_of }
 
 with test_tabs
@@ -13,7 +14,7 @@ fn damage(tab: BrowserTab, kind: Damage, is_heard: Bool = true) -> Text {
   text = tab.stored(:local, "season") else panic("a season is saved")
   damaged = match kind {
     :cut_short => text.first_bytes(text.size - 10)
-    :later_edition => text.replace("third", "fourth")
+    :later_edition => text.replace("second", "fourth").replace("third", "fourth")
   }
 
   tab.store(:local, "season", damaged, is_heard: is_heard)
@@ -64,8 +65,6 @@ type Step =
   | change_tabs
   | erase
   | spoil(Damage, is_heard: Bool)
-
-type Steps = List<Step> where it.size <= 10
 
 // One more step home ends this season, with 250 food.
 fn nearly_over(earlier_best: Int) -> Text {
@@ -120,12 +119,16 @@ fn expect_nothing_lost_in_silence(earlier_best: Int, steps: [Step]) {
   expect text_of(tabs[0], ".score") == "You brought home 0 food. Your best is {best}."
 }
 
-test "whatever befalls a save, the player is told and keeps their best" (
-  steps: Steps,
-  is_beaten: Bool,
-) {
+// A run takes seconds, so these are a few long ones, and not hundreds of generated ones.
+test "whatever befalls a save, the player is told and keeps their best" {
   set_time_limit(120s)
-  expect_nothing_lost_in_silence(if is_beaten { 180 } else { 300 }, steps)
+  seed = each(0..6)
+  var dice = random.new(seed)
+  var steps: List<Step> = [Step.move, :start_over, :reload, :dismiss, :change_tabs].repeat(2)
+  steps.push(:erase)
+  for kind in Damage.all { steps += [:spoil(kind, true), :spoil(kind, false)] }
+  dice.shuffle(edit steps)
+  expect_nothing_lost_in_silence(if seed % 2 == 0 { 180 } else { 300 }, steps)
 }
 
 test "a season that has just set a record keeps it, and an open page tells of a save it replaces" {
@@ -136,4 +139,42 @@ test "a season that has just set a record keeps it, and an open page tells of a 
     [:move, :erase, :move, :spoil(:later_edition, true), :change_tabs, :start_over],
   )
   expect_nothing_lost_in_silence(180, steps)
+}
+
+test "with storage full, the message can be dismissed, and a reload goes back to the last save" {
+  tab = open_save(save_with_best)
+  damaged = damage(tab, :cut_short)
+  tab.set_storage_full(true)
+  tab.reload()
+  tab.press("1")
+  expect notice(tab) == begun_anew
+  tab.click(css(".lost-save button"))
+  tab.press("1")
+  expect notice(tab) == "" and tab.count(css(".find")) == 2
+  tab.reload()
+  expect notice(tab) == begun_anew and tab.stored(:local, "season") == damaged
+}
+
+test "a damaged record is mended from the season's save" {
+  set_time_limit(120s)
+  tab = open_save(save_with_best)
+  for key in ["record", "season"] {
+    tab.store(:local, key, "scribbles")
+    tab.reload()
+  }
+
+  skip_to_finale(tab)
+  expect text_of(tab, ".score") == "You brought home 0 food. Your best is 300."
+}
+
+test "the message covers nothing, and a laptop still needs no scrolling" {
+  set_time_limit(120s)
+  tab = open_save("scribbles")
+  for (width, height) in [(320, 568), (844, 390), (961, 660), (1280, 800), (1366, 660)] {
+    tab.resize(width, height)
+    message = tab.bounding_box(css(".lost-save"))
+    expect not tab.bounding_boxes(css("main, .progress, .tools")).any(box => box.overlaps(message))
+    expect not tab.overflows_horizontally(css("html"))
+    expect width < 961 or tab.bounding_box(css(".game")).height <= F64(height)
+  }
 }
