@@ -1,10 +1,14 @@
-import test_tabs { BrowserTab, css, role, wait }
-import ./helpers { open_with_cravings, press_all, text_of, tricks_seed }
+import test_tabs { BoundingBox, BrowserTab, css, role, wait }
+import ./helpers { earn_both, open_with_cravings, press_all, text_of, tricks_seed }
 
 with test_tabs
 
 // Rests the mouse on the target until its tooltip shows.
 fn rest_on(tab: BrowserTab, target: Str) {
+  // Getting there may scroll the page, which hides a tooltip until the mouse has come back.
+  tab.hover(target)
+  wait(100ms)
+  tab.point_at(css(".game"), 1.0, 1.0 - tab.bounding_box(css(".game")).y)
   tab.hover(target)
   wait(1s)
   expect tab.texts(role(:tooltip)) == [tab.attribute(target, "data-tip") else ""]
@@ -21,4 +25,57 @@ test "the step's tooltip leaves the whole way's risk to be read and clicked" {
   expect not tab.bounding_box(css(".floating-panel")).overlaps(tab.bounding_box(whole_way))
   tab.click(whole_way)
   expect text_of(tab, ".clock b, .steps") == "Dawn in 13 turns | 1 turn to go"
+}
+
+// These are all the kinds of tooltip, as a test of the help makes sure.
+const tipped: List<Text> = [
+  "[aria-label=Sound]",
+  "[aria-label='New season']",
+  ".past:first-child .clue",
+  ".needed:last-child",
+  ".pile-ferns .risk",
+  ".pile-jaws .risk",
+  ".still .risk",
+  ".escape .risk:first-child",
+  ".escape .risk:last-child",
+]
+
+const move_buttons: List<Text> = [
+  ".pile-ferns", ".pile-carcass", ".pile-jaws", ".still", ".trick-lullaby", ".find", ".escape",
+]
+
+fn saved(tab: BrowserTab) -> Text { tab.stored(:local, "season") else panic("a season is saved") }
+
+fn moves_played(tab: BrowserTab) -> Int { saved(tab).split_text(`"play"`).list().size - 1 }
+
+// Clicks the middle of the part of the button that's under the tooltip.
+fn click_under(tab: BrowserTab, button: Str, tip: BoundingBox) {
+  box = tab.bounding_box(button)
+  x = (max(box.x, tip.x) + min(box.x + box.width, tip.x + tip.width)) / 2.0
+  y = (max(box.y, tip.y) + min(box.y + box.height, tip.y + tip.height)) / 2.0
+  tab.point_at(button, x - box.x, y - box.y)
+  tab.pointer_down()
+  tab.pointer_up()
+}
+
+test "no tooltip hides either risk of the way home, or takes a click from a move" {
+  set_time_limit(120s)
+  (width, height) = each((320, 568), (560, 800), (561, 800), (961, 660), (1920, 1000))
+  tab = open_with_cravings(tricks_seed, choices: earn_both + [:play(:draw(:jaws))])
+  tab.resize(width, height)
+  tab.set_reduced_motion(true)
+  before = saved(tab)
+  played = moves_played(tab)
+  for mark in tipped {
+    rest_on(tab, css(mark))
+    tip = tab.bounding_box(css(".floating-panel"))
+    expect not tab.bounding_boxes(css(".escape .risk")).any(risk => risk.overlaps(tip))
+    covered = move_buttons.filter(button => tab.bounding_box(css(button)).overlaps(tip))
+    for button in covered {
+      rest_on(tab, css(mark))
+      click_under(tab, css(button), tab.bounding_box(css(".floating-panel")))
+      expect moves_played(tab) == played + 1
+      tab.store(:local, "season", before)
+    }
+  }
 }
