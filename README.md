@@ -65,6 +65,11 @@ It's written in Stet, whose pages are experimental. It has only been tried in Ch
   damaged before this version first opened it. It's also lost if the storage is cleared, or has been
   too full to keep it.
 
+## What can be seen
+
+- **No tooltip hides either of Creep home's risks, or takes a click.** A click on a move's enabled
+  button plays that move once, whatever is showing. So the mouse can't rest on a tooltip itself.
+
 ## Its rules
 
 These are **proved**, for every move and every roll of the dice. A turn's *clue* is what you witness:
@@ -165,6 +170,7 @@ the season ahead. These are **only tested**:
 - Saving, reloading, two tabs and clicking at random, under every edition.
 - That a lost save is told of and the best score kept, as two tabs play, restart and reload over
   saves that are cut short, erased or from later rules.
+- That no kind of tooltip hides a risk of the way home or takes a move's click, at five window sizes.
 - The keys, and using the tricks by touch. The layout is tried at three window sizes, a hummed step's
   marks at four, and that her signs are in the picture at fifty.
 

@@ -37,6 +37,10 @@ h2 { font: 700 1.2rem var(--font-heading) }
 .panel { background: var(--panel); border-radius: 14px; padding: 12px 16px; min-width: 0 }
 .note { color: var(--faint); font-size: 0.82rem; line-height: 1.35 }
 
+/* A tooltip lets a click through to the move beneath it. On a phone, it wraps to fit beside a risk. */
+.tip { pointer-events: none; box-shadow: 0 0 0 1px var(--rim) }
+.tip [role="tooltip"] { display: block; max-width: 42vw }
+
 /* The tables are short and sit in panels, so they do without a frame. */
 .compact { --row-background: transparent; border: 0; background: none; box-shadow: none }
 .compact :is(th, td) { height: auto; min-width: 0; padding: 3px 5px; border: 0; vertical-align: middle; font-size: 0.78rem }

@@ -38,6 +38,6 @@ view Page() {
     </main>
     <SnatchChooser/>
     <dialog.ConfirmDialog/>
-    <tooltips.Tooltips/>
+    <tooltips.Tooltips popup_class="tip"/>
   </div>
 }

@@ -19,6 +19,11 @@
 
 .move:hover:enabled { translate: 0 -3px; filter: brightness(1.15) }
 .move:active:enabled { translate: 0 1px }
+
+/* A button that has moved still takes the pointer where it was, or a click on its edge would miss. */
+.move:hover:enabled::after { content: ""; position: absolute; z-index: -1; inset: -2px -2px -5px }
+.move:active:enabled::after { content: ""; position: absolute; z-index: -1; inset: -6px -2px -2px }
+
 .move:disabled { opacity: 0.7; filter: saturate(0.3) }
 .move strong { font: 700 1.15rem var(--font-heading) }
 

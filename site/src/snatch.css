@@ -23,6 +23,7 @@ h3 { margin: 12px 0 6px; font: 700 1.05rem var(--font-heading) }
 }
 
 .offer:hover { translate: 0 -3px }
+.offer:hover::after { content: ""; position: absolute; z-index: -1; inset: 0 0 -4px }
 .offer :global(.scrap) { width: 36px; height: 36px }
 .food { position: absolute; top: 2px; left: 6px; color: #38600f; font-size: 1rem }
 .name { font-weight: 700; letter-spacing: -0.03em; white-space: nowrap }

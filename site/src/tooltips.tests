@@ -19,6 +19,8 @@ test "the step's tooltip leaves the whole way's risk to be read and clicked" {
   (width, height) = each((1920, 1000), (1280, 800), (1366, 660), (800, 1100))
   tab = open_with_cravings(tricks_seed)
   tab.resize(width, height)
+  tab.set_reduced_motion(true)
+  tab.set_frame_rate(10)
   press_all(tab, "1 2")
   rest_on(tab, css(".risk", text: "1% risk this step"))
   whole_way = css(".risk", text: "3% the whole way")
@@ -64,6 +66,7 @@ test "no tooltip hides either risk of the way home, or takes a click from a move
   tab = open_with_cravings(tricks_seed, choices: earn_both + [:play(:draw(:jaws))])
   tab.resize(width, height)
   tab.set_reduced_motion(true)
+  tab.set_frame_rate(10)
   before = saved(tab)
   played = moves_played(tab)
   for mark in tipped {
@@ -78,4 +81,23 @@ test "no tooltip hides either risk of the way home, or takes a click from a move
       tab.store(:local, "season", before)
     }
   }
+}
+
+test "a button that lifts under the mouse still takes a click on its edge" {
+  set_time_limit(120s)
+  tab = open_with_cravings(tricks_seed, choices: earn_both)
+  tab.set_reduced_motion(true)
+  played = moves_played(tab)
+  (button, is_top) = each((".still", true), (".still", false), (".offer-figs", false))
+  if button != ".still" {
+    tab.press("g")
+    wait(500ms)
+  }
+
+  if is_top { tab.hover(css(button)) }
+  height = tab.bounding_box(css(button)).height
+  tab.point_at(css(button), 40.0, if is_top { 1.0 } else { height - 1.0 })
+  tab.pointer_down()
+  tab.pointer_up()
+  expect moves_played(tab) == played + 1
 }
