@@ -69,6 +69,8 @@ It's written in Stet, whose pages are experimental. It has only been tried in Ch
 
 - **No tooltip hides either of Creep home's risks, or takes a click.** A click on a move's enabled
   button plays that move once, whatever is showing. So the mouse can't rest on a tooltip itself.
+- A new night or season opens with its name, forecast, cravings and first sign in view. The page goes
+  to its top for that, or just below if the window is very short. No move during a raid scrolls it.
 
 ## Its rules
 
@@ -171,6 +173,7 @@ the season ahead. These are **only tested**:
 - That a lost save is told of and the best score kept, as two tabs play, restart and reload over
   saves that are cut short, erased or from later rules.
 - That no kind of tooltip hides a risk of the way home or takes a move's click, at five window sizes.
+- That each night and season opens in view, at six small sizes, and that moves don't scroll the page.
 - The keys, and using the tricks by touch. The layout is tried at three window sizes, a hummed step's
   marks at four, and that her signs are in the picture at fifty.
 

@@ -1,4 +1,5 @@
-.game { max-width: 1280px; margin: auto; padding: 0 16px 16px }
+/* Left to itself, the browser would scroll to keep the meter in place as the haul above it grows. */
+.game { max-width: 1280px; margin: auto; padding: 0 16px 16px; overflow-anchor: none }
 
 main { display: grid; grid-template-columns: minmax(0, 1fr) 330px; gap: 12px; padding: 0; outline: none }
 aside { display: grid; grid-template: 1fr auto / minmax(0, 1fr); gap: 10px }

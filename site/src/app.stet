@@ -17,6 +17,18 @@ import ./trail { Trail }
 import ./trick_bar { TrickBar }
 import ./verdict { Verdict }
 
+// A night opens at the top of the page. If the window is too short for that, the top bar gives way.
+task show_new_night {
+  restart on game.raid_key
+
+  if game.tonight.turns.size > 1 { return }
+
+  // After a reload, the browser first puts the page back where it was.
+  _ = await Window.next_frame()
+  Window.scroll("html", 0, 0)
+  Window.scroll_into_view("scene")
+}
+
 view Page() {
   <div class="dark game" on.keydown={keyboard.press(event)}>
     <TopBar/>

@@ -47,6 +47,9 @@ task save_first_season {
 pub live current = season.replay(@saved.value.edition, @saved.value.seed, @saved.value.choices)
 pub live tonight = @current.tonight
 
+// This changes just when another night or another season begins.
+pub live raid_key = (@saved.value.seed, @tonight.night)
+
 pub live replacement = @saved.value.replacement
 
 live score = if @current.is_over() {

@@ -6,6 +6,7 @@
   display: grid;
   grid-template: 1fr auto / minmax(0, 1fr);
   overflow: hidden;
+  scroll-margin: 2px;
   border-radius: 14px;
   background: var(--panel);
 }
@@ -48,4 +49,14 @@ hgroup .cravings {
   hgroup p { max-width: none; font-size: 0.75rem }
   hgroup .cravings { max-width: none; margin: 1px 0 0; padding: 0 }
   .caption { display: grid; place-content: center; min-height: 3.4rem; font-size: 0.92rem; padding-block: 4px }
+}
+
+/* A phone on its side crops more of the sky, so that the top bar and the caption both fit. Any lower
+   than 33% of its width, the picture would lose her snores. */
+@media (max-width: 960px) and (max-height: 440px) {
+  .scene > svg { min-height: 0; max-height: max(33cqw, 100dvh - 124px) }
+}
+
+@media (max-width: 560px) and (max-height: 440px) {
+  .scene > svg { max-height: 33cqw }
 }

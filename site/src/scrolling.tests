@@ -1,9 +1,10 @@
 import test_tabs { BrowserTab, css, wait }
-import ./helpers { earn_both, open_with_cravings, press_all, text_of, tricks_seed }
+import ./helpers { earn_both, open_season, open_with_cravings, press_all, text_of, tricks_seed }
 
 with test_tabs
 
 fn expect_opening_in_view(tab: BrowserTab, height: Int) {
+  wait(200ms)
   parts = tab.bounding_boxes(css(".scene hgroup > *, .caption"))
   expect parts.size == 4
   for part in parts { expect 0.0 <= part.y and part.y + part.height <= F64(height) }
@@ -40,6 +41,7 @@ test "however a night or a season begins, and wherever the page was, it opens in
   tab.set_reduced_motion(true)
   tab.set_frame_rate(10)
   tab.resize(width, height)
+  tab.reload()
   expect_opening_in_view(tab, height)
   for night in 1..=5 {
     tab.press("h")
@@ -70,12 +72,29 @@ test "no move during a raid scrolls the page" {
   (width, height) = each((320, 568), (844, 390))
   tab = open_with_cravings(tricks_seed, choices: earn_both, by_touch: true)
   tab.set_reduced_motion(true)
+  tab.set_frame_rate(10)
   tab.resize(width, height)
   tab.hover("Creep home")
   top = tab.bounding_box(css(".game")).y
   expect top < 0.0
   for keys in ["g tab enter", "3", "s", "3", "s", "h", "l"] {
     press_all(tab, keys)
+    wait(200ms)
     expect tab.is_visible("Creep home") and tab.bounding_box(css(".game")).y == top
+  }
+}
+
+test "nor does a haul that grows by a row, with the meter in view below it" {
+  set_time_limit(120s)
+  tab = open_season(15)
+  tab.set_reduced_motion(true)
+  tab.resize(375, 667)
+  wait(200ms)
+  tab.scroll_by(css(".caption"), 0.0, 500.0)
+  top = tab.bounding_box(css(".game")).y
+  expect top == -500.0
+  for key in "2 2 2 1 1".words() {
+    tab.press(key)
+    expect tab.bounding_box(css(".game")).y == top
   }
 }
