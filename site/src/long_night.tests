@@ -44,3 +44,66 @@ test "in the River fog, each of 17 cards is whole, and each turn has its own dot
   expect dots_inside(tab, ".past")[..7] == [2, 3, 3, 4, 2, 4, 3]
   expect_whole_cards(tab)
 }
+
+// These are the ends of each range that the styles treat differently.
+const widths = [320, 560, 561, 960, 961, 1120, 1121, 1559, 1560]
+
+// Each group is inside its frame, and its dots are big enough and far enough apart to count.
+fn expect_countable(tab: BrowserTab, frame: Str, noises: [Int]) {
+  expect dots_inside(tab, frame) == noises
+  dots = tab.bounding_boxes(css("{frame} .dots i"))
+  for i, dot in dots {
+    expect dot.width >= 3.0 and dot.height >= 3.0
+    around = BoundingBox {
+      x: dot.x - 0.5,
+      y: dot.y - 0.5,
+      width: dot.width + 1.0,
+      height: dot.height + 1.0,
+    }
+
+    expect not dots[..i].any(other => other.overlaps(around))
+  }
+}
+
+// Goes by the words that a screen reader gets.
+fn noises_told(tab: BrowserTab) -> List<Int> {
+  tab.texts(css(".clue .sr-only")).map(text => text.cut(',').0.cut_last(' ').1?.to_int() else 0)
+}
+
+test "at any width, a haul of any size is whole, and a laptop needs no scrolling" {
+  set_time_limit(120s)
+  cards = each(8, 9, 10, 14, 17)
+  tab = open_raid(4, longest_raid.first_bytes("h h ".size + cards))
+  expect tab.count(css(".find")) == cards
+  for width in widths {
+    height = if width < 1560 { 660 } else { 930 }
+    tab.resize(width, height)
+    expect_whole_cards(tab)
+    expect width < 961 or tab.bounding_box(css(".game")).height <= F64(height)
+  }
+}
+
+test "at any width, every noise can be counted in the row of turns, the piles and the chart" {
+  set_time_limit(120s)
+  (keys, turn, turns) = each(
+    (longest_raid, ".past", 18),
+    ("h h h h 3", ".past", 2),
+    ("h h 3333sssssssssshhhh", ".turn", 19),
+  )
+  tab = open_raid(4, keys)
+  noises = noises_told(tab)
+  expect noises.size == turns and noises.has(4)
+  for width in widths {
+    tab.resize(width, 930)
+    expect_countable(tab, turn, noises)
+    if turn == ".past" {
+      under_cards = if turns == 2 { [3, 4, 4, 4, 4, 4] } else { [2, 3, 3, 3, 4, 4] }
+      expect_countable(tab, ".pile-jaws .contents > *", under_cards)
+    } else {
+      truths = tab.bounding_boxes(css(".truth"))
+      for i, frame in tab.bounding_boxes(css(turn)) {
+        expect holds(frame, truths[i]) and truths[i].width >= 4.0
+      }
+    }
+  }
+}
