@@ -71,6 +71,9 @@ It's written in Stet, whose pages are experimental. It has only been tried in Ch
   button plays that move once, whatever is showing. So the mouse can't rest on a tooltip itself.
 - A new night or season opens with its name, forecast, cravings and first sign in view. The page goes
   to its top for that, or just below if the window is very short. No move during a raid scrolls it.
+- **Every noise that you've witnessed can be counted, and every true stage seen in the chart.** From
+  320 pixels wide up, a turn's dots stay inside it, in two rows if need be, and each card shows its
+  whole food and weight. A big haul takes two rows of smaller cards, so a laptop needs no scrolling.
 
 ## Its rules
 
@@ -174,6 +177,7 @@ the season ahead. These are **only tested**:
   saves that are cut short, erased or from later rules.
 - That no kind of tooltip hides a risk of the way home or takes a move's click, at five window sizes.
 - That each night and season opens in view, at six small sizes, and that moves don't scroll the page.
+- That the dots can be counted and a haul of up to 17 cards read, at nine widths from 320 up.
 - The keys, and using the tricks by touch. The layout is tried at three window sizes, a hummed step's
   marks at four, and that her signs are in the picture at fifty.
 

@@ -42,11 +42,18 @@ header, footer { display: flex; justify-content: space-between; align-items: cen
 .craved { background: color-mix(in srgb, var(--craved) 55%, var(--bone)) }
 .craved :global(.craving-star) { position: absolute; top: -6px; right: -3px; width: 18px }
 
-/* A big haul is squeezed into one row, so that the buttons never move. */
+/* A big haul is squeezed into the height of one row, so that the buttons never move. */
 @media (min-width: 561px) {
+  .crowded { display: grid; grid-template-columns: repeat(auto-fit, minmax(2.6rem, 1fr)); grid-auto-rows: minmax(2.75rem, 1fr); align-items: stretch }
   .crowded .name { display: none }
-  .crowded .craved :global(.craving-star) { top: -10px; right: calc(50% - 7px); width: 14px }
-  .crowded .find { height: 90px; font-size: 0.6rem; text-align: center; white-space: normal }
+  .crowded .find { container-type: size; max-width: 74px; height: auto; padding: 0; font-size: 0.6rem }
+  .crowded .craved :global(.craving-star) { top: -4px; width: 14px }
+}
+
+/* Once that takes two rows, each card has its picture beside its food. */
+@container (height < 4rem) {
+  .food { left: 3px }
+  .find :global(.scrap) { justify-self: end; width: min(24px, 100cqw - 1.5rem); height: 24px; margin: 2px 2px 1px 0 }
 }
 
 .urgent { color: var(--nearly-awake); font-weight: 600 }
