@@ -86,17 +86,18 @@ class Tab {
   // Takes a picture, and gives the luminance of each pixel of each box, from 0 to 1.
   async luminances(boxes) {
     const { data } = await this.send("Page.captureScreenshot", { optimizeForSpeed: true });
-    return this.run(async (png, boxes) => {
-      const picture = await createImageBitmap(new Blob([Uint8Array.from(atob(png), char => char.charCodeAt(0))]));
+    const pixelsIn = await this.run(async (png, boxes) => {
+      const picture = await createImageBitmap(new Blob([Uint8Array.fromBase64(png)]));
       const pen = new OffscreenCanvas(picture.width, picture.height).getContext("2d", { willReadFrequently: true });
       pen.drawImage(picture, 0, 0);
-      const linear = byte => byte <= 10 ? byte / 3295 : ((byte / 255 + 0.055) / 1.055) ** 2.4;
       return boxes.map(({ x, y, width, height }) => {
         const { data } = pen.getImageData(...[x, y, width, height].map(n => Math.round(n * devicePixelRatio)));
-        return Array.from({ length: data.length / 4 }, (_, i) =>
-          0.2126 * linear(data[4 * i]) + 0.7152 * linear(data[4 * i + 1]) + 0.0722 * linear(data[4 * i + 2]));
+        return new Uint8Array(data).toBase64();
       });
     }, data, boxes);
+    const linear = byte => byte <= 10 ? byte / 3295 : ((byte / 255 + 0.055) / 1.055) ** 2.4;
+    return pixelsIn.map(text => Buffer.from(text, "base64")).map(bytes => Array.from({ length: bytes.length / 4 }, (_, i) =>
+      0.2126 * linear(bytes[4 * i]) + 0.7152 * linear(bytes[4 * i + 1]) + 0.0722 * linear(bytes[4 * i + 2])));
   }
 }
 
