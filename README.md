@@ -74,6 +74,8 @@ It's written in Stet, whose pages are experimental. It has only been tried in Ch
 - **Every noise that you've witnessed can be counted, and every true stage seen in the chart.** From
   320 pixels wide up, a turn's dots stay inside it, in two rows if need be, and each card shows its
   whole food and weight. A big haul takes two rows of smaller cards, so a laptop needs no scrolling.
+- In high contrast (forced colors), light or dark, the marks are drawn in the system's colors. A taken
+  card leaves a gap in its pile, and each stage's name has a swatch of its color.
 
 ## Its rules
 
@@ -178,6 +180,8 @@ the season ahead. These are **only tested**:
 - That no kind of tooltip hides a risk of the way home or takes a move's click, at five window sizes.
 - That each night and season opens in view, at six small sizes, and that moves don't scroll the page.
 - That the dots can be counted and a haul of up to 17 cards read, at nine widths from 320 up.
+- That each mark shows in high contrast, by the pixels of Chromium's emulation of it. The stages'
+  swatches have only been looked at.
 - The keys, and using the tricks by touch. The layout is tried at three window sizes, a hummed step's
   marks at four, and that her signs are in the picture at fifty.
 
@@ -216,7 +220,7 @@ The sounds play without an error, but nobody has listened to them yet.
 
 ## The code
 
-It's all in site/src.
+It's all in site/src, but for the test of high contrast in test/, which drives Chromium by itself.
 
 - **The rules** have no vars or views: `sleep`, `cards`, `nights`, `cravings`, `tricks`, `raid`,
   `editions`, `season`, `record`, `estimate`, `danger` and `hindsight`. `words` and `tones` say how a

@@ -47,6 +47,24 @@ h2 { font: 700 1.2rem var(--font-heading) }
 .compact tr { --row-background: transparent }
 .compact th { background: none; color: var(--faint); font-size: 0.68rem; font-weight: 500 }
 
+/* Forced colors take away backgrounds and the color of text, but leave drawings as they are. So each
+   sheet redraws its marks in the system's colors, pale cards get an edge, and the stages' names get
+   swatches, since they're the key to the meter's ring and the chart's bars. */
+@media (forced-colors: active) {
+  .scrap { filter: drop-shadow(0 0 0.5px CanvasText) drop-shadow(0 0 0.5px CanvasText) }
+
+  :is(.share, .lane)::before {
+    content: "";
+    forced-color-adjust: none;
+    display: inline-block;
+    width: 0.7em;
+    height: 0.7em;
+    margin-right: 0.25em;
+    border: 1px solid CanvasText;
+    background: var(--stage);
+  }
+}
+
 @media (prefers-reduced-motion: reduce) {
   * { animation: none !important; transition: none !important }
 }

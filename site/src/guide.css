@@ -13,3 +13,8 @@ h2 .note { font: 0.74rem var(--font-sans); letter-spacing: 0 }
   border-radius: 3px;
   background: linear-gradient(var(--bar), var(--bar)) no-repeat;
 }
+
+@media (forced-colors: active) {
+  .guide :global(tr:has(.latest)) { outline: 2px solid Highlight; outline-offset: -2px }
+  .often { forced-color-adjust: none; background-image: linear-gradient(transparent 85%, CanvasText 0); color: CanvasText }
+}

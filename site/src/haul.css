@@ -78,3 +78,7 @@ header, footer { display: flex; justify-content: space-between; align-items: cen
 @media (min-width: 961px) and (max-height: 770px) {
   .haul { gap: 4px; padding-block: 6px 8px }
 }
+
+@media (forced-colors: active) {
+  .find[aria-pressed="false"] { opacity: 0.8; border-style: dashed }
+}

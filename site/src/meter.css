@@ -19,3 +19,8 @@ ul { flex: 1; display: grid; gap: 6px; margin: 0; padding: 0; list-style: none }
   ul { gap: 0 }
   .note, .instinct :global(svg) { display: none }
 }
+
+@media (forced-colors: active) {
+  .eye path { stroke: CanvasText; vector-effect: non-scaling-stroke }
+  .share b { margin-left: auto }
+}

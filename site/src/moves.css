@@ -76,3 +76,11 @@
   .move { gap: 2px; padding-block: 6px }
   .contents { grid-template-columns: repeat(3, minmax(0, 28px)) }
 }
+
+/* A taken card's shadow would pass for a card that's left, so it leaves a gap. */
+@media (forced-colors: active) {
+  .taken { visibility: hidden }
+  .emblem { color: inherit }
+  .chancy { outline: 1px solid; outline-offset: -1px }
+  .reckless { forced-color-adjust: none; outline: none; background: CanvasText; color: Canvas }
+}

@@ -50,3 +50,18 @@ polyline { fill: none; stroke: var(--faint); stroke-width: 2 }
 @media (min-width: 961px) and (max-height: 770px) {
   .review { --guess-height: 68px; --truth-height: 68px; padding-block: 8px }
 }
+
+@media (forced-colors: active) {
+  .turn { border: 0 }
+  .turn.shown { outline: 1px solid Highlight; outline-offset: -1px }
+  .turn:focus-visible { outline-width: 3px }
+  .seen > :global(svg) { color: inherit }
+  .guess { outline: 1px solid CanvasText; outline-offset: -1px }
+  polyline { stroke: CanvasText }
+  line { stroke: GrayText; stroke-dasharray: 1 3 }
+  .truth { background: CanvasText }
+}
+
+@media (forced-colors: active) and (max-width: 560px) {
+  .truth-labels b { align-self: end }
+}

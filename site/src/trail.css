@@ -21,3 +21,8 @@ li { display: flex; align-items: center; height: 40px; margin: 0; border-radius:
 @media (min-width: 961px) and (max-height: 770px) {
   .trail { padding-block: 4px }
 }
+
+@media (forced-colors: active) {
+  .past { outline: 1px solid; outline-offset: -1px }
+  .needed { forced-color-adjust: none; border-color: CanvasText; background: repeating-linear-gradient(-45deg, CanvasText 0 2px, Canvas 2px 9px) }
+}

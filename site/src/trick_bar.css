@@ -29,3 +29,7 @@ strong :global(svg) { width: 16px; height: 16px; color: var(--trick) }
   .tricks { gap: 6px }
   strong { font-size: 0.88rem }
 }
+
+@media (forced-colors: active) {
+  strong :global(svg) { color: inherit }
+}

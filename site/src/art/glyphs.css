@@ -24,3 +24,8 @@ i { flex: none; width: var(--dot); height: var(--dot); border-radius: 2px; backg
   .sounds:has(.tune) { flex-direction: column; justify-content: start }
   .tune { flex: none; width: 100cqw; height: 100cqw; margin: 0 }
 }
+
+@media (forced-colors: active) {
+  i { background: CanvasText }
+  .tune { color: CanvasText }
+}
