@@ -12,6 +12,8 @@ On each turn, you do one of these:
 - **Use a trick**, if you've earned one: a lullaby (L) or a snatch (G). On the way home, a lullaby
   is also a step.
 
+The letter keys go by the letter that's typed, without Shift, and not by where the key is.
+
 If she wakes, the night's haul is lost. The danger meter (M) does the reasoning for you, or you can
 switch it off and go by instinct. After each raid, a chart shows her true stages beneath the best
 estimate that you could have made at each turn. The game is saved in your browser, and its sound is
@@ -22,13 +24,6 @@ It's written in Stet, whose pages are experimental. It has only been tried in Ch
     stet run --watch                   # serves the page
     stet prove --thorough
     stet test --thorough --scripts
-
-## Open question
-
-- **May a hummed step sink her two stages?** If she's nearly awake, its lullaby leaves her dreaming,
-  and a noise of 1 sinks a dreamer one time in five. But SPEC.md says that she moves at most one
-  stage per turn, so that rule is kept: she ends up dreaming 85% of the time, and nearly awake 15%.
-  The meter goes by the same odds. To allow it would take a change to SPEC.md, and a new edition.
 
 ## Cravings and tricks
 
@@ -44,6 +39,8 @@ It's written in Stet, whose pages are experimental. It has only been tried in Ch
   step home. It's allowed whenever you hold one, even with no turns to spare, and can be the last
   step. The lullaby works first, so that step never wakes her. Its noise of 1 may then stir her a
   stage lighter, but never sinks her further. The meter and the chart reckon with both.
+- **A hummed step never sinks her two stages,** since she moves at most one a turn. So if she was
+  nearly awake, she ends up dreaming 85% of the time, and nearly awake 15%.
 - A **snatch** takes the card of your choice, and is allowed just when a draw from its pile is. It
   takes a turn, makes that card's noise, and can wake her. Backing out of the choice costs nothing.
 - Whenever Creep home gives the step's risk, it also gives the risk of **the whole way**: the chance
@@ -229,7 +226,8 @@ It's all in site/src, but for the test of high contrast in test/, which drives C
   editions share the tables of cards, nights and odds, so to retune one, add an edition and have the
   table go by it. A version of the page from before editions can't be trusted with a newer save: it
   plays it by the old rules, or can't read it once a trick has been used. One from before hummed
-  steps can't read a save of the third edition, and replaces it with a new season as it opens.
+  steps can't read a save of the third edition, and replaces it with a new season as it opens. The
+  best score has a slot of its own, `record`, which those versions leave alone.
 - **The views** start at `app`, and the drawings are in art/.
 
 The page uses Stet's look, icons, dialogs, tooltips, shortcuts and data tables. It leaves out toasts,
