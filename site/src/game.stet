@@ -82,7 +82,10 @@ fn save(next: SavedSeason) -> Bool {
   })
 
   // An open page saves its season over text that it can't read, which may be a later version's.
-  if was_unreadable and not @saved.is_unreadable { @saved.change(it => it.replacement = :open_season) }
+  if was_unreadable and not @saved.is_unreadable {
+    @saved.change(it => it.replacement = :open_season)
+  }
+
   is_current
 }
 

@@ -76,7 +76,11 @@ pub view Footnote(move: Move) {
   } else if preferences.shows_meter {
     // The step's two risks are stacked, so a tooltip above or below one would hide the other.
     side: Side = if move == :step { :left } else { :bottom }
-    <Risk chance={danger.risk(game.tonight, move)} tip="The chance that this turn wakes her" side={side}>
+    <Risk
+      chance={danger.risk(game.tonight, move)}
+      tip="The chance that this turn wakes her"
+      side={side}
+    >
       if move == :step { "risk this step" } else { "risk" }
     </Risk>
     if move == :step {

@@ -14,7 +14,12 @@ pub view Scene(tonight: Raid) {
   live sign = tonight.latest().clue.sign
   live is_awake = tonight.outcome() == :woke_her
 
-  <section id="scene" class="scene night-{@night.name}" class.shaken={@is_awake} aria-label="The clearing">
+  <section
+    id="scene"
+    class="scene night-{@night.name}"
+    class.shaken={@is_awake}
+    aria-label="The clearing"
+  >
     <hgroup>
       <h2>"Night {@night.number()} of {Night.all.size} · {@night.title}"</h2>
       <p>{words.forecast(@night)}</p>
