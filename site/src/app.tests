@@ -80,7 +80,7 @@ test "a reload keeps the raid, and doesn't undo a disaster" {
 
 test "under the newest rules, a reload and a second tab show just the same after every move" {
   set_time_limit(120s)
-  tab = open_with_cravings(tricks_seed, choices: earn_both + [:play(:snatch(:haunch))])
+  tab = open_with_cravings(tricks_seed, moves: "{earn_both} g:haunch")
   second = open_tab("/")
   for key in ["3", "s", "h", "l", "h"] {
     tab.press(key)
@@ -121,7 +121,7 @@ test "two tabs play the same raid, and its food counts once" {
 }
 
 test "two tabs can't hum one lullaby twice" {
-  first = open_with_cravings(tricks_seed, choices: set_off_with_tricks)
+  first = open_with_cravings(tricks_seed, moves: set_off_with_tricks)
   second = open_tab("/")
   for tab in [first, second] { tab.press("l") }
   for tab in [first, second] {
@@ -131,12 +131,12 @@ test "two tabs can't hum one lullaby twice" {
 }
 
 test "a tab that hasn't heard of a hummed step only catches up with it" {
-  ahead = open_with_cravings(tricks_seed, choices: set_off_with_tricks)
+  ahead = open_with_cravings(tricks_seed, moves: set_off_with_tricks)
   ahead.press("l")
   (newer, shown) = (ahead.stored(:local, "season"), ahead.screen())
   ahead.close()
 
-  behind = open_with_cravings(tricks_seed, choices: set_off_with_tricks)
+  behind = open_with_cravings(tricks_seed, moves: set_off_with_tricks)
   behind.store(:local, "season", newer, is_heard: false)
   expect text_of(behind, ".steps") == "2 turns to go"
   behind.press(each("l", "h"))
@@ -259,7 +259,7 @@ test "clicking at random never breaks the page" {
 test "under each edition, clicking at random on the way home never breaks the page" {
   set_time_limit(120s)
   edition = each_edition()
-  tab = open_with_cravings(tricks_seed, choices: set_off_with_tricks, edition: edition)
+  tab = open_with_cravings(tricks_seed, moves: set_off_with_tricks, edition: edition)
   expect text_of(tab, ".steps") == "2 turns to go"
   if each(false, true) { tab.press("l") }
   tab.run_random_steps(25)

@@ -1,5 +1,7 @@
 import test_tabs { css }
-import ./helpers { egg_seed, next_night, open_season, open_with_cravings, skip_night, text_of }
+import ./helpers {
+  egg_seed, next_night, open_season, open_with_cravings, press_all, skip_night, text_of,
+}
 
 test "tonight's cravings are named, and marked in their piles and then in the haul" with test_tabs {
   tab = open_with_cravings(egg_seed)
@@ -8,7 +10,7 @@ test "tonight's cravings are named, and marked in their piles and then in the ha
   expect tab.count(css(".pile-ferns .craved:nth-child(6), .pile-carcass .craved:nth-child(4)")) == 2
   expect tab.has_text(css("#about-ferns"), "Craved: the turtle egg.")
   expect text_of(tab, ".figure b") == "1–16 | 1–2 | 3–17 | 1–3 | 6–14 | 2–4"
-  for key in ["1", "3"] { tab.press(key) }
+  press_all(tab, "1 3")
   expect text_of(tab, ".find:has(.craving-star) .name") == "Turtle egg"
     and tab.count(css(".pile .craving-star")) == 1
   expect text_of(tab, ".find .food") == "16 | 8" and text_of(tab, ".pile-ferns b") == "1–3 | 1–2"
@@ -17,7 +19,7 @@ test "tonight's cravings are named, and marked in their piles and then in the ha
 test "a craving's extra food and its trick count only if it's carried all the way home"
     with test_tabs {
   tab = open_with_cravings(egg_seed)
-  for key in ["1", "3"] { tab.press(key) }
+  press_all(tab, "1 3")
   expect text_of(tab, ".totals, .steps") == "24 food · 4 weight | 2 turns"
   is_set_down = each(false, true)
   if is_set_down {
@@ -70,7 +72,7 @@ test "each raid's end names the cravings that the next night has" with test_tabs
 
 test "an older season has no cravings" with test_tabs {
   tab = open_season(egg_seed)
-  for key in ["1", "3"] { tab.press(key) }
+  press_all(tab, "1 3")
   expect text_of(tab, ".totals") == "12 food · 4 weight"
   for _ in 0..3 {
     expect tab.count(css(".cravings, .craved, .craving-star, .earnings")) == 0

@@ -1,8 +1,8 @@
 import json
 import test_tabs { BrowserTab, css, open_blank_tab, open_tab, wait }
 import ./helpers {
-  earn_both, lucky_seed, open_save, open_season, open_with_cravings, played_save, skip_night,
-  text_of, tricks_seed,
+  a_step_from_250, earn_both, lucky_seed, next_night, open_save, open_season, open_with_cravings,
+  played_save, skip_night, text_of, tricks_seed,
 }
 
 with test_tabs
@@ -56,7 +56,7 @@ test "an older season keeps its goal through a save and a reload, and the next h
 }
 
 test "a season from before hummed steps keeps its edition, and the next has them" {
-  tab = open_with_cravings(tricks_seed, choices: earn_both, edition: :second)
+  tab = open_with_cravings(tricks_seed, moves: earn_both, edition: :second)
   skip_night(tab)
   expect saved_edition(tab) == :second
   for press in ["New season", "Start over"] { tab.click(press) }
@@ -73,16 +73,22 @@ test "a first visit has the new rules, and so does one with a damaged save" {
 }
 
 // Opens a season that's over.
-fn open_finale(fields: Str, nights: Str) -> BrowserTab {
-  tab = open_save(played_save(fields, nights))
+fn open_finale(fields: Str, moves: Str) -> BrowserTab {
+  tab = open_save(played_save(fields, moves))
   wait(1s)
   tab.click("See your season")
   tab
 }
 
 test "an older season's 210 food still feeds five chicks, and stays the best under the new rules" {
-  nights = "332113s22hhhhhh 32313212hhhhhhh 11313s12s3hhhhhh 3133shhhh 32ss3s3s3hhhhh"
-  tab = open_finale(`"seed":358,"earlier_best":180`, nights)
+  moves = """
+    3 3 2 1 1 3 s 2 2 h h h h h h /
+    3 2 3 1 3 2 1 2 h h h h h h h /
+    1 1 3 1 3 s 1 2 s 3 h h h h h h /
+    3 1 3 3 s h h h h /
+    3 2 s s 3 s 3 s 3 h h h h h
+    """
+  tab = open_finale(`"seed":358,"earlier_best":180`, moves)
   expect text_of(tab, ".larder, .finale h2") == "210 of 200 food | The whole nest is fed!"
   expect tab.count(css(".progress .fed")) == 5 and tab.count(css(".finale .fed")) == 5
 
@@ -96,24 +102,21 @@ test "an older season's 210 food still feeds five chicks, and stays the best und
   expect text_of(tab, ".score") == "You brought home 0 food. Your best is 210."
 }
 
+// With seed 393, these play a whole season of the second edition.
+const moves_to_249 = """
+  2 1 3 3 s 3 s 1 2 2 h h h h h h /
+  3 2 3 2 3 3 3 h h h h h h h /
+  2 2 3 3 3 3 2 s 2 h h h h h h h /
+  3 3 2 s 1 2 h h h h /
+  3 3 1 3 3 s s s s h h h h h h
+  """
+
 test "under the new rules, 249 food feeds four chicks, and 250 feeds five" {
-  (seed, nights, food, fed, headline) = each(
-    (
-      393,
-      "2133s3s122hhhhhh 3232333hhhhhhh 2233332s2hhhhhhh 332s12hhhh 33133sssshhhhhh",
-      249,
-      4,
-      "Four chicks are well fed",
-    ),
-    (
-      216,
-      "31323323hhhhhhh 3333332hhhhhhh 3333s123s2hhhhhhh 3s31 2231ss311hhhhhh",
-      250,
-      5,
-      "The whole nest is fed!",
-    ),
+  (seed, moves, food, fed, headline) = each(
+    (393, moves_to_249, 249, 4, "Four chicks are well fed"),
+    (216, "{a_step_from_250} h", 250, 5, "The whole nest is fed!"),
   )
-  tab = open_finale("\"edition\":\"second\",\"seed\":{seed},\"earlier_best\":210", nights)
+  tab = open_finale("\"edition\":\"second\",\"seed\":{seed},\"earlier_best\":210", moves)
   expect text_of(tab, ".finale h2, .score")
     == "{headline} | You brought home {food} food. That beats your best of 210!"
   expect tab.count(css(".progress .fed")) == fed and tab.count(css(".finale .fed")) == fed

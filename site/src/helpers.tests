@@ -1,8 +1,5 @@
-import json
 import test_tabs { BrowserTab, css, open_blank_tab, wait }
 import ./editions { Edition, latest_edition }
-import ./raid { Move }
-import ./season { Choice }
 
 // With `steal`, this seed gives the drumstick, the liver and the hide: 21 food and 9 weight. If
 // the scavenger then keeps still once, she sleeps through the escape.
@@ -15,6 +12,62 @@ pub const unlucky_seed = 2
 // one from her jaws give the egg and the liver, and she sleeps through the escape.
 pub const egg_seed = 173
 
+// With this one, `earn_both` carries both of the first night's cravings home.
+pub const tricks_seed = 10282
+
+// Moves are written as the keys that make them, with spaces between, whether they're to be pressed
+// or saved. A slash stands for Next night, and "g:liver" for snatching the liver.
+
+// With `tricks_seed`, these earn one trick of each kind, and begin the second night.
+pub const earn_both = "1 2 h h /"
+
+// These go on to the first of three steps home, with both tricks still held.
+pub const set_off_with_tricks = "{earn_both} 3 3 s h"
+
+// With many seeds, these earn a lullaby and begin the next night.
+pub const earn_lullaby = "1 h /"
+
+// With seed 216, one more step home ends this season of the second edition, with 250 food.
+pub const a_step_from_250 = """
+  3 1 3 2 3 3 2 3 h h h h h h h /
+  3 3 3 3 3 3 2 h h h h h h h /
+  3 3 3 3 s 1 2 3 s 2 h h h h h h h /
+  3 s 3 1 /
+  2 2 3 1 s s 3 1 1 h h h h h
+  """
+
+// This also takes keys that aren't moves, such as m and tab.
+pub fn press_all(tab: BrowserTab, keys: Str) {
+  for key in keys.words() {
+    if key == "/" {
+      next_night(tab)
+    } else if key.strip_prefix("g:") is some(card) {
+      tab.press("g")
+      wait(1s)
+      tab.click(css(".offer-{card}"))
+    } else {
+      tab.press(key)
+    }
+  }
+}
+
+// Saves are spelled out here, so that a change to how the game writes one can't change the tests'.
+fn choice_text(move: Str) -> Text {
+  if move.strip_prefix("g:") is some(card) { return "\{\"play\":\{\"snatch\":\"{card}\"}}" }
+  match move {
+    "1" => `{"play":{"draw":"ferns"}}`
+    "2" => `{"play":{"draw":"carcass"}}`
+    "3" => `{"play":{"draw":"jaws"}}`
+    "s" => `{"play":"keep_still"}`
+    "h" => `{"play":"step"}`
+    "l" => `{"play":"lullaby"}`
+    "/" => `"next_night"`
+    else => panic("a save can only hold moves")
+  }
+}
+
+pub fn choices_text(moves: Str) -> Text { "[{moves.words().list().map(choice_text).join(",")}]" }
+
 // A test that calls this runs once for each edition, so a new one is covered as soon as it's added.
 pub fn each_edition() -> Edition { Edition.all[each(0..Edition.all.size)] }
 
@@ -23,22 +76,8 @@ pub fn save_text(edition: Edition, fields: Str) -> Text {
   if edition == :first { "\{{fields}}" } else { "\{\"edition\":\"{edition.name}\",{fields}}" }
 }
 
-table move_for(key: Char) -> Move {
-  '1'  => :draw(:ferns)
-  '2'  => :draw(:carcass)
-  '3'  => :draw(:jaws)
-  's'  => :keep_still
-  else => :step
-}
-
-// `nights` has the keys that were pressed, with a space between nights.
-pub fn played_save(fields: Str, nights: Str) -> Text {
-  var choices = List<Choice>()
-  for key in nights.chars {
-    choices.push(if key == ' ' { :next_night } else { :play(move_for(key)) })
-  }
-
-  "\{{fields},\"choices\":{json.encode(choices)}}"
+pub fn played_save(fields: Str, moves: Str) -> Text {
+  "\{{fields},\"choices\":{choices_text(moves)}}"
 }
 
 pub fn open_save(text: Str?) -> BrowserTab {
@@ -55,39 +94,16 @@ pub fn open_season(seed: Int, edition: Edition = :first) -> BrowserTab {
 // This season has the rules that a new player gets, unless another edition is named.
 pub fn open_with_cravings(
   seed: Int,
-  choices: List<Choice> = [],
+  moves: Str = "",
   by_touch: Bool = false,
   edition: Edition = latest_edition,
 ) -> BrowserTab {
   tab = open_blank_tab()
   if by_touch { tab.add_touch_screen() }
-  saved = save_text(edition, "\"seed\":{seed},\"choices\":{json.encode(choices)}")
+  saved = save_text(edition, "\"seed\":{seed},\"choices\":{choices_text(moves)}")
   tab.store(:local, "season", saved)
   tab.visit("/")
   tab
-}
-
-// With this seed, these choices carry both of the first night's cravings home, for 1 trick of each
-// kind, and begin the second night.
-pub const tricks_seed = 10282
-
-pub const earn_both: List<Choice> = [
-  :play(:draw(:ferns)),
-  :play(:draw(:carcass)),
-  :play(:step),
-  :play(:step),
-  :next_night,
-]
-
-// With `tricks_seed`, these go on to the first of three steps home, with both tricks still held.
-pub const set_off_with_tricks: List<Choice> =
-  earn_both + [:play(:draw(:jaws)), :play(:draw(:jaws)), :play(:keep_still), :play(:step)]
-
-// With many seeds, these choices earn a lullaby and begin the next night.
-pub const earn_lullaby: List<Choice> = [:play(:draw(:ferns)), :play(:step), :next_night]
-
-pub fn press_all(tab: BrowserTab, keys: Str) {
-  for key in keys.words() { tab.press(key) }
 }
 
 pub fn steal(tab: BrowserTab) {

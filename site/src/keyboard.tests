@@ -1,11 +1,11 @@
 import test_tabs { css, wait }
-import ./helpers { lucky_seed, open_season, text_of }
+import ./helpers { lucky_seed, open_season, press_all, text_of }
 
 with test_tabs
 
 test "a raid can be played with the keys alone, and they obey the rules" {
   tab = open_season(lucky_seed)
-  for key in ["3", "3", "2", "s", "h", "1", "h", "h", "h", "3"] { tab.press(key) }
+  press_all(tab, "3 3 2 s h 1 h h h 3")
   expect text_of(tab, ".larder") == "21 of 200 food" and tab.count(css(".truth")) == 8
   wait(1s)
   tab.press("enter")

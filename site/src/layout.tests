@@ -10,7 +10,7 @@ test "with a big haul, the way home is in view and nothing sticks out" {
   (width, height) = each((390, 800), (1366, 660), (1280, 800))
   tab = open_season(15)
   tab.resize(width, height)
-  for key in ["2", "2", "2", "1", "1", "1", "1", "1", "1"] { tab.press(key) }
+  press_all(tab, "2 2 2 1 1 1 1 1 1")
   expect tab.count(css(".find")) == 9
   button = tab.bounding_box("Creep home")
   expect button.y + button.height <= F64(height)
@@ -22,7 +22,7 @@ test "with a big haul, the way home is in view and nothing sticks out" {
 test "with cravings and tricks, a laptop needs no scrolling, and a phone shows the way home" {
   set_time_limit(120s)
   (width, height) = each((390, 800), (1366, 660), (1280, 800))
-  tab = open_with_cravings(tricks_seed, choices: earn_both)
+  tab = open_with_cravings(tricks_seed, moves: earn_both)
   tab.resize(width, height)
   for keys in ["3 3 l", "g tab enter", "h", "h h"] {
     button = tab.bounding_box("Creep home")
@@ -37,7 +37,7 @@ test "with cravings and tricks, a laptop needs no scrolling, and a phone shows t
 }
 
 test "on the narrowest phone, both risks fit in Creep home" {
-  tab = open_with_cravings(tricks_seed, choices: earn_both)
+  tab = open_with_cravings(tricks_seed, moves: earn_both)
   tab.resize(320, 640)
   press_all(tab, "3 3 h")
   expect tab.count(css(".escape .risk")) == 2 and not tab.overflows_horizontally(css(".escape"))
@@ -53,7 +53,7 @@ fn is_within(tab: BrowserTab, selector: Str, around: Str) -> Bool {
 test "a hummed step's marks stay in its turn, and its sentences move nothing" {
   set_time_limit(120s)
   (width, height) = each((320, 640), (390, 800), (1201, 800), (1280, 800))
-  tab = open_with_cravings(5204, choices: earn_lullaby + earn_lullaby)
+  tab = open_with_cravings(5204, moves: "{earn_lullaby} ".repeat(2))
   tab.resize(width, height)
   press_all(tab, "3 s 3 s 3 " + "s ".repeat(7) + "h")
   top = tab.bounding_box("Lullaby").y
@@ -71,7 +71,7 @@ test "a hummed step's marks stay in its turn, and its sentences move nothing" {
 
 test "the cravings' names don't cover her snores" {
   set_time_limit(120s)
-  tab = open_with_cravings(tricks_seed, choices: earn_both)
+  tab = open_with_cravings(tricks_seed, moves: earn_both)
   for width in [561, 700, 961, 1280] {
     tab.resize(width, 700)
     names = tab.bounding_box(css(".scene .cravings"))

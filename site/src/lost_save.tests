@@ -1,6 +1,6 @@
 import random
 import test_tabs { BrowserTab, css, open_tab, wait }
-import ./helpers { open_save, played_save, skip_to_finale, text_of }
+import ./helpers { a_step_from_250, open_save, played_save, skip_to_finale, text_of }
 
 with test_tabs
 
@@ -68,8 +68,10 @@ type Step =
 
 // One more step home ends this season, with 250 food.
 fn nearly_over(earlier_best: Int) -> Text {
-  nights = "31323323hhhhhhh 3333332hhhhhhh 3333s123s2hhhhhhh 3s31 2231ss311hhhhh"
-  played_save("\"edition\":\"second\",\"seed\":216,\"earlier_best\":{earlier_best}", nights)
+  played_save(
+    "\"edition\":\"second\",\"seed\":216,\"earlier_best\":{earlier_best}",
+    a_step_from_250,
+  )
 }
 
 // Takes the steps in two tabs, beside what the player would remember: their best, and whether they
@@ -112,7 +114,7 @@ fn expect_nothing_lost_in_silence(earlier_best: Int, steps: [Step]) {
   }
 
   // This save knows of no best, so the page has to have kept it somewhere else.
-  tabs[0].store(:local, "season", played_save(`"edition":"third","seed":4`, "h h h h h"))
+  tabs[0].store(:local, "season", played_save(`"edition":"third","seed":4`, "h / h / h / h / h"))
   tabs[0].reload()
   wait(1s)
   tabs[0].click("See your season")

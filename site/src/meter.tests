@@ -192,7 +192,7 @@ test "on each night, two raids with the same clues look the same until they end"
 
 // The second of three steps is hummed, but on the first night, when no lullaby can be held.
 fn watch_newest_raid(seed: Int, night: Night) -> (List<Text>, List<Text>) {
-  tab = open_with_cravings(seed, choices: if night == :moon { [] } else { earn_lullaby })
+  tab = open_with_cravings(seed, moves: if night == :moon { "" } else { earn_lullaby })
   for _ in 2..night.number() { skip_night(tab) }
   second_step = if night == :moon { "Creep home" } else { "Lullaby" }
   watch(tab, ["Draw from her jaws", "Draw from her jaws", "Creep home", second_step, "Creep home"])

@@ -1,5 +1,5 @@
 import test_tabs { css }
-import ./helpers { lucky_seed, open_season, skip_night, text_of, steal, unlucky_seed }
+import ./helpers { lucky_seed, open_season, skip_night, steal, text_of, unlucky_seed }
 
 with test_tabs
 

@@ -70,7 +70,7 @@ test "however a night or a season begins, and wherever the page was, it opens in
 test "no move during a raid scrolls the page" {
   set_time_limit(120s)
   (width, height) = each((320, 568), (844, 390))
-  tab = open_with_cravings(tricks_seed, choices: earn_both, by_touch: true)
+  tab = open_with_cravings(tricks_seed, moves: earn_both, by_touch: true)
   tab.set_reduced_motion(true)
   tab.set_frame_rate(10)
   tab.resize(width, height)

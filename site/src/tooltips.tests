@@ -63,7 +63,7 @@ fn click_under(tab: BrowserTab, button: Str, tip: BoundingBox) {
 test "no tooltip hides either risk of the way home, or takes a click from a move" {
   set_time_limit(120s)
   (width, height) = each((320, 568), (560, 800), (561, 800), (961, 660), (1920, 1000))
-  tab = open_with_cravings(tricks_seed, choices: earn_both + [:play(:draw(:jaws))])
+  tab = open_with_cravings(tricks_seed, moves: "{earn_both} 3")
   tab.resize(width, height)
   tab.set_reduced_motion(true)
   tab.set_frame_rate(10)
@@ -85,7 +85,7 @@ test "no tooltip hides either risk of the way home, or takes a click from a move
 
 test "a button that lifts under the mouse still takes a click on its edge" {
   set_time_limit(120s)
-  tab = open_with_cravings(tricks_seed, choices: earn_both)
+  tab = open_with_cravings(tricks_seed, moves: earn_both)
   tab.set_reduced_motion(true)
   played = moves_played(tab)
   (button, is_top) = each((".still", true), (".still", false), (".offer-figs", false))
