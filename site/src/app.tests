@@ -1,14 +1,14 @@
 import test_tabs { css, open_blank_tab, open_tab, wait }
-import ./editions { Edition }
+import ./editions { Edition, latest_edition }
 import ./helpers {
-  each_edition, earn_both, get_home, lucky_seed, open_season, open_with_cravings, save_text,
+  each_edition, earn_both, get_home, lucky_seed, open_save, open_season, save_text,
   set_off_with_tricks, skip_night, steal, text_of, tricks_seed, unlucky_seed,
 }
 
 with test_tabs
 
 test "drawn cards add up in the haul, and leave their pile" {
-  tab = open_season(lucky_seed)
+  tab = open_season(:first, lucky_seed)
   expect text_of(tab, ".figure b") == "1–4 | 1–2 | 3–7 | 1–3 | 6–14 | 2–4"
   steal(tab)
   expect text_of(tab, ".find .name") == "Drumstick | Liver | Tough hide"
@@ -20,7 +20,7 @@ test "drawn cards add up in the haul, and leave their pile" {
 }
 
 test "food counts only after the number of escape turns that's shown" {
-  tab = open_season(lucky_seed)
+  tab = open_season(:first, lucky_seed)
   steal(tab)
   tab.click("Keep still")
   for shown in ["3 turns", "2 turns to go", "1 turn to go"] {
@@ -33,14 +33,14 @@ test "food counts only after the number of escape turns that's shown" {
 }
 
 test "waking her loses the haul" {
-  tab = open_season(unlucky_seed)
+  tab = open_season(:first, unlucky_seed)
   steal(tab)
   expect text_of(tab, ".caption") == "You grab the sinew. She wakes!"
   expect text_of(tab, ".larder") == "0 of 200 food" and not tab.is_visible("Creep home")
 }
 
 test "setting a card down shortens the escape, but only before it begins" {
-  tab = open_season(lucky_seed)
+  tab = open_season(:first, lucky_seed)
   drumstick = "Carry Drumstick: 10 food, 4 weight"
   steal(tab)
   tab.click(drumstick)
@@ -52,7 +52,7 @@ test "setting a card down shortens the escape, but only before it begins" {
 }
 
 test "as dawn nears, the page warns, and then asks for a lighter haul" {
-  tab = open_season(lucky_seed)
+  tab = open_season(:first, lucky_seed)
   steal(tab)
   expect text_of(tab, ".advice") == "10 turns to spare. Tap a card to set it down."
   for _ in 0..10 { tab.click("Keep still") }
@@ -72,7 +72,7 @@ fn lucky_larder(edition: Edition) -> Text {
 }
 
 test "a reload keeps the raid, and doesn't undo a disaster" {
-  tab = open_season(unlucky_seed, edition: each_edition())
+  tab = open_season(each_edition(), unlucky_seed)
   steal(tab)
   tab.reload()
   expect text_of(tab, ".caption") == "You grab the sinew. She wakes!"
@@ -80,7 +80,7 @@ test "a reload keeps the raid, and doesn't undo a disaster" {
 
 test "under the newest rules, a reload and a second tab show just the same after every move" {
   set_time_limit(120s)
-  tab = open_with_cravings(tricks_seed, moves: "{earn_both} g:haunch")
+  tab = open_season(latest_edition, tricks_seed, moves: "{earn_both} g:haunch")
   second = open_tab("/")
   for key in ["3", "s", "h", "l", "h"] {
     tab.press(key)
@@ -96,10 +96,7 @@ test "under the newest rules, a reload and a second tab show just the same after
 
 test "before the first move, neither a reload nor a second tab rerolls the arrival" {
   set_time_limit(120s)
-  tab = open_blank_tab()
-  is_save_damaged = each(false, true)
-  if is_save_damaged { tab.store(:local, "season", "scribbles") }
-  tab.visit("/")
+  tab = open_save(if each(false, true) { "scribbles" } else { none })
   arrival = text_of(tab, ".caption")
   for _ in 0..5 {
     tab.reload()
@@ -112,7 +109,7 @@ test "before the first move, neither a reload nor a second tab rerolls the arriv
 
 test "two tabs play the same raid, and its food counts once" {
   edition = each_edition()
-  first = open_season(lucky_seed, edition: edition)
+  first = open_season(edition, lucky_seed)
   second = open_tab("/")
   steal(first)
   second.click("Keep still")
@@ -121,7 +118,7 @@ test "two tabs play the same raid, and its food counts once" {
 }
 
 test "two tabs can't hum one lullaby twice" {
-  first = open_with_cravings(tricks_seed, moves: set_off_with_tricks)
+  first = open_season(latest_edition, tricks_seed, moves: set_off_with_tricks)
   second = open_tab("/")
   for tab in [first, second] { tab.press("l") }
   for tab in [first, second] {
@@ -131,12 +128,12 @@ test "two tabs can't hum one lullaby twice" {
 }
 
 test "a tab that hasn't heard of a hummed step only catches up with it" {
-  ahead = open_with_cravings(tricks_seed, moves: set_off_with_tricks)
+  ahead = open_season(latest_edition, tricks_seed, moves: set_off_with_tricks)
   ahead.press("l")
   (newer, shown) = (ahead.stored(:local, "season"), ahead.screen())
   ahead.close()
 
-  behind = open_with_cravings(tricks_seed, moves: set_off_with_tricks)
+  behind = open_season(latest_edition, tricks_seed, moves: set_off_with_tricks)
   behind.store(:local, "season", newer, is_heard: false)
   expect text_of(behind, ".steps") == "2 turns to go"
   behind.press(each("l", "h"))
@@ -145,17 +142,17 @@ test "a tab that hasn't heard of a hummed step only catches up with it" {
 
 test "a tab that's behind doesn't spend a night of the other tab's season" {
   edition = each_edition()
-  tab = open_season(lucky_seed, edition: edition)
+  tab = open_season(edition, lucky_seed)
   steal(tab)
-  tab.store(:local, "season", save_text(edition, `"seed":15,"choices":[]`), is_heard: false)
+  tab.store(:local, "season", save_text(edition, 15), is_heard: false)
   tab.click("Creep home")
-  expect tab.stored(:local, "season") == save_text(edition, `"seed":15,"choices":[]`)
+  expect tab.stored(:local, "season") == save_text(edition, 15)
 }
 
 test "a tab that's behind doesn't erase the other tab's record" {
   edition = each_edition()
-  tab = open_season(lucky_seed, edition: edition)
-  tab.store(:local, "season", save_text(edition, `"seed":15,"earlier_best":180`), is_heard: false)
+  tab = open_season(edition, lucky_seed)
+  tab.store(:local, "season", save_text(edition, 15, earlier_best: 180), is_heard: false)
   tab.click("New season")
   tab.click("Start over")
   expect (tab.stored(:local, "season") else "").contains(`"earlier_best":180`)
@@ -164,7 +161,7 @@ test "a tab that's behind doesn't erase the other tab's record" {
 test "whatever is pressed in a tab that's behind, it only catches up" {
   set_time_limit(120s)
   edition = each_edition()
-  tab = open_season(lucky_seed, edition: edition)
+  tab = open_season(edition, lucky_seed)
   (nights_over, earlier_presses, press) = each(
     (0, List<Text>(), "Draw from the ferns"),
     (0, List<Text>(), "Keep still"),
@@ -181,10 +178,7 @@ test "whatever is pressed in a tab that's behind, it only catches up" {
     wait(1s)
   }
 
-  newer = save_text(
-    edition,
-    `"seed":15,"choices":[{"play":"keep_still"},{"play":"keep_still"}],"earlier_best":180`,
-  )
+  newer = save_text(edition, 15, moves: "s s", earlier_best: 180)
   tab.store(:local, "season", newer, is_heard: false)
   tab.click(press)
   expect tab.stored(:local, "season") == newer
@@ -193,7 +187,7 @@ test "whatever is pressed in a tab that's behind, it only catches up" {
 
 test "the game goes on when it can't be saved" {
   edition = each_edition()
-  tab = open_season(lucky_seed, edition: edition)
+  tab = open_season(edition, lucky_seed)
   tab.set_storage_full(true)
   steal(tab)
   get_home(tab)
@@ -201,7 +195,7 @@ test "the game goes on when it can't be saved" {
 }
 
 test "a new season can begin when it can't be saved, and is saved once there's room" {
-  tab = open_season(lucky_seed, edition: each_edition())
+  tab = open_season(each_edition(), lucky_seed)
   tab.set_storage_full(true)
   steal(tab)
   for press in ["New season", "Start over", "Draw from the ferns"] { tab.click(press) }
@@ -212,7 +206,7 @@ test "a new season can begin when it can't be saved, and is saved once there's r
 }
 
 test "a raid can go on if the save is erased or damaged while the page is open" {
-  tab = open_season(lucky_seed, edition: each_edition())
+  tab = open_season(each_edition(), lucky_seed)
   steal(tab)
 
   // An open page keeps its season over damaged text, but starts afresh if the save is erased.
@@ -233,7 +227,7 @@ test "a first season can be played, though not even its seed can be saved" {
 }
 
 test "a damaged save gives way to a new season" {
-  tab = open_season(lucky_seed, edition: each_edition())
+  tab = open_season(each_edition(), lucky_seed)
   tab.store(:local, "season", "scribbles")
   tab.reload()
   tab.click("Draw from the ferns")
@@ -242,7 +236,7 @@ test "a damaged save gives way to a new season" {
 }
 
 test "a raid plays out the same with the sound on" {
-  tab = open_season(lucky_seed)
+  tab = open_season(:first, lucky_seed)
   expect tab.attribute("Sound", "aria-pressed") == "false"
   tab.click("Sound")
   expect tab.attribute("Sound", "aria-pressed") == "true"
@@ -259,7 +253,7 @@ test "clicking at random never breaks the page" {
 test "under each edition, clicking at random on the way home never breaks the page" {
   set_time_limit(120s)
   edition = each_edition()
-  tab = open_with_cravings(tricks_seed, moves: set_off_with_tricks, edition: edition)
+  tab = open_season(edition, tricks_seed, moves: set_off_with_tricks)
   expect text_of(tab, ".steps") == "2 turns to go"
   if each(false, true) { tab.press("l") }
   tab.run_random_steps(25)

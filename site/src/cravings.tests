@@ -1,10 +1,9 @@
 import test_tabs { css }
-import ./helpers {
-  egg_seed, next_night, open_season, open_with_cravings, press_all, skip_night, text_of,
-}
+import ./editions { latest_edition }
+import ./helpers { egg_seed, next_night, open_season, press_all, skip_night, text_of }
 
 test "tonight's cravings are named, and marked in their piles and then in the haul" with test_tabs {
-  tab = open_with_cravings(egg_seed)
+  tab = open_season(latest_edition, egg_seed)
   expect text_of(tab, ".scene .cravings") == "The chicks crave the turtle egg and the flank steak."
   expect tab.count(css(".pile .craving-star")) == 2
   expect tab.count(css(".pile-ferns .craved:nth-child(6), .pile-carcass .craved:nth-child(4)")) == 2
@@ -18,7 +17,7 @@ test "tonight's cravings are named, and marked in their piles and then in the ha
 
 test "a craving's extra food and its trick count only if it's carried all the way home"
     with test_tabs {
-  tab = open_with_cravings(egg_seed)
+  tab = open_season(latest_edition, egg_seed)
   press_all(tab, "1 3")
   expect text_of(tab, ".totals, .steps") == "24 food · 4 weight | 2 turns"
   is_set_down = each(false, true)
@@ -42,7 +41,7 @@ test "a craving's extra food and its trick count only if it's carried all the wa
 }
 
 test "the comet doesn't double a craving's extra" with test_tabs {
-  tab = open_with_cravings(364)
+  tab = open_season(latest_edition, 364)
   for _ in 0..4 { skip_night(tab) }
   expect tab.count(css(".pile-carcass .craved .dots i")) == 4
   for _ in 0..2 { tab.click("Draw from the carcass") }
@@ -56,7 +55,7 @@ test "the comet doesn't double a craving's extra" with test_tabs {
 }
 
 test "each raid's end names the cravings that the next night has" with test_tabs {
-  tab = open_with_cravings(egg_seed)
+  tab = open_season(latest_edition, egg_seed)
   for names in [
     "the fat grub and the knuckle",
     "the beetle and the marrow bone",
@@ -71,7 +70,7 @@ test "each raid's end names the cravings that the next night has" with test_tabs
 }
 
 test "an older season has no cravings" with test_tabs {
-  tab = open_season(egg_seed)
+  tab = open_season(:first, egg_seed)
   press_all(tab, "1 3")
   expect text_of(tab, ".totals") == "12 food · 4 weight"
   for _ in 0..3 {

@@ -1,11 +1,12 @@
 import test_tabs { BrowserTab, css }
-import ./helpers { get_home, lucky_seed, next_night, open_season, skip_to_finale, steal, text_of }
+import ./helpers {
+  get_home, lucky_seed, next_night, open_season, save_text, skip_to_finale, steal, text_of,
+}
 
 with test_tabs
 
-// Brings home 21 food on the first night, and then wakes her on the second.
-fn play_short_season() -> BrowserTab {
-  tab = open_season(lucky_seed)
+// With `lucky_seed`, this brings home 21 food on the first night, and wakes her on the second.
+fn play_short_season(tab: BrowserTab) {
   steal(tab)
   get_home(tab)
   next_night(tab)
@@ -15,11 +16,11 @@ fn play_short_season() -> BrowserTab {
 
   next_night(tab)
   skip_to_finale(tab)
-  tab
 }
 
 test "the finale lists what each night brought home" {
-  tab = play_short_season()
+  tab = open_season(:first, lucky_seed)
+  play_short_season(tab)
   expect text_of(tab, ".finale h2, .score") == "A hungry season | You brought home 21 food."
   expect tab.texts(css(".finale td")).chunks(3).map(cells => cells.join(", ")) == [
     "Full moon, Safe home, 21",
@@ -31,7 +32,8 @@ test "the finale lists what each night brought home" {
 }
 
 test "playing again empties the nest, and the best season is remembered" {
-  tab = play_short_season()
+  tab = open_season(:first, lucky_seed)
+  play_short_season(tab)
   for _ in 0..2 {
     tab.click("Play again")
     expect text_of(tab, ".larder, .scene h2") == "0 of 250 food | Night 1 of 5 · Full moon"
@@ -42,7 +44,7 @@ test "playing again empties the nest, and the best season is remembered" {
 
 test "a chick is fed for every 40 food" {
   // She sleeps deeply with this seed.
-  tab = open_season(15)
+  tab = open_season(:first, 15)
   for _ in 0..5 { tab.click("Draw from her jaws") }
   expect tab.attribute(css(".nest"), "aria-label") == "0 of 5 chicks fed"
   while tab.is_visible("Creep home") { tab.click("Creep home") }
@@ -52,7 +54,7 @@ test "a chick is fed for every 40 food" {
 }
 
 test "starting over in the middle of a season asks first" {
-  tab = open_season(lucky_seed)
+  tab = open_season(:first, lucky_seed)
   steal(tab)
   tab.click("New season")
   tab.click("Cancel")
@@ -63,7 +65,7 @@ test "starting over in the middle of a season asks first" {
 }
 
 test "an abandoned season sets no record" {
-  tab = open_season(lucky_seed)
+  tab = open_season(:first, lucky_seed)
   steal(tab)
   get_home(tab)
   tab.click("New season")
@@ -74,8 +76,8 @@ test "an abandoned season sets no record" {
 
 test "a record has to be beaten, and not just matched" {
   (best, comment) = each((20, "That beats your best of 20!"), (21, "Your best is 21."))
-  tab = open_season(lucky_seed)
-  tab.store(:local, "season", "\{\"seed\": {lucky_seed}, \"earlier_best\": {best}}")
+  tab = open_season(:first, lucky_seed)
+  tab.store(:local, "season", save_text(:first, lucky_seed, earlier_best: best))
   steal(tab)
   get_home(tab)
   next_night(tab)

@@ -1,17 +1,15 @@
 import json
-import test_tabs { BrowserTab, css, open_blank_tab, open_tab, wait }
+import test_tabs { BrowserTab, css, open_tab }
 import ./helpers {
-  a_step_from_250, earn_both, lucky_seed, next_night, open_save, open_season, open_with_cravings,
-  played_save, skip_night, text_of, tricks_seed,
+  a_step_from_250, choices_text, earn_both, lucky_seed, open_save, open_season, see_season,
+  skip_night, skip_to_finale, text_of, tricks_seed,
 }
 
 with test_tabs
 
 test "a raid that was saved before cravings opens as it was, and shows the whole way's risk" {
-  tab = open_blank_tab()
   moves = `{"play":{"draw":"jaws"}},{"play":"keep_still"},{"play":{"draw":"jaws"}}`
-  tab.store(:local, "season", "\{\"seed\":77,\"choices\":[{moves}]}")
-  tab.visit("/")
+  tab = open_save("\{\"seed\":77,\"choices\":[{moves}]}")
   expect text_of(tab, ".find .name") == "Liver | Great haunch"
   expect text_of(tab, ".larder, .totals") == "0 of 200 food | 22 food · 7 weight"
   expect text_of(tab, ".steps, .escape .risk") == "3 turns | <1% risk this step | 2% the whole way"
@@ -28,9 +26,7 @@ test "in a season that was saved before hummed steps, a lullaby on the way home 
     `{"play":{"draw":"jaws"}},{"play":{"draw":"jaws"}},{"play":"keep_still"},{"play":"step"}`
   has_sung = each(false, true)
   choices = "{first_night},{second_night}" + (if has_sung { `,{"play":"lullaby"}` } else { "" })
-  tab = open_blank_tab()
-  tab.store(:local, "season", "\{\"edition\":\"second\",\"seed\":10282,\"choices\":[{choices}]}")
-  tab.visit("/")
+  tab = open_save("\{\"edition\":\"second\",\"seed\":10282,\"choices\":[{choices}]}")
   if not has_sung { tab.press("l") }
   for _ in 0..2 {
     expect text_of(tab, ".totals b, .steps") == "23 food | 2 turns to go"
@@ -46,7 +42,7 @@ fn saved_edition(tab: BrowserTab) -> Edition {
 }
 
 test "an older season keeps its goal through a save and a reload, and the next has the new one" {
-  tab = open_season(lucky_seed)
+  tab = open_season(:first, lucky_seed)
   skip_night(tab)
   tab.reload()
   expect text_of(tab, ".larder") == "0 of 200 food"
@@ -56,7 +52,7 @@ test "an older season keeps its goal through a save and a reload, and the next h
 }
 
 test "a season from before hummed steps keeps its edition, and the next has them" {
-  tab = open_with_cravings(tricks_seed, moves: earn_both, edition: :second)
+  tab = open_season(:second, tricks_seed, moves: earn_both)
   skip_night(tab)
   expect saved_edition(tab) == :second
   for press in ["New season", "Start over"] { tab.click(press) }
@@ -64,20 +60,10 @@ test "a season from before hummed steps keeps its edition, and the next has them
 }
 
 test "a first visit has the new rules, and so does one with a damaged save" {
-  tab = open_blank_tab()
-  if each(false, true) { tab.store(:local, "season", "scribbles") }
-  tab.visit("/")
+  tab = open_save(if each(false, true) { "scribbles" } else { none })
   expect text_of(tab, ".larder") == "0 of 250 food"
   expect text_of(open_tab("/"), ".larder") == "0 of 250 food"
   expect saved_edition(tab).has_hummed_steps
-}
-
-// Opens a season that's over.
-fn open_finale(fields: Str, moves: Str) -> BrowserTab {
-  tab = open_save(played_save(fields, moves))
-  wait(1s)
-  tab.click("See your season")
-  tab
 }
 
 test "an older season's 210 food still feeds five chicks, and stays the best under the new rules" {
@@ -88,17 +74,15 @@ test "an older season's 210 food still feeds five chicks, and stays the best und
     3 1 3 3 s h h h h /
     3 2 s s 3 s 3 s 3 h h h h h
     """
-  tab = open_finale(`"seed":358,"earlier_best":180`, moves)
+  tab = open_save(`{"seed":358,"earlier_best":180,"choices":` + choices_text(moves) + "}")
+  see_season(tab)
   expect text_of(tab, ".larder, .finale h2") == "210 of 200 food | The whole nest is fed!"
   expect tab.count(css(".progress .fed")) == 5 and tab.count(css(".finale .fed")) == 5
 
   tab.click("Play again")
   expect text_of(tab, ".larder, .held") == "0 of 250 food | 0 held. | 0 held."
   expect tab.count(css(".pile .craved")) == 2
-  for _ in 0..4 { skip_night(tab) }
-  tab.click("Creep home")
-  wait(1s)
-  tab.click("See your season")
+  skip_to_finale(tab)
   expect text_of(tab, ".score") == "You brought home 0 food. Your best is 210."
 }
 
@@ -116,7 +100,8 @@ test "under the new rules, 249 food feeds four chicks, and 250 feeds five" {
     (393, moves_to_249, 249, 4, "Four chicks are well fed"),
     (216, "{a_step_from_250} h", 250, 5, "The whole nest is fed!"),
   )
-  tab = open_finale("\"edition\":\"second\",\"seed\":{seed},\"earlier_best\":210", moves)
+  tab = open_season(:second, seed, moves: moves, earlier_best: 210)
+  see_season(tab)
   expect text_of(tab, ".finale h2, .score")
     == "{headline} | You brought home {food} food. That beats your best of 210!"
   expect tab.count(css(".progress .fed")) == fed and tab.count(css(".finale .fed")) == fed

@@ -1,11 +1,11 @@
 import test_tabs { css }
 import ./editions { Edition }
-import ./helpers { lucky_seed, open_season, open_with_cravings, text_of }
+import ./helpers { lucky_seed, open_season, text_of }
 
 with test_tabs
 
 test "the help gives the odds for each noise, and no key plays a move behind it" {
-  tab = open_season(lucky_seed)
+  tab = open_season(:first, lucky_seed)
   tab.click("How to play")
   expect tab.texts(css(".help td")).chunks(4).map(cells => cells.join(", ")) == [
     "0, ↑5%, ↑5% ↓40%, ↓65%",
@@ -20,13 +20,13 @@ test "the help gives the odds for each noise, and no key plays a move behind it"
 }
 
 test "the help says what a risk is the chance of" {
-  tab = open_season(lucky_seed)
+  tab = open_season(:first, lucky_seed)
   tab.press_in("How to play", "enter")
   expect tab.has_text(css(".help"), "The chance that this turn wakes her")
 }
 
 test "the help explains each kind of tooltip that the keyboard can't reach" {
-  tab = open_season(lucky_seed)
+  tab = open_season(:first, lucky_seed)
   tips = [".past .clue", ".needed", ".still .risk", ".escape .risk:last-child"].map(
     mark => tab.attribute(css(mark), "data-tip") else panic("each has a tooltip")
   )
@@ -43,7 +43,7 @@ test "the help explains each kind of tooltip that the keyboard can't reach" {
 
 test "the help explains cravings, tricks and their keys, and says if this season has none" {
   is_older = each(false, true)
-  tab = if is_older { open_season(lucky_seed) } else { open_with_cravings(lucky_seed) }
+  tab = open_season(if is_older { :first } else { latest_edition }, lucky_seed)
   tab.click("How to play")
   expect tab.has_text(css(".help"), "each chick needs {if is_older { 40 } else { 50 }} food")
   expect tab.has_text(css(".help"), "keeps its old rules") == is_older
@@ -55,7 +55,7 @@ test "the help explains cravings, tricks and their keys, and says if this season
 
 test "the help explains hummed steps, and says if this season's lullabies are never steps" {
   edition = each(Edition.first, Edition.second, Edition.third)
-  tab = open_with_cravings(lucky_seed, edition: edition)
+  tab = open_season(edition, lucky_seed)
   tab.click("How to play")
   expect tab.has_text(css(".extras"), "Once you've set off, a lullaby is also a step")
   expect tab.has_text(

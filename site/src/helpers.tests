@@ -1,5 +1,5 @@
 import test_tabs { BrowserTab, css, open_blank_tab, wait }
-import ./editions { Edition, latest_edition }
+import ./editions { Edition }
 
 // With `steal`, this seed gives the drumstick, the liver and the hide: 21 food and 9 weight. If
 // the scavenger then keeps still once, she sleeps through the escape.
@@ -71,39 +71,33 @@ pub fn choices_text(moves: Str) -> Text { "[{moves.words().list().map(choice_tex
 // A test that calls this runs once for each edition, so a new one is covered as soon as it's added.
 pub fn each_edition() -> Edition { Edition.all[each(0..Edition.all.size)] }
 
-// A save of the first edition is as they were before cravings, and doesn't name it.
-pub fn save_text(edition: Edition, fields: Str) -> Text {
-  if edition == :first { "\{{fields}}" } else { "\{\"edition\":\"{edition.name}\",{fields}}" }
+// A save of the first edition is as they were before there was a second, and doesn't name it.
+pub fn save_text(edition: Edition, seed: Int, moves: Str = "", earlier_best: Int? = none) -> Text {
+  var fields = if edition == :first { "" } else { "\"edition\":\"{edition.name}\"," }
+  fields += "\"seed\":{seed}"
+  if moves != "" { fields += ",\"choices\":{choices_text(moves)}" }
+  if earlier_best is some(best) { fields += ",\"earlier_best\":{best}" }
+  "\{{fields}}"
 }
 
-pub fn played_save(fields: Str, moves: Str) -> Text {
-  "\{{fields},\"choices\":{choices_text(moves)}}"
-}
-
-pub fn open_save(text: Str?) -> BrowserTab {
+// Opens the page over this very text, such as an older version's save or a damaged one.
+pub fn open_save(text: Str?, by_touch: Bool = false) -> BrowserTab {
   tab = open_blank_tab()
+  if by_touch { tab.add_touch_screen() }
   tab.store(:local, "season", text)
   tab.visit("/")
   tab
 }
 
-pub fn open_season(seed: Int, edition: Edition = :first) -> BrowserTab {
-  open_save(save_text(edition, "\"seed\": {seed}"))
-}
-
-// This season has the rules that a new player gets, unless another edition is named.
-pub fn open_with_cravings(
+// The edition has no default, so that each test says which rules it plays by.
+pub fn open_season(
+  edition: Edition,
   seed: Int,
   moves: Str = "",
+  earlier_best: Int? = none,
   by_touch: Bool = false,
-  edition: Edition = latest_edition,
 ) -> BrowserTab {
-  tab = open_blank_tab()
-  if by_touch { tab.add_touch_screen() }
-  saved = save_text(edition, "\"seed\":{seed},\"choices\":{choices_text(moves)}")
-  tab.store(:local, "season", saved)
-  tab.visit("/")
-  tab
+  open_save(save_text(edition, seed, moves: moves, earlier_best: earlier_best), by_touch: by_touch)
 }
 
 pub fn steal(tab: BrowserTab) {
@@ -125,11 +119,15 @@ pub fn skip_night(tab: BrowserTab) {
   next_night(tab)
 }
 
+pub fn see_season(tab: BrowserTab) {
+  wait(1s)
+  tab.click("See your season")
+}
+
 pub fn skip_to_finale(tab: BrowserTab) {
   while not tab.has_text(css(".scene h2"), "Night 5") { skip_night(tab) }
   tab.click("Creep home")
-  wait(1s)
-  tab.click("See your season")
+  see_season(tab)
 }
 
 pub fn text_of(tab: BrowserTab, selector: Str) -> Text { tab.texts(css(selector)).join(" | ") }

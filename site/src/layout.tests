@@ -1,14 +1,13 @@
 import test_tabs { BrowserTab, css }
-import ./helpers {
-  earn_both, earn_lullaby, lucky_seed, open_season, open_with_cravings, press_all, tricks_seed,
-}
+import ./editions { latest_edition }
+import ./helpers { earn_both, earn_lullaby, lucky_seed, open_season, press_all, tricks_seed }
 
 with test_tabs
 
 test "with a big haul, the way home is in view and nothing sticks out" {
   set_time_limit(120s)
   (width, height) = each((390, 800), (1366, 660), (1280, 800))
-  tab = open_season(15)
+  tab = open_season(:first, 15)
   tab.resize(width, height)
   press_all(tab, "2 2 2 1 1 1 1 1 1")
   expect tab.count(css(".find")) == 9
@@ -22,7 +21,7 @@ test "with a big haul, the way home is in view and nothing sticks out" {
 test "with cravings and tricks, a laptop needs no scrolling, and a phone shows the way home" {
   set_time_limit(120s)
   (width, height) = each((390, 800), (1366, 660), (1280, 800))
-  tab = open_with_cravings(tricks_seed, moves: earn_both)
+  tab = open_season(latest_edition, tricks_seed, moves: earn_both)
   tab.resize(width, height)
   for keys in ["3 3 l", "g tab enter", "h", "h h"] {
     button = tab.bounding_box("Creep home")
@@ -37,7 +36,7 @@ test "with cravings and tricks, a laptop needs no scrolling, and a phone shows t
 }
 
 test "on the narrowest phone, both risks fit in Creep home" {
-  tab = open_with_cravings(tricks_seed, moves: earn_both)
+  tab = open_season(latest_edition, tricks_seed, moves: earn_both)
   tab.resize(320, 640)
   press_all(tab, "3 3 h")
   expect tab.count(css(".escape .risk")) == 2 and not tab.overflows_horizontally(css(".escape"))
@@ -53,7 +52,7 @@ fn is_within(tab: BrowserTab, selector: Str, around: Str) -> Bool {
 test "a hummed step's marks stay in its turn, and its sentences move nothing" {
   set_time_limit(120s)
   (width, height) = each((320, 640), (390, 800), (1201, 800), (1280, 800))
-  tab = open_with_cravings(5204, moves: "{earn_lullaby} ".repeat(2))
+  tab = open_season(latest_edition, 5204, moves: "{earn_lullaby} ".repeat(2))
   tab.resize(width, height)
   press_all(tab, "3 s 3 s 3 " + "s ".repeat(7) + "h")
   top = tab.bounding_box("Lullaby").y
@@ -71,7 +70,7 @@ test "a hummed step's marks stay in its turn, and its sentences move nothing" {
 
 test "the cravings' names don't cover her snores" {
   set_time_limit(120s)
-  tab = open_with_cravings(tricks_seed, moves: earn_both)
+  tab = open_season(latest_edition, tricks_seed, moves: earn_both)
   for width in [561, 700, 961, 1280] {
     tab.resize(width, 700)
     names = tab.bounding_box(css(".scene .cravings"))
@@ -89,7 +88,7 @@ fn is_in_picture(tab: BrowserTab, selector: Str) -> Bool {
 }
 
 test "on an upright tablet, her claws can be seen to flex" {
-  tab = open_season(lucky_seed)
+  tab = open_season(:first, lucky_seed)
   tab.resize(1024, 1366)
   expect tab.attribute(css(".tyrant"), "data-sign") == "claws"
   expect is_in_picture(tab, ".arm")
@@ -97,7 +96,7 @@ test "on an upright tablet, her claws can be seen to flex" {
 
 test "at any size of window, each part of her that gives a sign is in the picture" {
   set_time_limit(120s)
-  tab = open_season(lucky_seed)
+  tab = open_season(:first, lucky_seed)
   is_over = each(false, true)
   if is_over { tab.click("Creep home") }
 

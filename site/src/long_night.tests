@@ -1,17 +1,11 @@
 import test_tabs { BoundingBox, BrowserTab, css }
-import ./helpers { open_save, played_save, text_of }
+import ./helpers { open_season, text_of }
 
 with test_tabs
 
 // With seed 4, these moves draw this many cards in the River fog, which has time for 17.
 fn draws_in_fog(cards: Int) -> Text {
   "h / h / " + "3 3 3 3 3 2 2 2 2 2 2 1 1 1 1 1 1".words().list()[..cards].join(" ")
-}
-
-fn open_raid(seed: Int, moves: Str) -> BrowserTab {
-  tab = open_save(played_save("\"edition\":\"third\",\"seed\":{seed}", moves))
-  tab.set_reduced_motion(true)
-  tab
 }
 
 fn holds(frame: BoundingBox, part: BoundingBox) -> Bool {
@@ -38,7 +32,8 @@ fn expect_whole_cards(tab: BrowserTab) {
 
 test "in the River fog, each of 17 cards is whole, and each turn has its own dots" {
   set_time_limit(120s)
-  tab = open_raid(4, draws_in_fog(17))
+  tab = open_season(:third, 4, moves: draws_in_fog(17))
+  tab.set_reduced_motion(true)
   expect tab.count(css(".find")) == 17 and text_of(tab, ".totals") == "112 food · 36 weight"
   expect text_of(tab, ".find:nth-child(3) :is(.food, .weight)") == "14 | weight 5"
   (width, height) = each((961, 800), (320, 568), (561, 800))
@@ -75,7 +70,8 @@ fn noises_told(tab: BrowserTab) -> List<Int> {
 test "at any width, a haul of any size is whole, and a laptop needs no scrolling" {
   set_time_limit(120s)
   cards = each(8, 9, 10, 14, 17)
-  tab = open_raid(4, draws_in_fog(cards))
+  tab = open_season(:third, 4, moves: draws_in_fog(cards))
+  tab.set_reduced_motion(true)
   expect tab.count(css(".find")) == cards
   for width in widths {
     height = if width < 1560 { 660 } else { 930 }
@@ -92,7 +88,8 @@ test "at any width, every noise can be counted in the row of turns, the piles an
     ("h / h / h / h / 3", ".past", 2),
     ("h / h / 3 3 3 3 s s s s s s s s s s h h h h", ".turn", 19),
   )
-  tab = open_raid(4, moves)
+  tab = open_season(:third, 4, moves: moves)
+  tab.set_reduced_motion(true)
   noises = noises_told(tab)
   expect noises.size == turns and noises.has(4)
   for width in widths {

@@ -1,6 +1,8 @@
 import random
-import test_tabs { BrowserTab, css, open_tab, wait }
-import ./helpers { a_step_from_250, open_save, played_save, skip_to_finale, text_of }
+import test_tabs { BrowserTab, css, open_tab }
+import ./helpers {
+  a_step_from_250, open_save, open_season, save_text, see_season, skip_to_finale, text_of,
+}
 
 with test_tabs
 
@@ -66,18 +68,11 @@ type Step =
   | erase
   | spoil(Damage, is_heard: Bool)
 
-// One more step home ends this season, with 250 food.
-fn nearly_over(earlier_best: Int) -> Text {
-  played_save(
-    "\"edition\":\"second\",\"seed\":216,\"earlier_best\":{earlier_best}",
-    a_step_from_250,
-  )
-}
-
 // Takes the steps in two tabs, beside what the player would remember: their best, and whether they
 // have lost a save that they haven't yet dismissed the news of.
 fn expect_nothing_lost_in_silence(earlier_best: Int, steps: [Step]) {
-  tabs = [open_save(nearly_over(earlier_best)), open_tab("/")]
+  first = open_season(:second, 216, moves: a_step_from_250, earlier_best: earlier_best)
+  tabs = [first, open_tab("/")]
   var best = earlier_best, has_news = false, front = 0
   var unread: Text? = none
   for step in steps {
@@ -114,11 +109,10 @@ fn expect_nothing_lost_in_silence(earlier_best: Int, steps: [Step]) {
   }
 
   // This save knows of no best, so the page has to have kept it somewhere else.
-  tabs[0].store(:local, "season", played_save(`"edition":"third","seed":4`, "h / h / h / h / h"))
-  tabs[0].reload()
-  wait(1s)
-  tabs[0].click("See your season")
-  expect text_of(tabs[0], ".score") == "You brought home 0 food. Your best is {best}."
+  first.store(:local, "season", save_text(:third, 4, moves: "h / h / h / h / h"))
+  first.reload()
+  see_season(first)
+  expect text_of(first, ".score") == "You brought home 0 food. Your best is {best}."
 }
 
 // A run takes seconds, so these are a few long ones, and not hundreds of generated ones.

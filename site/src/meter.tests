@@ -1,7 +1,7 @@
 import test_tabs { BrowserTab, css }
+import ./editions { latest_edition }
 import ./helpers {
-  each_edition, earn_lullaby, lucky_seed, open_season, open_with_cravings, skip_night, steal,
-  text_of, unlucky_seed,
+  each_edition, earn_lullaby, lucky_seed, open_season, skip_night, steal, text_of, unlucky_seed,
 }
 import ./nights { Night }
 import ./season
@@ -10,7 +10,7 @@ with test_tabs
 
 test "the meter and the risks agree with Bayes' rule, worked out by hand" {
   // Noise 2 gives 75 to 25, and a claw flex weighs those by 5 and 30.
-  tab = open_season(lucky_seed)
+  tab = open_season(:first, lucky_seed)
   expect text_of(tab, ".share") == "Deep sleep 33% | Dreaming 67% | Nearly awake 0%"
 
   // Noise 4 makes that 2 to 7 to 6, and drool weighs those by 30, 15 and 5.
@@ -27,14 +27,14 @@ test "the meter and the risks agree with Bayes' rule, worked out by hand" {
 
 test "when two stages are close, the likelier one gets the larger figure" {
   // A claw flex, a twitch and drool leave 47.58%, 47.63% and 4.79%.
-  tab = open_season(2146)
+  tab = open_season(:first, 2146)
   for _ in 0..2 { tab.click("Draw from the carcass") }
   expect text_of(tab, ".share") == "Deep sleep 47% | Dreaming 48% | Nearly awake 5%"
 }
 
 test "the meter doesn't call a small chance 0%, just before it comes true" {
   // A snore and drool leave 83.5%, 16.2% and 0.3%.
-  tab = open_season(2547)
+  tab = open_season(:first, 2547)
   tab.click("Draw from the ferns")
   expect text_of(tab, ".share") == "Deep sleep 84% | Dreaming 16% | Nearly awake <1%"
   tab.click("Creep home")
@@ -43,7 +43,7 @@ test "the meter doesn't call a small chance 0%, just before it comes true" {
 
 // Every sign can come from every stage, so only the arrival rules one out: it can't lift her twice.
 test "the meter and the chart rule out a stage only if she can't be in it" {
-  tab = open_season(each(0..12))
+  tab = open_season(:first, each(0..12))
   for turn, move in ["Keep still", "Draw from the ferns", "Keep still", "Creep home"] {
     ruled_out = sleeping_stages.filter(stage => text_of(tab, ".share.{stage.name} b") == "0%")
     expect ruled_out.map(stage => stage.name) == (if turn == 0 { ["nearly_awake"] } else { [] })
@@ -59,7 +59,7 @@ test "the meter and the chart rule out a stage only if she can't be in it" {
 
 test "in the rain, the risks go by the hushed cards, and a missed sign favors no stage" {
   // Drool gives 6 to 1, and noise 3 makes that 3.65 to 2.95 to 0.4.
-  tab = open_season(unlucky_seed)
+  tab = open_season(:first, unlucky_seed)
   skip_night(tab)
   tab.click("Draw from her jaws")
   expect text_of(tab, ".past") == "Noise 2, drool | Noise 3, no sign"
@@ -73,7 +73,7 @@ test "in the rain, the risks go by the hushed cards, and a missed sign favors no
 test "under the comet, the risks go by the louder cards, but a step is no louder" {
   // A twitch gives 6 to 7, noise 3 makes that 3.95 to 6.25 to 2.8, and an eye flicker weighs those
   // by 2, 4 and 40. That gives 5.45%, 17.25% and 77.29%.
-  tab = open_season(lucky_seed)
+  tab = open_season(:first, lucky_seed)
   for _ in 0..4 { skip_night(tab) }
   tab.click("Draw from the carcass")
   expect text_of(tab, ".past") == "Noise 2, tail twitch | Noise 3, eye flicker"
@@ -86,7 +86,7 @@ test "under the comet, the risks go by the louder cards, but a step is no louder
 
 test "the dial's eye opens, and the risks change color, as the danger grows" {
   // She's 54% dreaming and 15% nearly awake, and the risks are 5%, 8%, 11%, 0%, 4% and 8%.
-  tab = open_season(lucky_seed)
+  tab = open_season(:first, lucky_seed)
   tab.click("Draw from her jaws")
   expect (tab.attribute(css(".meter .eye"), "style") else "").contains("scale: 1 0.268")
   expect text_of(tab, ".chancy") == "5% risk | 8% risk | 11% risk | 8% the whole way"
@@ -100,7 +100,7 @@ test "the dial's eye opens, and the risks change color, as the danger grows" {
 
 test "the whole way's risk follows the haul, and then the steps that are left" {
   // She's 3.57%, 57.07% and 39.36%, so one, two and three steps risk 9.84%, 17.39% and 23.25%.
-  tab = open_season(lucky_seed)
+  tab = open_season(:first, lucky_seed)
   steal(tab)
   for (card, shown) in [
     ("Drumstick: 10 food, 4 weight", "10% risk this step | 17% the whole way"),
@@ -117,7 +117,7 @@ test "the whole way's risk follows the haul, and then the steps that are left" {
 }
 
 test "a haul that's too heavy to get home has neither risk" {
-  tab = open_season(lucky_seed)
+  tab = open_season(:first, lucky_seed)
   steal(tab)
   for _ in 0..10 { tab.press("s") }
   expect tab.count(css(".escape .risk")) == 2
@@ -126,7 +126,7 @@ test "a haul that's too heavy to get home has neither risk" {
 }
 
 test "turning the meter off hides the risks too, and is remembered" {
-  tab = open_season(lucky_seed, edition: each_edition())
+  tab = open_season(each_edition(), lucky_seed)
   expect tab.count(css(".share, .arc, .risk")) == 12
   tab.click("Show the danger meter")
   tab.reload()
@@ -136,8 +136,8 @@ test "turning the meter off hides the risks too, and is remembered" {
 test "two raids with the same clues look the same, though she's in different stages" {
   expect season.replay(:first, 6, [:play(:step)]).tonight.true_stages()?.first() == :dreaming
   expect season.replay(:first, 10, [:play(:step)]).tonight.true_stages()?.first() == :deep
-  dreaming = open_season(6).screen()
-  expect open_season(10).screen() == dreaming
+  dreaming = open_season(:first, 6).screen()
+  expect open_season(:first, 10).screen() == dreaming
 }
 
 // Plays a raid to its end. Gives what the page showed before each move, and then her stage each
@@ -163,8 +163,8 @@ fn watch(tab: BrowserTab, moves: List<Text>) -> (List<Text>, List<Text>) {
   (screens, stages)
 }
 
-fn watch_raid(seed: Int, night: Night) -> (List<Text>, List<Text>) {
-  tab = open_season(seed)
+fn watch_first_edition_raid(seed: Int, night: Night) -> (List<Text>, List<Text>) {
+  tab = open_season(:first, seed)
   for _ in 1..night.number() { skip_night(tab) }
   watch(tab, ["Draw from her jaws", "Keep still", "Creep home", "Creep home"])
 }
@@ -181,8 +181,8 @@ test "on each night, two raids with the same clues look the same until they end"
     (Night.midsummer, 1199, 1377),
     (Night.comet, 1645, 1900),
   )
-  (restless_screens, restless_stages) = watch_raid(restless_seed, night)
-  (calm_screens, calm_stages) = watch_raid(calm_seed, night)
+  (restless_screens, restless_stages) = watch_first_edition_raid(restless_seed, night)
+  (calm_screens, calm_stages) = watch_first_edition_raid(calm_seed, night)
   expect (restless_stages[1], calm_stages[1]) == ("truth nearly_awake", "truth deep")
   for turn in 0..4 {
     expect restless_stages[turn] != calm_stages[turn]
@@ -192,7 +192,7 @@ test "on each night, two raids with the same clues look the same until they end"
 
 // The second of three steps is hummed, but on the first night, when no lullaby can be held.
 fn watch_newest_raid(seed: Int, night: Night) -> (List<Text>, List<Text>) {
-  tab = open_with_cravings(seed, moves: if night == :moon { "" } else { earn_lullaby })
+  tab = open_season(latest_edition, seed, moves: if night == :moon { "" } else { earn_lullaby })
   for _ in 2..night.number() { skip_night(tab) }
   second_step = if night == :moon { "Creep home" } else { "Lullaby" }
   watch(tab, ["Draw from her jaws", "Draw from her jaws", "Creep home", second_step, "Creep home"])

@@ -12,7 +12,7 @@ fn noises_shown(tab: BrowserTab, pile: Pile) -> List<Int> {
 }
 
 test "a pile shows the noise of each card that's left" {
-  tab = open_season(lucky_seed)
+  tab = open_season(:first, lucky_seed)
   expect noises_shown(tab, :jaws) == [2, 3, 3, 3, 4, 4]
   tab.click("Draw from her jaws")
   expect noises_shown(tab, :jaws) == [2, 3, 3, 3, 4]
@@ -21,7 +21,7 @@ test "a pile shows the noise of each card that's left" {
 test "on each night, the piles show and tell every noise that their risks go by" {
   set_time_limit(120s)
   night = Night.all[each(0..5)]
-  tab = open_season(lucky_seed)
+  tab = open_season(:first, lucky_seed)
   var model = Season(:first, lucky_seed)
   for _ in 1..night.number() {
     skip_night(tab)

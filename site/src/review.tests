@@ -11,7 +11,7 @@ fn bars(tab: BrowserTab, turn: Int, attribute: Str) -> List<Text> {
 }
 
 test "the truth appears only after the raid, with a mark for each turn" {
-  tab = open_season(lucky_seed)
+  tab = open_season(:first, lucky_seed)
   steal(tab)
   expect tab.count(css(".truth")) == 0
   get_home(tab)
@@ -23,7 +23,7 @@ test "the truth appears only after the raid, with a mark for each turn" {
 }
 
 test "each turn's estimate is what the meter said at the time" {
-  tab = open_season(lucky_seed)
+  tab = open_season(:first, lucky_seed)
   var readings = List<List<Text>>()
   for move in ["Draw from her jaws", "Keep still", "Keep still", "Creep home", "Creep home"] {
     readings.push(tab.texts(css(".share b")) + ["0%"])
@@ -37,7 +37,7 @@ test "each turn's estimate is what the meter said at the time" {
 test "the turn that woke her shows the risk that was run" {
   // A snore, a claw flex and an eye flicker leave 1.2%, 12.7% and 86.1%. Noise 1 then wakes her
   // from a quarter of the last, and leaves 3.57%, 25.65%, 49.26% and 21.53%.
-  tab = open_season(unlucky_seed)
+  tab = open_season(:first, unlucky_seed)
   steal(tab)
   expect bars(tab, 3, "height") == ["3", "26", "49", "22"]
   expect tab.texts(css(".result > *")) == [
@@ -50,7 +50,7 @@ test "the turn that woke her shows the risk that was run" {
 
 test "a safe return gives the food, and the closest call" {
   // She was 82.7% nearly awake after the eye flicker, and the hide's noise wakes half of those.
-  tab = open_season(lucky_seed)
+  tab = open_season(:first, lucky_seed)
   steal(tab)
   get_home(tab)
   expect text_of(tab, ".gain") == "+21 food"
@@ -61,7 +61,7 @@ test "a safe return gives the food, and the closest call" {
 test "the estimate is judged on the turns whose sign was missed too" {
   // A snore and two missed signs all leave deep sleep the likeliest, wrongly. An eye flicker then
   // makes her 48% nearly awake, as she is, and the last step wakes her.
-  tab = open_season(470)
+  tab = open_season(:first, 470)
   skip_night(tab)
   for move in ["Draw from her jaws", "Keep still", "Creep home", "Creep home"] { tab.click(move) }
   expect tab.is_visible("The best estimate named her true stage 1 of 4 times.")
@@ -69,7 +69,7 @@ test "the estimate is judged on the turns whose sign was missed too" {
 }
 
 test "pointing at a turn retells it" {
-  tab = open_season(lucky_seed)
+  tab = open_season(:first, lucky_seed)
   steal(tab)
   get_home(tab)
   tab.hover(css(column(1)))
@@ -79,7 +79,7 @@ test "pointing at a turn retells it" {
 }
 
 test "a click too many doesn't skip the review" {
-  tab = open_season(unlucky_seed)
+  tab = open_season(:first, unlucky_seed)
   steal(tab)
   expect tab.is_disabled("Next night")
   wait(1s)
@@ -88,7 +88,7 @@ test "a click too many doesn't skip the review" {
 }
 
 test "an estimate that gave the truth a small chance is retold with it" {
-  tab = open_season(2547)
+  tab = open_season(:first, 2547)
   for move in ["Draw from the ferns", "Creep home"] { tab.click(move) }
   tab.hover(css(column(1)))
   expect text_of(tab, ".detail")

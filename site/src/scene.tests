@@ -4,7 +4,7 @@ import ./helpers { lucky_seed, open_season, skip_night, steal, text_of, unlucky_
 with test_tabs
 
 test "the picture shows the sign that the caption tells of" {
-  tab = open_season(lucky_seed)
+  tab = open_season(:first, lucky_seed)
   expect tab.is_visible("You slip into the clearing. Her little claws clutch at something.")
   expect tab.attribute(css(".tyrant"), "data-sign") == "claws"
   tab.click("Draw from her jaws")
@@ -13,14 +13,14 @@ test "the picture shows the sign that the caption tells of" {
 }
 
 test "she roars only once she's awake" {
-  tab = open_season(unlucky_seed)
+  tab = open_season(:first, unlucky_seed)
   expect tab.count(css(".roaring")) == 0
   steal(tab)
   expect tab.count(css(".roaring")) == 1
 }
 
 test "the scavenger carries its haul an equal part of the way home on each step" {
-  tab = open_season(lucky_seed)
+  tab = open_season(:first, lucky_seed)
   steal(tab)
   expect tab.count(css(".carried")) == 3 and tab.count(css(".ring")) == 2
 
@@ -32,7 +32,7 @@ test "the scavenger carries its haul an equal part of the way home on each step"
 }
 
 test "each night does what its forecast says" {
-  tab = open_season(lucky_seed)
+  tab = open_season(:first, lucky_seed)
   expected = [
     (".rain", "Night 2 of 5 · Warm rain | Dawn in 16 turns | 6–14 | 1–3"),
     (".fog", "Night 3 of 5 · River fog | Dawn in 18 turns | 6–14 | 2–4"),
@@ -48,7 +48,7 @@ test "each night does what its forecast says" {
 }
 
 test "fog covers her on just the turns whose sign is missed" {
-  tab = open_season(lucky_seed)
+  tab = open_season(:first, lucky_seed)
   for _ in 0..2 { skip_night(tab) }
   var missed = 0
   for _ in 0..12 {
@@ -63,7 +63,7 @@ test "fog covers her on just the turns whose sign is missed" {
 }
 
 test "under the comet, a rib's 4 food comes home as 8, and its noise of 2 is heard as 3" {
-  tab = open_season(lucky_seed)
+  tab = open_season(:first, lucky_seed)
   for _ in 0..4 { skip_night(tab) }
   tab.click("Draw from the carcass")
   expect text_of(tab, ".find .food, .find .name") == "8 | Spare rib"

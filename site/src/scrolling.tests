@@ -1,5 +1,6 @@
 import test_tabs { BrowserTab, css, wait }
-import ./helpers { earn_both, open_season, open_with_cravings, press_all, text_of, tricks_seed }
+import ./editions { latest_edition }
+import ./helpers { earn_both, open_season, press_all, text_of, tricks_seed }
 
 with test_tabs
 
@@ -13,7 +14,7 @@ fn expect_opening_in_view(tab: BrowserTab, height: Int) {
 test "on a phone, the next night opens with its name, forecast, cravings and first sign in view" {
   set_time_limit(120s)
   (width, height) = each((320, 568), (375, 667), (844, 390))
-  tab = open_with_cravings(tricks_seed, by_touch: true)
+  tab = open_season(latest_edition, tricks_seed, by_touch: true)
   tab.resize(width, height)
   tab.set_frame_rate(10)
   for move in ["Draw from the ferns", "Draw from the carcass", "Creep home", "Creep home"] {
@@ -37,7 +38,7 @@ fn scroll_down(tab: BrowserTab) {
 test "however a night or a season begins, and wherever the page was, it opens in view" {
   set_time_limit(120s)
   (width, height) = each((320, 568), (480, 320), (568, 320), (667, 375), (844, 390), (1024, 420))
-  tab = open_with_cravings(tricks_seed)
+  tab = open_season(latest_edition, tricks_seed)
   tab.set_reduced_motion(true)
   tab.set_frame_rate(10)
   tab.resize(width, height)
@@ -70,7 +71,7 @@ test "however a night or a season begins, and wherever the page was, it opens in
 test "no move during a raid scrolls the page" {
   set_time_limit(120s)
   (width, height) = each((320, 568), (844, 390))
-  tab = open_with_cravings(tricks_seed, moves: earn_both, by_touch: true)
+  tab = open_season(latest_edition, tricks_seed, moves: earn_both, by_touch: true)
   tab.set_reduced_motion(true)
   tab.set_frame_rate(10)
   tab.resize(width, height)
@@ -86,7 +87,7 @@ test "no move during a raid scrolls the page" {
 
 test "nor does a haul that grows by a row, with the meter in view below it" {
   set_time_limit(120s)
-  tab = open_season(15)
+  tab = open_season(:first, 15)
   tab.set_reduced_motion(true)
   tab.resize(375, 667)
   wait(200ms)

@@ -1,28 +1,21 @@
 import test_tabs { BrowserTab, css, open_tab, wait }
 import ./editions { latest_edition }
-import ./helpers {
-  earn_both, open_with_cravings, press_all, save_text, skip_night, text_of, tricks_seed,
-}
+import ./helpers { earn_both, open_season, press_all, save_text, text_of, tricks_seed }
 
 with test_tabs
 
 const liver = "Snatch Liver: 8 food, 2 weight"
 
-// Earns a snatch on the first night, and then draws the sinew and the figs at Midsummer. That
-// leaves her 20.2% nearly awake, by the clues.
-fn open_at_midsummer() -> BrowserTab {
-  tab = open_with_cravings(224, moves: "2 h /")
-  for _ in 0..2 { skip_night(tab) }
-  press_all(tab, "2 1")
-  tab
-}
+// With seed 224, these moves earn a snatch on the first night, and then draw the sinew and the figs
+// at Midsummer. That leaves her 20.2% nearly awake, by the clues.
+const to_midsummer = "2 h / h / h / 2 1"
 
 fn offer(tab: BrowserTab, card: Str) -> Text {
   text_of(tab, ".offer-{card} :is(.food, .name, .weight, .noise, .risk)")
 }
 
 test "choosing shows each card that's left, with its own risk, and backing out changes nothing" {
-  tab = open_at_midsummer()
+  tab = open_season(latest_edition, 224, moves: to_midsummer)
   expect text_of(tab, ".share.nearly_awake b") == "20%"
   before = (tab.screen(), tab.stored(:local, "season"))
   tab.click("Snatch")
@@ -40,7 +33,7 @@ test "choosing shows each card that's left, with its own risk, and backing out c
 }
 
 test "taking the liver spends the snatch and a turn, and moves it to the haul" {
-  tab = open_at_midsummer()
+  tab = open_season(latest_edition, 224, moves: to_midsummer)
   tab.press("g")
   wait(1s)
   tab.click(liver)
@@ -57,21 +50,21 @@ test "taking the liver spends the snatch and a turn, and moves it to the haul" {
 }
 
 test "the choice goes by tonight's noises, and has no risks with the meter off" {
-  tab = open_with_cravings(tricks_seed, moves: earn_both)
+  tab = open_season(latest_edition, tricks_seed, moves: earn_both)
   press_all(tab, "m g")
   expect offer(tab, "liver") == "8 | Liver | weight 2 | noise 2"
   expect tab.count(css(".risk")) == 0
 }
 
 test "a card can be snatched with the keys alone, and they work afterward" {
-  tab = open_with_cravings(tricks_seed, moves: earn_both)
+  tab = open_season(latest_edition, tricks_seed, moves: earn_both)
   if each(false, true) { tab.press("g") } else { tab.press_in("Snatch", "enter") }
   press_all(tab, "tab tab enter s")
   expect text_of(tab, ".clock b, .find .name") == "Dawn in 14 turns | Fat grub"
 }
 
 test "two tabs that are both choosing can't use one snatch twice" {
-  first = open_with_cravings(tricks_seed, moves: earn_both)
+  first = open_season(latest_edition, tricks_seed, moves: earn_both)
   second = open_tab("/")
   for tab in [first, second] { tab.press("g") }
   expect second.count(css(".chooser")) == 1
@@ -83,8 +76,8 @@ test "two tabs that are both choosing can't use one snatch twice" {
 }
 
 test "a trick in a tab that's behind only catches it up" {
-  tab = open_with_cravings(tricks_seed, moves: earn_both)
-  newer = save_text(latest_edition, `"seed":15,"choices":[{"play":"keep_still"}]`)
+  tab = open_season(latest_edition, tricks_seed, moves: earn_both)
+  newer = save_text(latest_edition, 15, moves: "s")
   tab.store(:local, "season", newer, is_heard: false)
   if each(false, true) {
     tab.click("Lullaby")
@@ -99,7 +92,7 @@ test "a trick in a tab that's behind only catches it up" {
 }
 
 test "on a phone, the last card can be reached and tapped" {
-  tab = open_with_cravings(tricks_seed, moves: earn_both, by_touch: true)
+  tab = open_season(latest_edition, tricks_seed, moves: earn_both, by_touch: true)
   tab.resize(320, 640)
   tab.tap("Snatch")
   frame = tab.bounding_box(css(".chooser"))
@@ -112,7 +105,7 @@ test "on a phone, the last card can be reached and tapped" {
 }
 
 test "a double click on Snatch doesn't take the card that appears under the pointer" {
-  tab = open_with_cravings(tricks_seed, moves: earn_both)
+  tab = open_season(latest_edition, tricks_seed, moves: earn_both)
   tab.resize(390, 800)
   tab.point_at("Snatch", 100.0, 10.0)
   for (pause, found) in [(0ms, 0), (150ms, 0), (1s, 1)] {
@@ -125,7 +118,7 @@ test "a double click on Snatch doesn't take the card that appears under the poin
 
 test "clicking at random with tricks in hand never breaks the page" {
   set_time_limit(120s)
-  tab = open_with_cravings(tricks_seed, moves: earn_both)
+  tab = open_season(latest_edition, tricks_seed, moves: earn_both)
   tab.press("g")
   tab.run_random_steps(40)
 }

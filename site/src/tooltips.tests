@@ -1,5 +1,6 @@
 import test_tabs { BoundingBox, BrowserTab, css, role, wait }
-import ./helpers { earn_both, open_with_cravings, press_all, text_of, tricks_seed }
+import ./editions { latest_edition }
+import ./helpers { earn_both, open_season, press_all, text_of, tricks_seed }
 
 with test_tabs
 
@@ -17,7 +18,7 @@ fn rest_on(tab: BrowserTab, target: Str) {
 test "the step's tooltip leaves the whole way's risk to be read and clicked" {
   set_time_limit(120s)
   (width, height) = each((1920, 1000), (1280, 800), (1366, 660), (800, 1100))
-  tab = open_with_cravings(tricks_seed)
+  tab = open_season(latest_edition, tricks_seed)
   tab.resize(width, height)
   tab.set_reduced_motion(true)
   tab.set_frame_rate(10)
@@ -63,7 +64,7 @@ fn click_under(tab: BrowserTab, button: Str, tip: BoundingBox) {
 test "no tooltip hides either risk of the way home, or takes a click from a move" {
   set_time_limit(120s)
   (width, height) = each((320, 568), (560, 800), (561, 800), (961, 660), (1920, 1000))
-  tab = open_with_cravings(tricks_seed, moves: "{earn_both} 3")
+  tab = open_season(latest_edition, tricks_seed, moves: "{earn_both} 3")
   tab.resize(width, height)
   tab.set_reduced_motion(true)
   tab.set_frame_rate(10)
@@ -85,7 +86,7 @@ test "no tooltip hides either risk of the way home, or takes a click from a move
 
 test "a button that lifts under the mouse still takes a click on its edge" {
   set_time_limit(120s)
-  tab = open_with_cravings(tricks_seed, moves: earn_both)
+  tab = open_season(latest_edition, tricks_seed, moves: earn_both)
   tab.set_reduced_motion(true)
   played = moves_played(tab)
   (button, is_top) = each((".still", true), (".still", false), (".offer-figs", false))

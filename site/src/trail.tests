@@ -4,7 +4,7 @@ import ./helpers { lucky_seed, open_season, steal, text_of }
 with test_tabs
 
 test "the trail lists each clue, and marks the turns that the haul needs" {
-  tab = open_season(lucky_seed)
+  tab = open_season(:first, lucky_seed)
   expect text_of(tab, ".clock > *") == "Dawn in 16 turns | 1 needed to get home"
   steal(tab)
   expect tab.texts(css(".trail .past"))
@@ -18,7 +18,7 @@ test "the trail lists each clue, and marks the turns that the haul needs" {
 }
 
 test "the field guide points to the latest sign" {
-  tab = open_season(lucky_seed)
+  tab = open_season(:first, lucky_seed)
   expect text_of(tab, ".guide .latest") == "Claw flex"
   steal(tab)
   expect text_of(tab, ".guide .latest") == "Tail twitch"

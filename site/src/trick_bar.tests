@@ -1,13 +1,13 @@
 import test_tabs { css }
+import ./editions { latest_edition }
 import ./helpers {
-  earn_both, earn_lullaby, next_night, open_season, open_with_cravings, press_all, text_of,
-  tricks_seed,
+  earn_both, earn_lullaby, next_night, open_season, press_all, text_of, tricks_seed,
 }
 
 with test_tabs
 
 test "a lullaby is spent, and the meter, the row of turns and the chart all reckon with it" {
-  tab = open_with_cravings(tricks_seed, moves: earn_both)
+  tab = open_season(latest_edition, tricks_seed, moves: earn_both)
   press_all(tab, "3 3")
   expect text_of(tab, ".share b") == "5% | 22% | 73%"
   expect text_of(tab, "#about-lullaby > *") == "1 held. | She sinks a stage"
@@ -29,7 +29,7 @@ test "a lullaby is spent, and the meter, the row of turns and the chart all reck
 }
 
 test "a lullaby that's sung is gone, and cravings that are lost earn nothing" {
-  tab = open_with_cravings(45599, moves: "{earn_lullaby} ".repeat(2))
+  tab = open_season(latest_edition, 45599, moves: "{earn_lullaby} ".repeat(2))
   nest = text_of(tab, ".larder")
   expect text_of(tab, ".trick-lullaby .held") == "2 held."
   press_all(tab, "1 l 2 h")
@@ -46,7 +46,7 @@ test "a lullaby that's sung is gone, and cravings that are lost earn nothing" {
 
 test "before hummed steps, a lullaby on the way home needs a turn to spare, and a snatch is refused" {
   turns = each(2, 3)
-  tab = open_with_cravings(tricks_seed, moves: earn_both, edition: :second)
+  tab = open_season(:second, tricks_seed, moves: earn_both)
   press_all(tab, "3 3 " + "s ".repeat(13 - turns) + "h")
   expect text_of(tab, ".clock b, .steps") == "Dawn in {turns} turns | 2 turns to go"
   expect tab.is_disabled("Lullaby") == (turns == 2)
@@ -60,7 +60,7 @@ test "before hummed steps, a lullaby on the way home needs a turn to spare, and 
 }
 
 test "with no turns to spare, a lullaby can be hummed on a step, though a snatch is refused" {
-  tab = open_with_cravings(tricks_seed, moves: earn_both)
+  tab = open_season(latest_edition, tricks_seed, moves: earn_both)
   press_all(tab, "3 3 " + "s ".repeat(11) + "h g")
   expect text_of(tab, ".clock b, .steps") == "Dawn in 2 turns | 2 turns to go"
   expect text_of(tab, "#about-lullaby > *") == "1 held. | Also a step home"
@@ -82,7 +82,7 @@ test "with no turns to spare, a lullaby can be hummed on a step, though a snatch
 test "the meter, the caption and the row of turns have a hummed step's lullaby and its noise" {
   // Two lullabies and a step leave no chance that she's nearly awake, so the third leaves her in
   // deep sleep. Noise 1 makes that 85 to 15, and a twitch weighs those by 10 and 35.
-  tab = open_with_cravings(5204, moves: "{earn_lullaby} ".repeat(3))
+  tab = open_season(latest_edition, 5204, moves: "{earn_lullaby} ".repeat(3))
   press_all(tab, "3 3 3 l l h")
   expect text_of(tab, ".share b, .steps") == "97% | 3% | 0% | 3 turns to go"
   tab.press("l")
@@ -97,7 +97,7 @@ test "the meter, the caption and the row of turns have a hummed step's lullaby a
 
 test "a hummed last step brings home the food and earns tricks, and the chart shows it" {
   (seed, sign, truth) = each((4644, "snore", "deep sleep"), (22075, "tail twitch", "dreaming"))
-  tab = open_with_cravings(seed, moves: earn_lullaby)
+  tab = open_season(latest_edition, seed, moves: earn_lullaby)
   press_all(tab, "1 3 h")
   expect text_of(tab, ".find .name, .steps") == "Turtle egg | Liver | 1 turn to go"
   expect text_of(tab, ".larder, .trick-lullaby .held") == "14 of 250 food | 1 held."
@@ -118,7 +118,7 @@ test "a hummed last step brings home the food and earns tricks, and the chart sh
 
 test "before you set off, a lullaby is silent, needs a turn to spare, and doesn't start the escape" {
   turns = each(5, 1)
-  tab = open_with_cravings(tricks_seed, moves: "{earn_both} g:liver")
+  tab = open_season(latest_edition, tricks_seed, moves: "{earn_both} g:liver")
   press_all(tab, "s ".repeat(15 - turns))
   expect text_of(tab, ".clock b, .find .name")
     == "Dawn in {turns.with_noun("turn", "turns")} | Liver"
@@ -135,7 +135,7 @@ test "before you set off, a lullaby is silent, needs a turn to spare, and doesn'
 }
 
 test "an older season has no tricks, though it brings the same cards home" {
-  tab = open_season(tricks_seed)
+  tab = open_season(:first, tricks_seed)
   press_all(tab, "1 2 h h")
   next_night(tab)
   before = tab.screen()
