@@ -1,4 +1,4 @@
-import test_tabs { BrowserTab, css, open_blank_tab, wait }
+import test_tabs { BoundingBox, BrowserTab, css, open_blank_tab, wait }
 import ./editions { Edition }
 
 // With `steal`, this seed gives the drumstick, the liver and the hide: 21 food and 9 weight. If
@@ -131,3 +131,16 @@ pub fn skip_to_finale(tab: BrowserTab) {
 }
 
 pub fn text_of(tab: BrowserTab, selector: Str) -> Text { tab.texts(css(selector)).join(" | ") }
+
+// The selector for a turn in the chart, whose first child is its line. The arrival is turn 0.
+pub fn column(turn: Int) -> Text { ".turn:nth-child({turn + 2})" }
+
+// These are the ends of each range of widths in which a raid is laid out differently.
+pub const layout_widths = [320, 560, 561, 960, 961, 1120, 1121, 1559, 1560, 2560]
+
+pub fn holds(frame: BoundingBox, part: BoundingBox) -> Bool {
+  frame.x <= part.x
+    and part.x + part.width <= frame.x + frame.width
+    and frame.y <= part.y
+    and part.y + part.height <= frame.y + frame.height
+}

@@ -1,6 +1,8 @@
 import test_tabs { BrowserTab, css }
 import ./editions { latest_edition }
-import ./helpers { earn_both, earn_lullaby, lucky_seed, open_season, press_all, tricks_seed }
+import ./helpers {
+  earn_both, earn_lullaby, holds, layout_widths, lucky_seed, open_season, press_all, tricks_seed,
+}
 
 with test_tabs
 
@@ -43,10 +45,11 @@ test "on the narrowest phone, both risks fit in Creep home" {
   expect not tab.overflows_horizontally(css("html"))
 }
 
-fn is_within(tab: BrowserTab, selector: Str, around: Str) -> Bool {
-  part = tab.bounding_box(css("{around} {selector}"))
-  frame = tab.bounding_box(css(around))
-  frame.x <= part.x and part.x + part.width <= frame.x + frame.width
+fn expect_inside(tab: BrowserTab, frame: Str, parts: [Text]) {
+  around = tab.bounding_box(css(frame))
+  for part in parts {
+    expect holds(around, tab.bounding_box(css("{frame} {part}")))
+  }
 }
 
 test "a hummed step's marks stay in its turn, and its sentences move nothing" {
@@ -58,10 +61,10 @@ test "a hummed step's marks stay in its turn, and its sentences move nothing" {
   top = tab.bounding_box("Lullaby").y
   tab.press("l")
   expect tab.bounding_box("Lullaby").y == top
-  for mark in [".tune", ".dots i"] { expect is_within(tab, mark, ".past:has(.tune)") }
+  expect_inside(tab, ".past:has(.tune)", [".tune", ".dots i"])
 
   tab.press("h")
-  for mark in [".tune", ".dots i"] { expect is_within(tab, mark, ".turn:has(.tune)") }
+  expect_inside(tab, ".turn:has(.tune)", [".tune", ".dots i"])
   panel = tab.bounding_box(css(".review")).height
   tab.hover(css(".turn:has(.tune)"))
   expect tab.has_text(css(".detail"), "humming")
@@ -78,20 +81,11 @@ test "the cravings' names don't cover her snores" {
   }
 }
 
-fn is_in_picture(tab: BrowserTab, selector: Str) -> Bool {
-  frame = tab.bounding_box(css(".scene > svg"))
-  part = tab.bounding_box(css(selector))
-  frame.x <= part.x
-    and part.x + part.width <= frame.x + frame.width
-    and frame.y <= part.y
-    and part.y + part.height <= frame.y + frame.height
-}
-
 test "on an upright tablet, her claws can be seen to flex" {
   tab = open_season(:first, lucky_seed)
   tab.resize(1024, 1366)
   expect tab.attribute(css(".tyrant"), "data-sign") == "claws"
-  expect is_in_picture(tab, ".arm")
+  expect_inside(tab, ".scene > svg", [".arm"])
 }
 
 test "at any size of window, each part of her that gives a sign is in the picture" {
@@ -99,12 +93,10 @@ test "at any size of window, each part of her that gives a sign is in the pictur
   tab = open_season(:first, lucky_seed)
   is_over = each(false, true)
   if is_over { tab.click("Creep home") }
-
-  // These are the ends of each range that the styles treat differently.
-  for width in [320, 560, 561, 960, 961, 1120, 1121, 1559, 1560, 2560] {
+  for width in layout_widths {
     for height in [400, 770, 771, 930, 1400] {
       tab.resize(width, height)
-      for part in [".skull", ".arm", ".tail-tip", ".marks"] { expect is_in_picture(tab, part) }
+      expect_inside(tab, ".scene > svg", [".skull", ".arm", ".tail-tip", ".marks"])
     }
   }
 }

@@ -1,18 +1,11 @@
 import test_tabs { BoundingBox, BrowserTab, css }
-import ./helpers { open_season, text_of }
+import ./helpers { holds, layout_widths, open_season, text_of }
 
 with test_tabs
 
 // With seed 4, these moves draw this many cards in the River fog, which has time for 17.
 fn draws_in_fog(cards: Int) -> Text {
   "h / h / " + "3 3 3 3 3 2 2 2 2 2 2 1 1 1 1 1 1".words().list()[..cards].join(" ")
-}
-
-fn holds(frame: BoundingBox, part: BoundingBox) -> Bool {
-  frame.x <= part.x
-    and part.x + part.width <= frame.x + frame.width
-    and frame.y <= part.y
-    and part.y + part.height <= frame.y + frame.height
 }
 
 // How many of the dots lie wholly inside each turn.
@@ -42,9 +35,6 @@ test "in the River fog, each of 17 cards is whole, and each turn has its own dot
   expect_whole_cards(tab)
 }
 
-// These are the ends of each range that the styles treat differently.
-const widths = [320, 560, 561, 960, 961, 1120, 1121, 1559, 1560]
-
 // Each group is inside its frame, and its dots are big enough and far enough apart to count.
 fn expect_countable(tab: BrowserTab, frame: Str, noises: [Int]) {
   expect dots_inside(tab, frame) == noises
@@ -73,7 +63,7 @@ test "at any width, a haul of any size is whole, and a laptop needs no scrolling
   tab = open_season(:third, 4, moves: draws_in_fog(cards))
   tab.set_reduced_motion(true)
   expect tab.count(css(".find")) == cards
-  for width in widths {
+  for width in layout_widths {
     height = if width < 1560 { 660 } else { 930 }
     tab.resize(width, height)
     expect_whole_cards(tab)
@@ -92,7 +82,7 @@ test "at any width, every noise can be counted in the row of turns, the piles an
   tab.set_reduced_motion(true)
   noises = noises_told(tab)
   expect noises.size == turns and noises.has(4)
-  for width in widths {
+  for width in layout_widths {
     tab.resize(width, 930)
     expect_countable(tab, turn, noises)
     if turn == ".past" {

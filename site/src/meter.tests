@@ -1,7 +1,8 @@
 import test_tabs { BrowserTab, css }
 import ./editions { latest_edition }
 import ./helpers {
-  each_edition, earn_lullaby, lucky_seed, open_season, skip_night, steal, text_of, unlucky_seed,
+  column, each_edition, earn_lullaby, lucky_seed, open_season, skip_night, steal, text_of,
+  unlucky_seed,
 }
 import ./nights { Night }
 import ./season
@@ -51,7 +52,7 @@ test "the meter and the chart rule out a stage only if she can't be in it" {
   }
 
   for turn in 0..5 {
-    retold = tab.name_of(css(".turn:nth-child({turn + 2})"))
+    retold = tab.name_of(css(column(turn)))
     expect retold.contains("% deep sleep") and retold.contains("% dreaming")
     expect retold.contains("% nearly awake") == (turn > 0)
   }
@@ -153,11 +154,9 @@ fn watch(tab: BrowserTab, moves: List<Text>) -> (List<Text>, List<Text>) {
     tab.click(move)
   }
 
-  // The chart's first child is its line.
   stages = List.filled_by(
     moves.size,
-    turn => tab.attribute(css(".turn:nth-child({turn + 2}) .truth"), "class")
-      else panic("the raid is over"),
+    turn => tab.attribute(css("{column(turn)} .truth"), "class") else panic("the raid is over"),
   )
   tab.close()
   (screens, stages)

@@ -1,10 +1,9 @@
 import test_tabs { BrowserTab, css, wait }
-import ./helpers { get_home, lucky_seed, open_season, skip_night, steal, text_of, unlucky_seed }
+import ./helpers {
+  column, get_home, lucky_seed, open_season, skip_night, steal, text_of, unlucky_seed,
+}
 
 with test_tabs
-
-// The first child of the chart is the line, and the second is turn 0.
-fn column(turn: Int) -> Text { ".turn:nth-child({turn + 2})" }
 
 fn bars(tab: BrowserTab, turn: Int, attribute: Str) -> List<Text> {
   Stage.all.map(stage => tab.attribute(css("{column(turn)} .bar.{stage.name}"), attribute) else "")

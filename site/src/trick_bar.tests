@@ -1,7 +1,7 @@
 import test_tabs { css }
 import ./editions { latest_edition }
 import ./helpers {
-  earn_both, earn_lullaby, next_night, open_season, press_all, text_of, tricks_seed,
+  column, earn_both, earn_lullaby, next_night, open_season, press_all, text_of, tricks_seed,
 }
 
 with test_tabs
@@ -23,7 +23,7 @@ test "a lullaby is spent, and the meter, the row of turns and the chart all reck
   expect text_of(tab, ".clock b, .steps") == "Dawn in 13 turns | 3 turns"
 
   press_all(tab, "h h h")
-  expect tab.count(css(".turn:nth-child(4) .truth.nearly_awake")) == 1
+  expect tab.count(css("{column(2)} .truth.nearly_awake")) == 1
   expect tab.name_of(css(".turn:has(.tune)"))
     == "You hum a lullaby. Lullaby, snore. Estimate: 65% deep sleep, 35% dreaming. Truth: dreaming."
 }
