@@ -15,6 +15,8 @@ pub const egg_seed = 173
 // With this one, `earn_both` carries both of the first night's cravings home.
 pub const tricks_seed = 10282
 
+pub const usual_save = `{"edition":"third","seed":10282}`
+
 // Moves are written as the keys that make them, with spaces between, whether they're to be pressed
 // or saved. A slash stands for Next night, and "g:liver" for snatching the liver.
 
@@ -131,6 +133,9 @@ pub fn skip_to_finale(tab: BrowserTab) {
 }
 
 pub fn text_of(tab: BrowserTab, selector: Str) -> Text { tab.texts(css(selector)).join(" | ") }
+
+// The news of a lost save, which is empty if there's none.
+pub fn notice(tab: BrowserTab) -> Text { text_of(tab, ".lost-save p") }
 
 // The selector for a turn in the chart, whose first child is its line. The arrival is turn 0.
 pub fn column(turn: Int) -> Text { ".turn:nth-child({turn + 2})" }

@@ -1,12 +1,12 @@
 import random
 import test_tabs { BrowserTab, css, open_tab }
 import ./helpers {
-  a_step_from_250, open_save, open_season, save_text, see_season, skip_to_finale, text_of,
+  a_step_from_250, notice, open_save, open_season, save_text, see_season, skip_to_finale, text_of,
+  usual_save,
 }
 
 with test_tabs
 
-const usual_save = `{"edition":"third","seed":10282}`
 const save_with_best = `{"edition":"third","seed":10282,"earlier_best":300}`
 const begun_anew = "Your saved season couldn't be read, so a new one has begun."
 
@@ -22,8 +22,6 @@ fn damage(tab: BrowserTab, kind: Damage, is_heard: Bool = true) -> Text {
   tab.store(:local, "season", damaged, is_heard: is_heard)
   damaged
 }
-
-fn notice(tab: BrowserTab) -> Text { text_of(tab, ".lost-save p") }
 
 test "a save that can't be read is told of until that's dismissed, and the best score is kept" {
   set_time_limit(120s)
@@ -173,4 +171,17 @@ test "the message covers nothing, and a laptop still needs no scrolling" {
     expect not tab.overflows_horizontally(css("html"))
     expect width < 961 or tab.bounding_box(css(".game")).height <= F64(height)
   }
+}
+
+test "the message lasts through a move and a new season, until it's dismissed" {
+  tab = open_save(`{"edition":"third","seed":10282,"replacement":"open_season"}`)
+  message = "Your saved season couldn't be read, so this one has taken its place."
+  expect notice(tab) == message
+  tab.press("1")
+  expect text_of(tab, ".find .name") == "Snail"
+  for press in ["New season", "Start over"] { tab.click(press) }
+  expect notice(tab) == message and tab.count(css(".find")) == 0
+  tab.click("Dismiss")
+  tab.reload()
+  expect notice(tab) == ""
 }

@@ -240,8 +240,8 @@ fn tricky_move(tonight: Raid, edit dice: random.Rng) -> Move {
 }
 
 // Plays a season with tricks, and boils down which moves were allowed and all that came of them.
-fn fingerprint_with_tricks(seed: Int) -> Int {
-  var season = Season(:second, seed), dice = random.new(seed), sum = 0
+fn fingerprint_with_tricks(edition: Edition, seed: Int) -> Int {
+  var season = Season(edition, seed), dice = random.new(seed), sum = 0
   while not season.is_over() {
     is_humming = season.tonight.is_leaving() and dice.below(3) == 0
     move = if is_humming { Move.lullaby } else { tricky_move(season.tonight, edit dice) }
@@ -257,7 +257,12 @@ fn fingerprint_with_tricks(seed: Int) -> Int {
 
 test "seasons of the second edition play just as they did before there was a third" {
   // The last version that had no hummed steps gave this sum.
-  expect List.filled_by(300, fingerprint_with_tricks).sum() == 298_000_087
+  expect List.filled_by(300, seed => fingerprint_with_tricks(:second, seed)).sum() == 298_000_087
+}
+
+test "seasons of the third edition play just as they always have" {
+  // The version that this test was added to gave this sum.
+  expect List.filled_by(300, seed => fingerprint_with_tricks(:third, seed)).sum() == 301_801_431
 }
 
 test "over many seasons, the food and the tricks agree with a tally that's kept beside them" {

@@ -1,6 +1,8 @@
 import test_tabs { BrowserTab, css, open_tab, wait }
 import ./editions { latest_edition }
-import ./helpers { earn_both, open_season, press_all, save_text, text_of, tricks_seed }
+import ./helpers {
+  earn_both, open_save, open_season, press_all, save_text, text_of, tricks_seed, usual_save,
+}
 
 with test_tabs
 
@@ -54,6 +56,31 @@ test "the choice goes by tonight's noises, and has no risks with the meter off" 
   press_all(tab, "m g")
   expect offer(tab, "liver") == "8 | Liver | weight 2 | noise 2"
   expect tab.count(css(".risk")) == 0
+}
+
+test "a craved card has the same face in the choice and the haul, and earns nothing if it's left" {
+  tab = open_save(usual_save)
+  press_all(tab, "{earn_both} g")
+  expect offer(tab, "marrow") == "19 | Marrow bone | weight 2 | noise 2 | 0% risk"
+  expect tab.count(css(".offer-marrow .craving-star")) == 1
+  wait(1s)
+  tab.click("Snatch Marrow bone, craved: 19 food, 2 weight")
+  expect text_of(tab, ".find:has(.craving-star) :is(.food, .weight)") == "19 | weight 2"
+  tab.click("Carry Marrow bone, craved: 19 food, 2 weight")
+  expect text_of(tab, ".totals") == "0 food · 0 weight"
+  tab.press("h")
+  expect text_of(tab, ".larder, .earnings")
+    == "29 of 250 food | You earned no tricks. You hold 1 lullaby and 0 snatches."
+}
+
+test "tricks last until the comet, whose food and noise the choice goes by" {
+  tab = open_save(usual_save)
+  press_all(tab, "{earn_both} h / h / h /")
+  expect text_of(tab, ".share b, .held") == "86% | 14% | 0% | 1 held. | 1 held."
+  tab.press("g")
+  expect text_of(tab, ".offer:has(.craving-star) :is(.food, .name, .noise)")
+    == "16 | Fat grub | noise 2 | 18 | Sinew | noise 2"
+  expect text_of(tab, ".offer-haunch :is(.food, .noise)") == "28 | noise 4"
 }
 
 test "a card can be snatched with the keys alone, and they work afterward" {

@@ -1,0 +1,36 @@
+import test_tabs { open_blank_tab }
+import ./helpers {
+  earn_both, notice, open_save, press_all, see_season, skip_to_finale, text_of, usual_save,
+}
+
+with test_tabs
+
+test "the best is the highest that the save or the record knows of, season after season" {
+  set_time_limit(120s)
+  tab = open_blank_tab()
+  tab.store(:local, "season", `{"edition":"third","seed":10282,"earlier_best":200}`)
+  tab.store(:local, "record", `{"earlier":120,"latest":{"seed":5,"food":260}}`)
+  tab.visit("/")
+  for _ in 0..2 {
+    skip_to_finale(tab)
+    expect text_of(tab, ".score") == "You brought home 0 food. Your best is 260."
+    tab.click("Play again")
+  }
+}
+
+test "a season isn't compared with itself, and its score outlives an erased save" {
+  set_time_limit(120s)
+  tab = open_save(usual_save)
+  press_all(tab, earn_both)
+  skip_to_finale(tab)
+  expect text_of(tab, ".score") == "You brought home 29 food."
+  tab.reload()
+  see_season(tab)
+  expect text_of(tab, ".score") == "You brought home 29 food."
+
+  tab.store(:local, "season", none, is_heard: false)
+  tab.reload()
+  expect notice(tab) == "" and text_of(tab, ".larder") == "0 of 250 food"
+  skip_to_finale(tab)
+  expect text_of(tab, ".score") == "You brought home 0 food. Your best is 29."
+}
