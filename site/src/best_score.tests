@@ -34,3 +34,11 @@ test "a season isn't compared with itself, and its score outlives an erased save
   skip_to_finale(tab)
   expect text_of(tab, ".score") == "You brought home 0 food. Your best is 29."
 }
+
+test "a record's best from before its latest season is read under the name that it's stored by" {
+  set_time_limit(120s)
+  tab = open_save(usual_save)
+  tab.store(:local, "record", `{"earlier":270,"latest":{"seed":5,"food":260}}`)
+  skip_to_finale(tab)
+  expect text_of(tab, ".score") == "You brought home 0 food. Your best is 270."
+}

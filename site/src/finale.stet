@@ -3,8 +3,10 @@ import fields
 import extra/data_table
 import widgets/dialog
 
+import ./best_score
 import ./game
 import ./nest { Nest }
+import ./new_season
 import ./raid { Raid }
 
 pub data Entry { night: Text, ending: Text, food: Int }
@@ -38,14 +40,14 @@ pub view Finale(on.close) {
       <h2>{headline(game.current.edition.chicks_fed(@food))}</h2>
       <p class="score">
         "You brought home {@food} food."
-        if game.earlier_best is some(best) {
+        if best_score.to_beat is some(best) {
           if @food > best { " That beats your best of {best}!" } else { " Your best is {best}." }
         }
       </p>
       <data_table.Table table={@table} label="The five nights" cards={false} class="compact"/>
       <footer>
         <button autofocus on.click={on.close()}>"Close"</button>
-        <button class="primary" on.click={game.begin_season()}>"Play again"</button>
+        <button class="primary" on.click={new_season.begin()}>"Play again"</button>
       </footer>
     </div>
   </dialog.Dialog>

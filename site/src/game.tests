@@ -1,9 +1,11 @@
 import json
 import test_tabs { BrowserTab, css, open_tab }
+import ./editions { Edition }
 import ./helpers {
   a_step_from_250, choices_text, earn_both, lucky_seed, open_save, open_season, see_season,
   skip_night, skip_to_finale, text_of, tricks_seed,
 }
+import ./save { SavedSeason }
 
 with test_tabs
 

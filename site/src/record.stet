@@ -1,13 +1,14 @@
-// The best score. It's saved apart from the season, so that it outlives one that's lost.
+// The record of the best score, and how it takes in a save. best_score.stet stores it.
 import json { Json }
 
 // What a finished season brought home. The seed tells it from other seasons.
 pub data Score { seed: Int, food: Int }
 pub Score is Json
 
-// The latest score is kept out of `earlier`, since its own finale compares it with the others.
-pub data Record { earlier: Int? = none, latest: Score? = none }
-pub Record is Json
+// The latest score is kept out of `earlier_best`, as a save's own score is, since its finale
+// compares it with the others.
+pub data Record { earlier_best: Int? = none, latest: Score? = none }
+pub Record is Json { earlier_best as "earlier" }
 
 pub fn higher(one: Int?, other: Int?) -> Int? {
   claim result == one or result == other
@@ -22,10 +23,10 @@ spec fn reaches(best: Int?, score: Int?) -> Bool {
   best is some(most) and most >= food
 }
 
-pub fn Record.best(self) -> Int? { higher(@earlier, @latest?.food) }
+pub fn Record.best(self) -> Int? { higher(@earlier_best, @latest?.food) }
 
 pub fn Record.best_besides(self, score: Score?) -> Int? {
-  if @latest == score { @earlier } else { @best() }
+  if @latest == score { @earlier_best } else { @best() }
 }
 
 // Takes in what a save says: the best before its season, and its score if it's over.
@@ -41,9 +42,9 @@ pub fn Record.note(edit self, earlier_best: Int?, score: Score?) {
   claim @best_besides(score) == higher(old @best_besides(score), earlier_best)
 
   if score is not none {
-    @earlier = @best_besides(score)
+    @earlier_best = @best_besides(score)
     @latest = score
   }
 
-  @earlier = higher(@earlier, earlier_best)
+  @earlier_best = higher(@earlier_best, earlier_best)
 }

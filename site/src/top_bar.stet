@@ -1,27 +1,19 @@
 // The title, any news of a lost save, the nest, and the buttons that aren't moves.
 import icons { Icon }
 import widgets/dialog
-import ./game { Replacement }
+import ./game
 import ./help { Help }
+import ./lost_save { LostSave }
 import ./nest { Nest }
+import ./new_season
 import ./preferences
-
-table lost_save_text(replacement: Replacement) -> Str {
-  :new_season  => "Your saved season couldn't be read, so a new one has begun."
-  :open_season => "Your saved season couldn't be read, so this one has taken its place."
-}
 
 pub view TopBar() {
   var shows_help = false
 
   <header>
     <h1>"Let the Tyrant Sleep"</h1>
-    if game.replacement is some(replacement) {
-      <div class="alert warning lost-save">
-        <p role="alert">{lost_save_text(replacement)}</p>
-        <button class="small" on.click={game.dismiss_replacement()}>"Dismiss"</button>
-      </div>
-    }
+    <LostSave/>
     <div class="progress">
       <Nest food={game.current.food()} edition={game.current.edition}/>
       <p class="larder">
@@ -66,6 +58,6 @@ action start_over() {
         accept: "Start over",
         is_destructive: true,
       ) {
-    game.begin_season()
+    new_season.begin()
   }
 }
