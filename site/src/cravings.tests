@@ -69,7 +69,7 @@ test "each raid's end names the cravings that the next night has" with test_tabs
   }
 }
 
-test "an older season has no cravings" with test_tabs {
+test "the first edition has no cravings" with test_tabs {
   tab = open_season(:first, egg_seed)
   press_all(tab, "1 3")
   expect text_of(tab, ".totals") == "12 food · 4 weight"

@@ -16,7 +16,7 @@ test "with no signs, the noises alone move the estimate" {
   expect risk_text(estimate.risk([0])) == "0%"
 }
 
-test "a lullaby moves every stage's share one deeper, and leaves no risk" {
+test "a silent lullaby moves every stage's share one deeper, and leaves no risk" {
   (sign, shown) = each((some(Sign.snore), "83% 17% 0%"), (none, "50% 50% 0%"))
   clue = Clue { noise: 0, sign, is_lullaby: true }
   estimate = Estimate { chances: [0.2, 0.3, 0.5, 0.0] }.after_sound(clue).after_sign(sign)

@@ -19,12 +19,6 @@ test "the help gives the odds for each noise, and no key plays a move behind it"
   expect text_of(tab, ".clock b") == "Dawn in 16 turns"
 }
 
-test "the help says what a risk is the chance of" {
-  tab = open_season(:first, lucky_seed)
-  tab.press_in("How to play", "enter")
-  expect tab.has_text(css(".help"), "The chance that this turn wakes her")
-}
-
 test "the help explains each kind of tooltip that the keyboard can't reach" {
   tab = open_season(:first, lucky_seed)
   tips = [".past .clue", ".needed", ".still .risk", ".escape .risk:last-child"].map(
@@ -38,6 +32,7 @@ test "the help explains each kind of tooltip that the keyboard can't reach" {
   expect tab.count(others) == 0
 
   tab.press_in("How to play", "enter")
+  expect tab.has_text(css(".help"), "The chance that this turn wakes her")
   expect tips.filter(tip => not tab.texts(css(".legend dd")).any(text => text.contains(tip))) == []
 }
 

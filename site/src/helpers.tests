@@ -111,6 +111,11 @@ pub fn get_home(tab: BrowserTab) {
   for _ in 0..3 { tab.click("Creep home") }
 }
 
+// What the nest holds once the lucky seed's first haul is home. None of it is craved.
+pub fn lucky_larder(edition: Edition) -> Text {
+  "21 of {if edition == :first { 200 } else { 250 }} food"
+}
+
 pub fn next_night(tab: BrowserTab) {
   wait(1s)
   tab.click("Next night")

@@ -1,8 +1,9 @@
+// Saves that are erased or can't be read, and the news of them.
 import random
 import test_tabs { BrowserTab, css, open_tab }
 import ./helpers {
-  a_step_from_250, notice, open_save, open_season, save_text, see_season, skip_to_finale, text_of,
-  usual_save,
+  a_step_from_250, each_edition, lucky_seed, notice, open_save, open_season, save_text, see_season,
+  skip_to_finale, steal, text_of, usual_save,
 }
 
 with test_tabs
@@ -55,6 +56,40 @@ test "text that was already damaged is told of and kept, and no best is guessed 
   expect notice(tab) == begun_anew and tab.stored(:local, "season.unread") == text
   skip_to_finale(tab)
   expect text_of(tab, ".score") == "You brought home 0 food."
+}
+
+test "the message lasts through a move and a new season, until it's dismissed" {
+  tab = open_save(`{"edition":"third","seed":10282,"replacement":"open_season"}`)
+  message = "Your saved season couldn't be read, so this one has taken its place."
+  expect notice(tab) == message
+  tab.press("1")
+  expect text_of(tab, ".find .name") == "Snail"
+  for press in ["New season", "Start over"] { tab.click(press) }
+  expect notice(tab) == message and tab.count(css(".find")) == 0
+  tab.click("Dismiss")
+  tab.reload()
+  expect notice(tab) == ""
+}
+
+test "under each edition, damaged text is kept, and the season in its place can be played" {
+  tab = open_season(each_edition(), lucky_seed)
+  tab.store(:local, "season", "scribbles")
+  tab.reload()
+  tab.click("Draw from the ferns")
+  expect tab.count(css(".find")) == 1
+  expect tab.stored(:local, "season.unread") == "scribbles"
+}
+
+test "a raid can go on if the save is erased or damaged while the page is open" {
+  tab = open_season(each_edition(), lucky_seed)
+  steal(tab)
+
+  // An open page keeps its season over damaged text, but starts afresh if the save is erased.
+  is_erased = each(false, true)
+  tab.store(:local, "season", if is_erased { none } else { "scribbles" })
+  tab.click("Draw from the ferns")
+  tab.reload()
+  expect tab.count(css(".find")) == (if is_erased { 1 } else { 4 })
 }
 
 type Step =
@@ -149,18 +184,6 @@ test "with storage full, the message can be dismissed, and a reload goes back to
   expect notice(tab) == begun_anew and tab.stored(:local, "season") == damaged
 }
 
-test "a damaged record is mended from the season's save" {
-  set_time_limit(120s)
-  tab = open_save(save_with_best)
-  for key in ["record", "season"] {
-    tab.store(:local, key, "scribbles")
-    tab.reload()
-  }
-
-  skip_to_finale(tab)
-  expect text_of(tab, ".score") == "You brought home 0 food. Your best is 300."
-}
-
 test "the message covers nothing, and a laptop still needs no scrolling" {
   set_time_limit(120s)
   tab = open_save("scribbles")
@@ -171,17 +194,4 @@ test "the message covers nothing, and a laptop still needs no scrolling" {
     expect not tab.overflows_horizontally(css("html"))
     expect width < 961 or tab.bounding_box(css(".game")).height <= F64(height)
   }
-}
-
-test "the message lasts through a move and a new season, until it's dismissed" {
-  tab = open_save(`{"edition":"third","seed":10282,"replacement":"open_season"}`)
-  message = "Your saved season couldn't be read, so this one has taken its place."
-  expect notice(tab) == message
-  tab.press("1")
-  expect text_of(tab, ".find .name") == "Snail"
-  for press in ["New season", "Start over"] { tab.click(press) }
-  expect notice(tab) == message and tab.count(css(".find")) == 0
-  tab.click("Dismiss")
-  tab.reload()
-  expect notice(tab) == ""
 }

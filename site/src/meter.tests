@@ -168,7 +168,7 @@ fn watch_first_edition_raid(seed: Int, night: Night) -> (List<Text>, List<Text>)
   watch(tab, ["Draw from her jaws", "Keep still", "Creep home", "Creep home"])
 }
 
-test "on each night, two raids with the same clues look the same until they end" {
+test "in the first edition, two raids with the same clues look the same until they end" {
   set_time_limit(120s)
 
   // A search found these seeds. After the draw, she's nearly awake with the first and in deep sleep

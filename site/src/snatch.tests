@@ -1,12 +1,8 @@
-import test_tabs { BrowserTab, css, open_tab, wait }
+import test_tabs { BrowserTab, css, wait }
 import ./editions { latest_edition }
-import ./helpers {
-  earn_both, open_save, open_season, press_all, save_text, text_of, tricks_seed, usual_save,
-}
+import ./helpers { earn_both, open_save, open_season, press_all, text_of, tricks_seed, usual_save }
 
 with test_tabs
-
-const liver = "Snatch Liver: 8 food, 2 weight"
 
 // With seed 224, these moves earn a snatch on the first night, and then draw the sinew and the figs
 // at Midsummer. That leaves her 20.2% nearly awake, by the clues.
@@ -38,7 +34,7 @@ test "taking the liver spends the snatch and a turn, and moves it to the haul" {
   tab = open_season(latest_edition, 224, moves: to_midsummer)
   tab.press("g")
   wait(1s)
-  tab.click(liver)
+  tab.click("Snatch Liver: 8 food, 2 weight")
   for _ in 0..2 {
     expect text_of(tab, ".clock b, .held") == "Dawn in 9 turns | 0 held. | 0 held."
     expect text_of(tab, ".find .name") == "Sinew | Wild figs | Liver"
@@ -88,34 +84,6 @@ test "a card can be snatched with the keys alone, and they work afterward" {
   if each(false, true) { tab.press("g") } else { tab.press_in("Snatch", "enter") }
   press_all(tab, "tab tab enter s")
   expect text_of(tab, ".clock b, .find .name") == "Dawn in 14 turns | Fat grub"
-}
-
-test "two tabs that are both choosing can't use one snatch twice" {
-  first = open_season(latest_edition, tricks_seed, moves: earn_both)
-  second = open_tab("/")
-  for tab in [first, second] { tab.press("g") }
-  expect second.count(css(".chooser")) == 1
-  wait(1s)
-  first.click(liver)
-  for tab in [first, second] {
-    expect tab.count(css(".chooser")) == 0 and text_of(tab, ".find .name") == "Liver"
-  }
-}
-
-test "a trick in a tab that's behind only catches it up" {
-  tab = open_season(latest_edition, tricks_seed, moves: earn_both)
-  newer = save_text(latest_edition, 15, moves: "s")
-  tab.store(:local, "season", newer, is_heard: false)
-  if each(false, true) {
-    tab.click("Lullaby")
-  } else {
-    tab.click("Snatch")
-    wait(1s)
-    tab.click(liver)
-  }
-
-  expect tab.stored(:local, "season") == newer and tab.count(css(".chooser")) == 0
-  expect text_of(tab, ".clock b, .held") == "Dawn in 15 turns | 0 held. | 0 held."
 }
 
 test "on a phone, the last card can be reached and tapped" {

@@ -134,7 +134,7 @@ test "before you set off, a lullaby is silent, needs a turn to spare, and doesn'
   }
 }
 
-test "an older season has no tricks, though it brings the same cards home" {
+test "the first edition has no tricks, though it brings the same cards home" {
   tab = open_season(:first, tricks_seed)
   press_all(tab, "1 2 h h")
   next_night(tab)

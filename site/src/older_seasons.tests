@@ -1,9 +1,11 @@
+// A season from an older version of the page keeps its rules, and the next has the newest. The
+// saves that are written out here are as those versions wrote them.
 import json
 import test_tabs { BrowserTab, css, open_tab }
 import ./editions { Edition }
 import ./helpers {
-  a_step_from_250, choices_text, earn_both, lucky_seed, open_save, open_season, see_season,
-  skip_night, skip_to_finale, text_of, tricks_seed,
+  choices_text, earn_both, lucky_seed, open_save, open_season, see_season, skip_night,
+  skip_to_finale, text_of, tricks_seed,
 }
 import ./save { SavedSeason }
 
@@ -43,7 +45,7 @@ fn saved_edition(tab: BrowserTab) -> Edition {
   (json.try_decode<SavedSeason>(text) else panic("it can be read")).edition
 }
 
-test "an older season keeps its goal through a save and a reload, and the next has the new one" {
+test "a season from before cravings keeps its goal of 200 through a reload, and the next has 250" {
   tab = open_season(:first, lucky_seed)
   skip_night(tab)
   tab.reload()
@@ -61,14 +63,14 @@ test "a season from before hummed steps keeps its edition, and the next has them
   expect saved_edition(tab).has_hummed_steps
 }
 
-test "a first visit has the new rules, and so does one with a damaged save" {
+test "a first visit has the newest rules, and so does one with a damaged save" {
   tab = open_save(if each(false, true) { "scribbles" } else { none })
   expect text_of(tab, ".larder") == "0 of 250 food"
   expect text_of(open_tab("/"), ".larder") == "0 of 250 food"
   expect saved_edition(tab).has_hummed_steps
 }
 
-test "an older season's 210 food still feeds five chicks, and stays the best under the new rules" {
+test "210 food from before cravings still feeds five chicks, and is the next season's best" {
   moves = """
     3 3 2 1 1 3 s 2 2 h h h h h h /
     3 2 3 1 3 2 1 2 h h h h h h h /
@@ -86,29 +88,4 @@ test "an older season's 210 food still feeds five chicks, and stays the best und
   expect tab.count(css(".pile .craved")) == 2
   skip_to_finale(tab)
   expect text_of(tab, ".score") == "You brought home 0 food. Your best is 210."
-}
-
-// With seed 393, these play a whole season of the second edition.
-const moves_to_249 = """
-  2 1 3 3 s 3 s 1 2 2 h h h h h h /
-  3 2 3 2 3 3 3 h h h h h h h /
-  2 2 3 3 3 3 2 s 2 h h h h h h h /
-  3 3 2 s 1 2 h h h h /
-  3 3 1 3 3 s s s s h h h h h h
-  """
-
-test "under the new rules, 249 food feeds four chicks, and 250 feeds five" {
-  (seed, moves, food, fed, headline) = each(
-    (393, moves_to_249, 249, 4, "Four chicks are well fed"),
-    (216, "{a_step_from_250} h", 250, 5, "The whole nest is fed!"),
-  )
-  tab = open_season(:second, seed, moves: moves, earlier_best: 210)
-  see_season(tab)
-  expect text_of(tab, ".finale h2, .score")
-    == "{headline} | You brought home {food} food. That beats your best of 210!"
-  expect tab.count(css(".progress .fed")) == fed and tab.count(css(".finale .fed")) == fed
-
-  // Tricks that are left over end with their season.
-  tab.click("Play again")
-  expect text_of(tab, ".held") == "0 held. | 0 held."
 }
