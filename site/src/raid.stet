@@ -3,8 +3,9 @@
 import json { Json }
 import ./cards { Card, Pile, escape_turns }
 import ./cravings { craving_bonus }
+import ./dice { Luck }
 import ./nights { Night }
-import ./sleep { Clue, Noise, Roll, Sign, Stage, hummed_over, lulled, next_stage, sign_for }
+import ./sleep { Clue, Noise, Sign, Stage, hummed_over, lulled, next_stage, sign_for }
 import ./tricks { Trick, Tricks }
 
 pub const arrival_noise = 2
@@ -29,10 +30,6 @@ pub data Turn { deed: Deed, clue: Clue }
 pub data Find { key card: Card, is_carried: Bool }
 pub type Outcome = home | woke_her
 pub type Refusal = over | already_leaving | empty_pile | no_time | too_heavy | no_trick | card_gone
-
-// The dice for one turn: which card is drawn, how she stirs, which sign she gives, and whether
-// that sign is noticed.
-pub data Luck { card: Size, stir: Roll, sign: Roll, glimpse: Roll }
 
 pub type Raid {
   pub readonly night: Night,

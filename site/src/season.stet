@@ -1,12 +1,12 @@
 // Five raids in a row. A season follows from its edition of the rules, its seed and the player's
 // choices, so those are all that has to be saved, and a reload can't reroll a turn.
 import json { Json }
-import random
 import ./cards { Card }
 import ./cravings { cravings_for }
+import ./dice { Luck, luck_for }
 import ./editions { Edition }
 import ./nights { Night }
-import ./raid { Luck, Move, Outcome, Raid, times_used }
+import ./raid { Move, Outcome, Raid, times_used }
 import ./tricks { Trick, Tricks }
 
 pub type Choice = play(Move) | next_night
@@ -37,15 +37,6 @@ pub type Season {
 
   // A season from before there were cravings never has a trick.
   claim if @edition == :first { @tonight.tricks_at_dusk == Tricks {} }
-
-// Each turn has dice of its own, so a free move or a refused one doesn't change what comes next.
-fn luck_for(seed: Int, night: Night, turn: Size) -> Luck {
-  var dice = random.stream(seed, night.number() * 100 + turn)
-
-  // Every size of pile divides 60, so no card is favored.
-  card = dice.below(60)
-  Luck { card, stir: dice.below(100), sign: dice.below(100), glimpse: dice.below(100) }
-}
 
 pub fn Season.new(edition: Edition, seed: Int) -> Season {
   claim result.edition == edition and result.food() == 0

@@ -1,5 +1,6 @@
 // What each turn sounds like. Like the picture, it tells only what was witnessed.
-import ./raid { Luck, Outcome, Raid }
+import ./dice { Luck }
+import ./raid { Outcome, Raid }
 import ./sleep { Clue, Sign }
 
 // A tone slides from one pitch to another, in hertz. Its times are in seconds.
