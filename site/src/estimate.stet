@@ -9,12 +9,13 @@ const before_arriving = Estimate { chances: [1.0, 0.0, 0.0, 0.0] }
 
 pub fn Estimate.chance(self, stage: Stage) -> F64 { @chances[stage.level] }
 
-// Where she may be after a turn with this much noise, before anything more is seen of her.
-pub fn Estimate.after_noise(self, noise: Noise) -> Estimate {
+// Where she may be after this much noise, before anything more is seen of her. She moves at most
+// one stage a turn, so if a lullaby has just sunk her, the noise can only stir her.
+pub fn Estimate.after_noise(self, noise: Noise, is_lulled: Bool = false) -> Estimate {
   var chances = [0.0; 4]
   for stage in Stage.all {
     rise = F64(rise_chance(stage, noise)) / 100.0
-    sink = F64(sink_chance(stage, noise)) / 100.0
+    sink = if is_lulled { 0.0 } else { F64(sink_chance(stage, noise)) / 100.0 }
     chances[lighter(stage).level] += @chance(stage) * rise
     chances[deeper(stage).level] += @chance(stage) * sink
     chances[stage.level] += @chance(stage) * (1.0 - rise - sink)
@@ -29,28 +30,17 @@ fn Estimate.after_lullaby(self) -> Estimate {
   Estimate { chances }
 }
 
-// The noise comes after the lullaby, and can only stir her.
-fn Estimate.after_humming(self, noise: Noise) -> Estimate {
-  calmed = @after_lullaby()
-  var chances = [0.0; 4]
-  for stage in Stage.all {
-    rise = F64(rise_chance(stage, noise)) / 100.0
-    chances[lighter(stage).level] += calmed.chance(stage) * rise
-    chances[stage.level] += calmed.chance(stage) * (1.0 - rise)
-  }
-
-  Estimate { chances }
-}
-
 // Where she may be after a turn's noise, its lullaby or both, leaving out its sign.
 pub fn Estimate.after_sound(self, clue: Clue) -> Estimate {
+  spec hummed = @after_lullaby().after_noise(clue.noise, is_lulled: true)
   claim if not clue.is_lullaby { identical(result, @after_noise(clue.noise)) }
   claim if clue.is_lullaby {
-    identical(result, if clue.noise == 0 { @after_lullaby() } else { @after_humming(clue.noise) })
+    identical(result, if clue.noise == 0 { @after_lullaby() } else { hummed })
   }
 
-  if clue.is_hummed() { return @after_humming(clue.noise) }
-  if clue.is_lullaby { @after_lullaby() } else { @after_noise(clue.noise) }
+  if not clue.is_lullaby { return @after_noise(clue.noise) }
+  calmed = @after_lullaby()
+  if clue.noise == 0 { calmed } else { calmed.after_noise(clue.noise, is_lulled: true) }
 }
 
 // Even a missed sign says something, since it shows that she's still asleep.

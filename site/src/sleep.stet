@@ -151,5 +151,3 @@ pub fn sign_for(stage: Stage, roll: Roll) -> Sign? {
 // All that the scavenger learns about the sleeper in a turn. The sign is none if it was missed.
 // A lullaby's turn has no noise, unless it's a hummed step.
 pub data Clue { noise: Noise, sign: Sign?, is_lullaby: Bool = false }
-
-pub fn Clue.is_hummed(self) -> Bool { @is_lullaby and @noise > 0 }
