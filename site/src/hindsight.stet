@@ -1,6 +1,7 @@
 // A finished raid, turn by turn: what could have been known then, and what was true.
+import ./deeds { Deed }
 import ./estimate { Estimate }
-import ./raid { Deed, Raid }
+import ./raid { Raid }
 import ./sleep { Clue, Stage }
 
 // `risk` is the chance that the turn's noise would wake her, going by the clues before it.

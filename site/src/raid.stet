@@ -3,6 +3,7 @@
 import json { Json }
 import ./cards { Card, Pile, escape_turns }
 import ./cravings { craving_bonus }
+import ./deeds { Deed }
 import ./dice { Luck }
 import ./nights { Night }
 import ./sleep { Clue, Noise, Sign, Stage, hummed_over, lulled, next_stage, sign_for }
@@ -22,9 +23,6 @@ pub type Move =
   | snatch(Card)
 
 pub Move is Json
-
-// What a turn was spent on. `hummed` is a lullaby and a step in one.
-pub type Deed = arrived | drew(Card) | kept_still | stepped | sang | hummed | snatched(Card)
 
 pub data Turn { deed: Deed, clue: Clue }
 pub data Find { key card: Card, is_carried: Bool }
@@ -75,14 +73,8 @@ fn weight_of(finds: [Find]) -> Int {
 
 spec fn steps_in(turns: [Turn]) -> Int { turns.count(turn => turn.deed is :stepped | :hummed) }
 
-pub table trick_of(deed: Deed) -> Trick? {
-  :sang or :hummed => :lullaby
-  :snatched(_)     => :snatch
-  else             => none
-}
-
 pub fn times_used(turns: [Turn], trick: Trick) -> Int {
-  turns.count(turn => trick_of(turn.deed) == trick)
+  turns.count(turn => turn.deed.trick_used() == trick)
 }
 
 fn witness(night: Night, stage: Stage, luck: Luck) -> Sign? {
@@ -468,24 +460,23 @@ pub fn Raid.possible_noises(self, move: Move) -> List<Noise> {
 
 fn Raid.spend_turn(edit self, deed: Deed, luck: Luck) {
   proved require not @is_over()
-  proved require if deed is :stepped | :hummed { @spare_turns() >= 0 } else { @can_linger() }
+  proved require if deed.is_step() { @spare_turns() >= 0 } else { @can_linger() }
   proved require if deed == :hummed { @has_hummed_steps }
-  proved require if trick_of(deed) is some(trick) { @held(trick) > 0 }
-  proved require if deed is :drew(_) | :snatched(_) { not @is_leaving() }
-  proved require if deed is :drew(card) | :snatched(card) {
-    every find in @finds { find.card != card }
+  proved require if deed.trick_used() is some(trick) { @held(trick) > 0 }
+  proved require if deed.card_taken() is some(card) {
+    not @is_leaving() and every find in @finds { find.card != card }
   }
 
   noise = @noise_of(deed)
-  is_lullaby = deed is :sang | :hummed
   stage = match deed {
     :sang => lulled(@stage())
     :hummed => hummed_over(@stage(), noise, luck.stir)
     else => next_stage(@stage(), noise, luck.stir)
   }
 
-  if deed is :drew(card) | :snatched(card) { @finds.push(Find { card, is_carried: true }) }
-  if deed is :stepped | :hummed { @steps_taken += 1 }
+  if deed.card_taken() is some(card) { @finds.push(Find { card, is_carried: true }) }
+  if deed.is_step() { @steps_taken += 1 }
+  is_lullaby = deed.trick_used() == :lullaby
   @stages.push(stage)
   @turns.push(Turn { deed, clue: Clue { noise, sign: witness(@night, stage, luck), is_lullaby } })
 }

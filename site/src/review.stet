@@ -2,8 +2,8 @@
 import icons { Icon }
 import ./art/glyphs { ClueMark }
 import ./art/scraps { ScrapIcon }
+import ./deeds { Deed }
 import ./hindsight { Recap }
-import ./raid { Deed }
 import ./sleep { Stage }
 import ./words
 

@@ -1,8 +1,9 @@
 // The sentences that tell the story of a raid.
 import ./cards { Card }
+import ./deeds { Deed }
 import ./hindsight { Recap }
 import ./nights { Night }
-import ./raid { Deed, Raid, Refusal }
+import ./raid { Raid, Refusal }
 import ./sleep { Clue, Sign, Stage }
 import ./tricks { Trick }
 
