@@ -109,7 +109,7 @@ test "over many hummed steps, she's in each stage about as often as the meter sa
   var hums = 0.0, surplus = [0.0; 4]
   for seed in 0..8000 {
     luck = luck_for(seed, :rain, 0)
-    var played = Raid(:rain, luck, tricks: Tricks { lullabies: 1 }, has_hummed_steps: true)
+    var played = Raid(:third, :rain, [], Tricks { lullabies: 1 }, luck)
     for move in [Move.draw(:jaws), Move.draw(:jaws), Move.draw(:carcass), Move.step, Move.lullaby] {
       if move == :lullaby { expect risk(played, move) == 0.0 }
       _ = played.play(move, luck_for(seed, :rain, played.turns.size))

@@ -5,6 +5,7 @@ import ./cards { Card, Pile, escape_turns }
 import ./cravings { craving_bonus }
 import ./deeds { Deed }
 import ./dice { Luck }
+import ./editions { Edition }
 import ./nights { Night }
 import ./sleep { Clue, Noise, Sign, Stage, hummed_over, lulled, next_stage, sign_for }
 import ./tricks { Trick, Tricks }
@@ -89,15 +90,15 @@ spec fn is_fair_sign(sign: Sign?, night: Night, stage: Stage, luck: Luck) -> Boo
 
 // She's deep asleep until the scavenger pushes into the clearing.
 pub fn Raid.new(
+  edition: Edition,
   night: Night,
+  cravings: List<Card>,
+  tricks: Tricks,
   luck: Luck,
-  cravings: List<Card> = [],
-  tricks: Tricks = Tricks {},
-  has_hummed_steps: Bool = false,
 ) -> Raid {
   claim result.night == night and result.finds.is_empty() and result.outcome() is none
   claim result.cravings == cravings and result.tricks_at_dusk == tricks
-  claim result.has_hummed_steps == has_hummed_steps
+  claim result.has_hummed_steps == edition.has_hummed_steps
 
   // The arrival's clue is as honest as any other turn's.
   claim result.turns.size == 1 and result.latest().clue.noise == arrival_noise
@@ -112,7 +113,7 @@ pub fn Raid.new(
     night,
     cravings,
     tricks_at_dusk: tricks,
-    has_hummed_steps,
+    has_hummed_steps: edition.has_hummed_steps,
     finds: [],
     steps_taken: 0,
     turns: [arrival],

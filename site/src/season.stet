@@ -38,17 +38,14 @@ pub type Season {
   // A season from before there were cravings never has a trick.
   claim if @edition == :first { @tonight.tricks_at_dusk == Tricks {} }
 
+fn begin_raid(edition: Edition, seed: Int, night: Night, tricks: Tricks) -> Raid {
+  Raid(edition, night, cravings_for(edition, seed, night), tricks, luck_for(seed, night, 0))
+}
+
 pub fn Season.new(edition: Edition, seed: Int) -> Season {
   claim result.edition == edition and result.food() == 0
 
-  cravings = cravings_for(edition, seed, :moon)
-  tonight = Raid(
-    :moon,
-    luck_for(seed, :moon, 0),
-    cravings: cravings,
-    has_hummed_steps: edition.has_hummed_steps,
-  )
-  Season { edition, seed, earlier: [], tonight }
+  Season { edition, seed, earlier: [], tonight: begin_raid(edition, seed, :moon, Tricks {}) }
 }
 
 // This holds at every point of a season, so each trick was earned before the night that it was
@@ -142,11 +139,11 @@ pub fn Season.choose(edit self, choice: Choice) -> Bool {
       and identical(
         @tonight,
         Raid(
+          old @edition,
           @tonight.night,
+          @tonight.cravings,
+          @tonight.tricks_at_dusk,
           luck_for(@seed, @tonight.night, 0),
-          cravings: @tonight.cravings,
-          tricks: @tonight.tricks_at_dusk,
-          has_hummed_steps: old @tonight.has_hummed_steps,
         ),
       )
   }
@@ -170,15 +167,8 @@ pub fn Season.choose(edit self, choice: Choice) -> Bool {
       night = @next_night() else return false
       if not @tonight.is_over() { return false }
       tricks = Tricks { lullabies: @tonight.held(:lullaby), snatches: @tonight.held(:snatch) }
-      next = Raid(
-        night,
-        luck_for(@seed, night, 0),
-        cravings: @cravings_on(night),
-        tricks: tricks,
-        has_hummed_steps: @edition.has_hummed_steps,
-      )
       @earlier.push(@tonight)
-      @tonight = next
+      @tonight = begin_raid(@edition, @seed, night, tricks)
       true
     }
   }

@@ -26,8 +26,8 @@ test "every turn is played with its own dice" (edition: Edition, seed: Int, move
     cravings = cravings_for(edition, seed, night)
     tricks = season.tonight.tricks_at_dusk
     luck = luck_for(seed, night, 0)
-    hums = edition == :third
-    var model = Raid(night, luck, cravings: cravings, tricks: tricks, has_hummed_steps: hums)
+    var model = Raid(edition, night, cravings, tricks, luck)
+    expect model.has_hummed_steps == (edition == :third)
     var turn = 1
     for move in moves + way_home {
       is_allowed = model.play(move, luck_for(seed, night, turn))

@@ -2,6 +2,7 @@
 import ./dice { Luck }
 import ./raid { Outcome, Raid }
 import ./sleep { Clue, Sign }
+import ./tricks { Tricks }
 
 // A tone slides from one pitch to another, in hertz. Its times are in seconds.
 pub data Tone {
@@ -100,7 +101,7 @@ test "no two signs sound alike" (first: Sign, second: Sign) {
 
 test "a draw is heard, but setting its card down isn't" {
   luck = Luck { card: 0, stir: 99, sign: 0, glimpse: 99 }
-  var tonight = Raid(:moon, luck)
+  var tonight = Raid(:first, :moon, [], Tricks {}, luck)
   for (move, is_heard) in [(raid.Move.draw(:ferns), true), (raid.Move.set_down(:beetle), false)] {
     earlier = copy tonight
     expect tonight.play(move, luck)
