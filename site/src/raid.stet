@@ -25,6 +25,8 @@ pub type Move =
 
 pub Move is Json
 
+spec fn takes_turn(move: Move) -> Bool { move is not :set_down(_) | :pick_up(_) }
+
 pub data Turn { deed: Deed, clue: Clue }
 pub data Find { key card: Card, is_carried: Bool }
 pub type Outcome = home | woke_her
@@ -206,23 +208,28 @@ pub fn Raid.outcome(self) -> Outcome? {
 
 pub fn Raid.is_over(self) -> Bool { @outcome() is not none }
 
+spec fn Raid.is_home(self) -> Bool {
+  steps_in(@turns) == escape_turns(@weight()) and @stage() != :awake
+}
+
 pub fn Raid.food_banked(self) -> Int {
-  spec steps = steps_in(@turns)
-  spec is_home = steps == escape_turns(@weight()) and @stage() != :awake
-  claim result == (if is_home { @food_carried() } else { 0 })
+  claim result == (if @is_home() { @food_carried() } else { 0 })
 
   // No haul is ever got home at more than three weight a turn.
+  spec steps = steps_in(@turns)
   claim result == 0 or (steps >= 1 and @weight() <= 3 * steps)
 
   if @outcome() == :home { @food_carried() } else { 0 }
 }
 
+spec fn Raid.has_find(self, card: Card, is_carried: Bool) -> Bool {
+  @finds.has(Find { card, is_carried })
+}
+
 pub fn Raid.earns(self, trick: Trick) -> Bool {
-  spec steps = steps_in(@turns)
-  spec is_home = steps == escape_turns(@weight()) and @stage() != :awake
   spec pile = if trick == :lullaby { Pile.ferns } else { Pile.carcass }
   spec has_craving = any card in @cravings { card.pile == pile and @has_find(card, true) }
-  claim result == (is_home and has_craving and @night != :comet)
+  claim result == (@is_home() and has_craving and @night != :comet)
 
   @outcome() == :home
     and not @night.is_last()
@@ -298,115 +305,19 @@ pub fn Raid.snatch_refusal(self) -> Refusal? {
   @refusal(:snatch(left))
 }
 
-// The haul's weight and food have both changed by this many of the card.
-spec fn has_gained(earlier: Raid, later: Raid, count: Int, card: Card) -> Bool {
-  later.weight() == earlier.weight() + count * card.weight
-    and later.food_carried() == earlier.food_carried() + count * earlier.food(card)
-}
-
-spec fn Raid.has_find(self, card: Card, is_carried: Bool) -> Bool {
-  @finds.has(Find { card, is_carried })
-}
-
-spec fn with_carried(finds: [Find], card: Card, is_carried: Bool) -> [Find] {
-  finds.map(find => if find.card == card { Find { card, is_carried } } else { find })
-}
-
-// Returns false if the move is refused.
+// Returns false if the move is refused. What an allowed move does is claimed at the end of this
+// file, by subject: her sleep, the clue, the haul, the tricks and the escape.
 pub fn Raid.play(edit self, move: Move, luck: Luck) -> Bool {
+  claim never panics
   claim result == (old @refusal(move) is none)
   claim if not result { identical(self, old self) }
   claim @night == old @night and @cravings == old @cravings
   claim @tricks_at_dusk == old @tricks_at_dusk and @has_hummed_steps == old @has_hummed_steps
 
   // A move adds a turn, or none if it's free, and never rewrites an earlier stage or clue.
-  spec takes_turn = result and move is not :set_down(_) | :pick_up(_)
-  claim @turns.size == old @turns.size + (if takes_turn { 1 } else { 0 })
+  claim @turns.size == old @turns.size + (if result and takes_turn(move) { 1 } else { 0 })
   claim every i in 0..old @stages.size { @stages[i] == (old @stages)[i] }
   claim every i in 0..old @turns.size { @turns[i] == (old @turns)[i] }
-
-  // The noise in the new clue is the very noise that moved her.
-  claim if takes_turn and move != :lullaby {
-    @stage() == next_stage(old @stage(), @latest().clue.noise, luck.stir)
-  }
-
-  // A lullaby sinks her one stage if she can sink, and the clue tells of it just when it was sung.
-  spec is_hummed = result and move == :lullaby and old @has_hummed_steps and old @steps_taken > 0
-  claim if result and move == :lullaby and not is_hummed {
-    @stage().level == max(0, old @stage().level - 1) and @latest().clue.noise == 0
-  }
-
-  claim if takes_turn { @latest().clue.is_lullaby == (move == :lullaby) }
-
-  // On a hummed step, a noise of 1 follows the lullaby, and may stir her.
-  claim if takes_turn { (@latest().deed == :hummed) == is_hummed }
-  claim if is_hummed {
-    @stage() == hummed_over(old @stage(), 1, luck.stir) and @latest().clue.noise == 1
-  }
-
-  // A trick that's played is spent once, and no other move spends one.
-  spec sung = if result and move == :lullaby { 1 } else { 0 }
-  spec snatched = if result and move is :snatch(_) { 1 } else { 0 }
-  claim times_used(@turns, :lullaby) == times_used(old @turns, :lullaby) + sung
-  claim times_used(@turns, :snatch) == times_used(old @turns, :snatch) + snatched
-
-  // The die picks that noise from just those that the move's risk was averaged over.
-  spec foreseen = old @possible_noises(move)
-  claim if takes_turn {
-    foreseen.size > 0 and @latest().clue.noise == foreseen[luck.card % foreseen.size]
-  }
-
-  // Its sign is from the stage that the noise left her in.
-  claim if takes_turn { is_fair_sign(@latest().clue.sign, @night, @stage(), luck) }
-
-  // While she sleeps, missing a sign has nothing to do with how deeply.
-  claim if takes_turn and @stage() != :awake {
-    (@latest().clue.sign is none) == (luck.glimpse < @night.murk)
-  }
-
-  // Every step counts toward the escape, and nothing else does.
-  spec is_step = is_hummed or (result and move == :step)
-  claim @steps_taken == old @steps_taken + (if is_step { 1 } else { 0 })
-  claim if is_step { @steps_left() == old @steps_left() - 1 }
-
-  // A draw adds a card that was left in its pile, and makes that card's noise.
-  claim if result and move is :draw(pile) {
-    @latest().deed is :drew(card)
-      and (old @cards_in(pile)).has(card)
-      and @latest().clue.noise == @night.noise(card)
-      and @finds == old @finds + [Find { card, is_carried: true }]
-      and has_gained(old self, self, 1, card)
-  }
-
-  // A snatch does the same with the card that was chosen.
-  claim if result and move is :snatch(card) {
-    @latest().deed == :snatched(card)
-      and @latest().clue.noise == @night.noise(card)
-      and @finds == old @finds + [Find { card, is_carried: true }]
-      and has_gained(old self, self, 1, card)
-  }
-
-  // Setting a card down or picking it up changes that card alone, and only if it has been found.
-  claim if result and move is :set_down(card) {
-    @finds == with_carried(old @finds, card, false)
-      and has_gained(old self, self, if old @has_find(card, true) { -1 } else { 0 }, card)
-  }
-
-  claim if result and move is :pick_up(card) {
-    @finds == with_carried(old @finds, card, true)
-      and has_gained(old self, self, if old @has_find(card, false) { 1 } else { 0 }, card)
-  }
-
-  // No other move touches the haul.
-  claim if move is :keep_still | :step | :lullaby { @finds == old @finds }
-
-  // Once the escape has begun, neither the haul nor its number of turns can change.
-  claim if old @steps_taken > 0 { @finds == old @finds }
-
-  // Only a draw, a snatch or a plain step can wake her, and only if she was nearly awake.
-  claim if result and @stage() == :awake {
-    old @stage() == :nearly_awake and move is :draw(_) | :snatch(_) | :step
-  }
 
   if @refusal(move) is not none { return false }
   match move {
@@ -486,4 +397,138 @@ fn Raid.set_carried(edit self, card: Card, is_carried: Bool) {
   proved require not @is_leaving()
 
   if @finds.find_where(find => find.card == card) is some(i) { @finds[i].is_carried = is_carried }
+}
+
+// Only proofs call this, but they don't go through if it's a spec function.
+pub fn after_move(before: Raid, move: Move, luck: Luck) -> Raid {
+  var after = before
+  _ = after.play(move, luck)
+  after
+}
+
+spec fn is_hummed(before: Raid, move: Move) -> Bool {
+  move == :lullaby and before.has_hummed_steps and before.steps_taken > 0
+}
+
+pub proof fn what_a_move_does_to_her_sleep(before: Raid, move: Move, luck: Luck) {
+  require before.refusal(move) is none
+
+  spec after = after_move(before, move, luck)
+
+  // The noise in the new clue is the very noise that moved her.
+  claim if takes_turn(move) and move != :lullaby {
+    after.stage() == next_stage(before.stage(), after.latest().clue.noise, luck.stir)
+  }
+
+  // A lullaby sinks her one stage if she can sink.
+  claim if move == :lullaby and not is_hummed(before, move) {
+    after.stage().level == max(0, before.stage().level - 1)
+  }
+
+  // On a hummed step, a noise of 1 follows the lullaby, and may stir her.
+  claim if is_hummed(before, move) { after.stage() == hummed_over(before.stage(), 1, luck.stir) }
+
+  // Only a draw, a snatch or a plain step can wake her, and only if she was nearly awake.
+  claim if after.stage() == :awake {
+    before.stage() == :nearly_awake and move is :draw(_) | :snatch(_) | :step
+  }
+}
+
+pub proof fn what_a_clue_tells(before: Raid, move: Move, luck: Luck) {
+  require before.refusal(move) is none, takes_turn(move)
+
+  spec after = after_move(before, move, luck)
+  spec clue = after.latest().clue
+
+  // It tells of a lullaby just when one was sung, which is silent unless it's hummed.
+  claim clue.is_lullaby == (move == :lullaby)
+  claim if move == :lullaby {
+    clue.noise == (if is_hummed(before, move) { 1 } else { 0 })
+  }
+
+  // A card that's taken makes its own noise.
+  claim if after.latest().deed is :drew(card) | :snatched(card) {
+    clue.noise == after.night.noise(card)
+  }
+
+  // The die picks the noise from just those that the move's risk was averaged over.
+  spec foreseen = before.possible_noises(move)
+  claim foreseen.size > 0 and clue.noise == foreseen[luck.card % foreseen.size]
+
+  // The sign is from the stage that the noise left her in.
+  claim is_fair_sign(clue.sign, after.night, after.stage(), luck)
+
+  // While she sleeps, missing a sign has nothing to do with how deeply.
+  claim if after.stage() != :awake { (clue.sign is none) == (luck.glimpse < after.night.murk) }
+}
+
+// The haul's weight and food have both changed by this many of the card.
+spec fn has_gained(earlier: Raid, later: Raid, count: Int, card: Card) -> Bool {
+  later.weight() == earlier.weight() + count * card.weight
+    and later.food_carried() == earlier.food_carried() + count * earlier.food(card)
+}
+
+spec fn with_carried(finds: [Find], card: Card, is_carried: Bool) -> [Find] {
+  finds.map(find => if find.card == card { Find { card, is_carried } } else { find })
+}
+
+pub proof fn what_a_move_does_to_the_haul(before: Raid, move: Move, luck: Luck) {
+  require before.refusal(move) is none
+
+  spec after = after_move(before, move, luck)
+
+  // A draw adds a card that was left in its pile.
+  claim if move is :draw(pile) {
+    after.latest().deed is :drew(card)
+      and before.cards_in(pile).has(card)
+      and after.finds == before.finds + [Find { card, is_carried: true }]
+      and has_gained(before, after, 1, card)
+  }
+
+  // A snatch adds the card that was chosen.
+  claim if move is :snatch(card) {
+    after.latest().deed == :snatched(card)
+      and after.finds == before.finds + [Find { card, is_carried: true }]
+      and has_gained(before, after, 1, card)
+  }
+
+  // Setting a card down or picking it up changes that card alone, and only if it has been found.
+  claim if move is :set_down(card) {
+    after.finds == with_carried(before.finds, card, false)
+      and has_gained(before, after, if before.has_find(card, true) { -1 } else { 0 }, card)
+  }
+
+  claim if move is :pick_up(card) {
+    after.finds == with_carried(before.finds, card, true)
+      and has_gained(before, after, if before.has_find(card, false) { 1 } else { 0 }, card)
+  }
+
+  // No other move touches the haul.
+  claim if move is :keep_still | :step | :lullaby { after.finds == before.finds }
+}
+
+// A trick that's played is spent once, and no other move spends one.
+pub proof fn what_a_move_does_to_the_tricks(before: Raid, move: Move, luck: Luck) {
+  require before.refusal(move) is none
+
+  spec after = after_move(before, move, luck)
+  spec sung = if move == :lullaby { 1 } else { 0 }
+  spec snatched = if move is :snatch(_) { 1 } else { 0 }
+  claim times_used(after.turns, :lullaby) == times_used(before.turns, :lullaby) + sung
+  claim times_used(after.turns, :snatch) == times_used(before.turns, :snatch) + snatched
+}
+
+pub proof fn what_a_move_does_to_the_escape(before: Raid, move: Move, luck: Luck) {
+  require before.refusal(move) is none
+
+  spec after = after_move(before, move, luck)
+
+  // Every step, plain or hummed, counts toward the escape, and nothing else does.
+  spec is_step = move == :step or is_hummed(before, move)
+  claim after.steps_taken == before.steps_taken + (if is_step { 1 } else { 0 })
+  claim if is_step { after.steps_left() == before.steps_left() - 1 }
+  claim if takes_turn(move) { (after.latest().deed == :hummed) == is_hummed(before, move) }
+
+  // Once the escape has begun, neither the haul nor its number of turns can change.
+  claim if before.steps_taken > 0 { after.finds == before.finds }
 }

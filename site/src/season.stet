@@ -6,7 +6,7 @@ import ./cravings { cravings_for }
 import ./dice { Luck, luck_for }
 import ./editions { Edition }
 import ./nights { Night }
-import ./raid { Move, Outcome, Raid, times_used }
+import ./raid { Move, Outcome, Raid, after_move, times_used }
 import ./tricks { Trick, Tricks }
 
 pub type Choice = play(Move) | next_night
@@ -80,12 +80,6 @@ pub fn replay(edition: Edition, seed: Int, choices: [Choice]) -> Season {
   }
 
   season
-}
-
-spec fn after_move(tonight: Raid, move: Move, luck: Luck) -> Raid {
-  var later = tonight
-  _ = later.play(move, luck)
-  later
 }
 
 // Whoever has set off with a lullaby can hum it, and it costs them neither the haul nor any time.
