@@ -15,18 +15,11 @@ header, footer { display: flex; justify-content: space-between; align-items: cen
 }
 
 .find {
-  position: relative;
-  display: grid;
-  gap: 0;
-  place-items: center;
+  align-items: center;
   place-content: center;
   flex: 0 1 74px;
   min-width: 0;
-  grid-template-columns: minmax(0, 1fr);
   padding: 10px 0 5px;
-  border-radius: 8px;
-  background: var(--bone);
-  color: var(--ink);
   font-size: 0.66rem;
   line-height: 1.25;
   opacity: 1;
@@ -35,24 +28,21 @@ header, footer { display: flex; justify-content: space-between; align-items: cen
 }
 
 .find[aria-pressed="false"] { opacity: 0.4; rotate: 5deg }
-.find[aria-pressed="false"] .name { text-decoration: line-through }
+.find[aria-pressed="false"] :global(.name) { text-decoration: line-through }
 .find :global(.scrap) { width: min(40px, 90%); height: 40px; margin: 8px 0 0 }
-.name { font-weight: 700; letter-spacing: -0.03em; white-space: nowrap; max-width: 100%; overflow: hidden; text-overflow: ellipsis }
-.food { position: absolute; top: 2px; left: 6px; color: #38600f; font-size: 1rem }
-.craved { background: color-mix(in srgb, var(--craved) 55%, var(--bone)) }
-.craved :global(.craving-star) { position: absolute; top: -6px; right: -3px; width: 18px }
+.find :global(.name) { max-width: 100%; overflow: hidden; text-overflow: ellipsis }
 
 /* A big haul is squeezed into the height of one row, so that the buttons never move. */
 @media (min-width: 561px) {
   .crowded { display: grid; grid-template-columns: repeat(auto-fit, minmax(2.6rem, 1fr)); grid-auto-rows: minmax(2.75rem, 1fr); align-items: stretch }
-  .crowded .name { display: none }
+  .crowded :global(.name) { display: none }
   .crowded .find { container-type: size; max-width: 74px; height: auto; padding: 0; font-size: 0.6rem }
-  .crowded .craved :global(.craving-star) { top: -4px; width: 14px }
+  .crowded .find :global(.craving-star) { top: -4px; width: 14px }
 }
 
 /* Once that takes two rows, each card has its picture beside its food. */
 @container (height < 4rem) {
-  .food { left: 3px }
+  .find :global(.food) { left: 3px }
   .find :global(.scrap) { justify-self: end; width: min(24px, 100cqw - 1.5rem); height: 24px; margin: 2px 2px 1px 0 }
 }
 

@@ -1,6 +1,5 @@
 // What the scavenger has found, and the way home with it.
-import ./art/glyphs { CravingStar }
-import ./art/scraps { ScrapIcon }
+import ./card_button { CardButton }
 import ./game
 import ./moves { Footnote }
 import ./raid { Find }
@@ -31,23 +30,15 @@ pub view Haul() {
 
 view FoundCard(find: Find) {
   live card = find.card
-  live food = game.tonight.food(@card)
-  live is_craved = game.tonight.craves(@card)
 
-  <button
-    class="plain find"
-    class.craved={@is_craved}
+  <CardButton
+    card={@card}
+    class="find"
     aria-label="Carry {words.card_summary(game.tonight, @card)}"
     aria-pressed={find.is_carried}
     disabled={game.tonight.is_leaving()}
     on.click={game.play(if find.is_carried { :set_down(@card) } else { :pick_up(@card) })}
-  >
-    <b class="food">"{@food}"</b>
-    if @is_craved { <CravingStar/> }
-    <ScrapIcon card={@card}/>
-    <span class="name">{@card.label}</span>
-    <span class="weight">"weight {@card.weight}"</span>
-  </button>
+  />
 }
 
 view EscapeButton() {

@@ -7,15 +7,7 @@ h3 { margin: 12px 0 6px; font: 700 1.05rem var(--font-heading) }
 .early { pointer-events: none }
 
 .offer {
-  position: relative;
-  display: grid;
-  grid-template-columns: minmax(0, 1fr);
-  justify-items: center;
-  gap: 0;
   padding: 8px 4px 6px;
-  border-radius: 8px;
-  background: var(--bone);
-  color: var(--ink);
   font-size: 0.75rem;
   line-height: 1.3;
   touch-action: manipulation;
@@ -25,13 +17,8 @@ h3 { margin: 12px 0 6px; font: 700 1.05rem var(--font-heading) }
 .offer:hover { translate: 0 -3px }
 .offer:hover::after { content: ""; position: absolute; z-index: -1; inset: 0 0 -4px }
 .offer :global(.scrap) { width: 36px; height: 36px }
-.food { position: absolute; top: 2px; left: 6px; color: #38600f; font-size: 1rem }
-.name { font-weight: 700; letter-spacing: -0.03em; white-space: nowrap }
 .about { display: grid; justify-self: stretch; text-align: center }
 .noise { --faint: var(--ink); display: flex; justify-content: center; align-items: center; gap: 5px }
-
-.craved { background: color-mix(in srgb, var(--craved) 55%, var(--bone)) }
-.craved :global(.craving-star) { position: absolute; top: -6px; right: -3px; width: 18px }
 
 @media (max-width: 660px) {
   .chooser { padding: 12px }

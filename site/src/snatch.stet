@@ -1,7 +1,7 @@
 // Choosing the card to snatch. Nothing is spent or saved until one is picked.
 import widgets/dialog
-import ./art/glyphs { CravingStar, NoiseDots }
-import ./art/scraps { ScrapIcon }
+import ./art/glyphs { NoiseDots }
+import ./card_button { CardButton }
 import ./cards { Card, Pile }
 import ./game
 import ./moves { Footnote }
@@ -58,23 +58,17 @@ view Offers(pile: Pile) {
 
 view Offer(card: Card) {
   live noise = game.tonight.night.noise(card)
-  live is_craved = game.tonight.craves(card)
 
-  <button
-    class="plain offer offer-{card.name}"
-    class.craved={@is_craved}
+  <CardButton
+    card={card}
+    class="offer offer-{card.name}"
     aria-label="Snatch {words.card_summary(game.tonight, card)}"
     aria-describedby="about-{card.name}"
     on.click={pick(card)}
   >
-    <b class="food">"{game.tonight.food(card)}"</b>
-    if @is_craved { <CravingStar/> }
-    <ScrapIcon card={card}/>
-    <span class="name">{card.label}</span>
-    <span class="weight">"weight {card.weight}"</span>
     <span class="about" id="about-{card.name}">
       <span class="noise">"noise {@noise}" <NoiseDots noise={@noise}/></span>
       <Footnote move={:snatch(card)}/>
     </span>
-  </button>
+  </CardButton>
 }
