@@ -1,8 +1,8 @@
 // A raid, as it's played on the page.
 import test_tabs { css, open_tab }
 import ./helpers {
-  each_edition, get_home, lucky_seed, open_season, set_off_with_tricks, steal, text_of, tricks_seed,
-  unlucky_seed,
+  each_edition, get_home, lucky_seed, open_season, press_all, set_off_with_tricks, steal, text_of,
+  tricks_seed, unlucky_seed,
 }
 
 with test_tabs
@@ -30,6 +30,15 @@ test "food counts only after the number of escape turns that's shown" {
   }
 
   expect text_of(tab, ".larder") == "21 of 200 food"
+}
+
+test "a pile that's been picked clean says so, in place of its risk" {
+  // She sleeps deeply with this seed.
+  tab = open_season(each_edition(), 15)
+  press_all(tab, "1 1 1 1 1")
+  expect tab.count(css(".pile-ferns .risk")) == 1
+  tab.press("1")
+  expect text_of(tab, ".pile-ferns .footnote") == "Picked clean"
 }
 
 test "waking her loses the haul" {

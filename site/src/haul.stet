@@ -1,7 +1,7 @@
 // What the scavenger has found, and the way home with it.
 import ./card_button { CardButton }
+import ./footnote { EscapeFootnote }
 import ./game
-import ./moves { Footnote }
 import ./raid { Find }
 import ./words
 
@@ -57,7 +57,7 @@ view EscapeButton() {
       <span class="steps">
         if game.tonight.is_leaving() { "{@turns} to go" } else { {@turns} }
       </span>
-      <span class="footnotes"><Footnote move={:step}/></span>
+      <span class="footnotes"><EscapeFootnote/></span>
     </span>
   </button>
 }

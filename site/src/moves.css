@@ -45,19 +45,6 @@
 .about { display: grid; gap: 1px }
 .figure { display: flex; justify-content: space-between; font-size: 0.88rem }
 
-.footnote {
-  margin-top: 4px;
-  padding: 2px 8px;
-  border-radius: 10px;
-  background: #08111a;
-  color: var(--faint);
-  font-size: 0.8rem;
-  font-weight: 500;
-}
-
-.chancy { color: var(--nearly-awake) }
-.reckless { background: #b02a1d; color: #fff }
-
 @media (max-width: 1120px) {
   .moves { gap: 8px }
   .move { padding-inline: 8px }
@@ -68,8 +55,7 @@
   .moves { gap: 6px }
   .move { padding: 8px 5px }
   .move strong { font-size: 0.88rem }
-  .figure, .footnote, .note { font-size: 0.72rem }
-  .footnote { padding-inline: 2px }
+  .figure, .note { font-size: 0.72rem }
 }
 
 @media (min-width: 961px) and (max-height: 770px) {
@@ -81,6 +67,4 @@
 @media (forced-colors: active) {
   .taken { visibility: hidden }
   .emblem { color: inherit }
-  .chancy { outline: 1px solid; outline-offset: -1px }
-  .reckless { forced-color-adjust: none; outline: none; background: CanvasText; color: Canvas }
 }

@@ -1,14 +1,10 @@
 // The three piles to draw from, and the choice to do nothing.
 import icons { Icon }
-import widgets/floating { Side }
 import ./art/glyphs { CravingStar, NoiseDots }
 import ./art/scraps { ScrapIcon }
 import ./cards { Card, Pile }
-import ./danger
-import ./estimate { risk_text }
+import ./footnote { Footnote }
 import ./game
-import ./preferences
-import ./raid { Move }
 import ./words
 
 pub view Moves() {
@@ -67,42 +63,4 @@ view PileButton(pile: Pile) {
       <Footnote move={:draw(pile)}/>
     </span>
   </button>
-}
-
-// Says why a move is refused, or else how likely the meter thinks it is to wake her.
-pub view Footnote(move: Move) {
-  if game.tonight.refusal(move) is some(refusal) {
-    <span class="footnote">{words.refusal_text(refusal)}</span>
-  } else if preferences.shows_meter {
-    // The step's two risks are stacked, so a tooltip above or below one would hide the other.
-    side: Side = if move == :step { :left } else { :bottom }
-    <Risk
-      chance={danger.risk(game.tonight, move)}
-      tip="The chance that this turn wakes her"
-      side={side}
-    >
-      if move == :step { "risk this step" } else { "risk" }
-    </Risk>
-    if move == :step {
-      <Risk
-        chance={danger.escape_risk(game.tonight)}
-        tip="The chance that she wakes before you're home"
-        side={side}
-      >
-        "the whole way"
-      </Risk>
-    }
-  }
-}
-
-view Risk(chance: F64, tip: Str, side: Side, children: view()) {
-  <span
-    class="footnote risk"
-    class.chancy={chance >= 0.05}
-    class.reckless={chance >= 0.2}
-    data-tip={tip}
-    data-tip-side={side.name}
-  >
-    "{risk_text(chance)} " children()
-  </span>
 }

@@ -3,8 +3,8 @@ import widgets/dialog
 import ./art/glyphs { NoiseDots }
 import ./card_button { CardButton }
 import ./cards { Card, Pile }
+import ./footnote { Footnote }
 import ./game
-import ./moves { Footnote }
 import ./words
 
 var is_choosing = false
