@@ -1,11 +1,23 @@
 // A raid, as it's played on the page.
 import test_tabs { css, open_tab }
 import ./helpers {
-  each_edition, get_home, lucky_seed, open_season, press_all, set_off_with_tricks, steal, text_of,
-  tricks_seed, unlucky_seed,
+  each_edition, get_home, lucky_seed, open_save, open_season, press_all, set_off_with_tricks, steal,
+  text_of, tricks_seed, unlucky_seed, usual_save,
 }
 
 with test_tabs
+
+test "the example in README.md plays as it says" {
+  tab = open_save(usual_save)
+  tab.press("1")
+  expect text_of(tab, ".share.nearly_awake b") == "17%"
+  expect text_of(tab, ".find.craved :is(.food, .name)") == "14 | Snail"
+  tab.press("2")
+  expect text_of(tab, ".totals, .find.craved .name") == "29 food · 5 weight | Snail | Tough hide"
+  press_all(tab, "h h")
+  expect tab.is_visible("Safe home") and text_of(tab, ".larder") == "29 of 250 food"
+  expect tab.has_text(css(".earnings"), "You earned a lullaby and a snatch.")
+}
 
 test "drawn cards add up in the haul, and leave their pile" {
   tab = open_season(:first, lucky_seed)
