@@ -118,8 +118,8 @@ test "a hummed last step brings home the food and earns tricks, and the chart sh
 
 test "before you set off, a lullaby is silent, needs a turn to spare, and doesn't start the escape" {
   turns = each(5, 1)
-  tab = open_season(latest_edition, tricks_seed, moves: "{earn_both} g:liver")
-  press_all(tab, "s ".repeat(15 - turns))
+  tab = open_season(latest_edition, tricks_seed, moves: earn_both)
+  press_all(tab, "g:liver " + "s ".repeat(15 - turns))
   expect text_of(tab, ".clock b, .find .name")
     == "Dawn in {turns.with_noun("turn", "turns")} | Liver"
   before = (tab.screen(), tab.stored(:local, "season"))
